@@ -1,0 +1,102 @@
+// The list of stored files, and the slots that hold their blocks.
+//
+// Slots are numbered across the data folders and then down them. With three data folders, slots 0
+// to 2 are the first group, and slot 4 is the second folder's block in the second group.
+import bytes { Bytes }
+
+// A run of consecutive slots.
+pub data Extent { first: Size, count: Size }
+
+// A stored file. Its last block is padded with zeros.
+pub data Entry { size: Size = 0, extents: List<Extent> = [] }
+
+// `generation` is that of the update that wrote it.
+pub data Catalog { generation: Size = 0, files: Map<Text, Entry> = Map() }
+
+pub Catalog is Bytes { is_saved = true }
+
+pub fn Entry.block_count(self) -> Int { @extents.sum(extent => extent.count) }
+
+// Adds blocks to the end of the file, without changing its size.
+pub fn Entry.extend(edit self, extent: Extent) {
+  if edit @extents.last() is some(last) and last.first + last.count == extent.first {
+    last.count += extent.count
+  } else {
+    @extents.push(extent)
+  }
+}
+
+// Returns the slots of those blocks in `from..to` that the file has.
+pub fn Entry.extents_in(self, from: Int, to: Int) -> List<Extent> {
+  var found = List<Extent>(), start = 0
+  for extent in @extents {
+    low = max(from, start)
+    high = min(to, start + extent.count)
+    if low < high {
+      found.push(Extent { first: extent.first + low - start, count: high - low })
+    }
+
+    start += extent.count
+  }
+
+  found
+}
+
+pub fn Entry.slot_of(self, index: Int) -> Size? { @extents_in(index, index + 1).first()?.first }
+
+// Returns this file with the blocks of `patch` in place of its own, from block number `at` on.
+pub fn Entry.spliced(self, at: Size, patch: Entry, size: Size) -> Entry {
+  require at <= @block_count()
+
+  after = @extents_in(at + patch.block_count(), @block_count())
+  var entry = Entry { size }
+  for extent in @extents_in(0, at) + patch.extents + after { entry.extend(extent) }
+  entry
+}
+
+// Which block of which file a slot holds.
+pub data Owner { name: Text, index: Size }
+
+// `owner` is that of the extent's first slot.
+data Run { extent: Extent, owner: Owner }
+
+fn Run.end(self) -> Size { @extent.first + @extent.count }
+
+// A catalog's extents in the order of their slots, to look up what a slot holds.
+pub type Usage { runs: List<Run> }
+
+pub fn Catalog.usage(self) -> Usage {
+  var runs = List<Run>()
+  for name, entry in @files {
+    var index: Size = 0
+    for extent in entry.extents {
+      runs.push(Run { extent, owner: Owner { name, index } })
+      index += extent.count
+    }
+  }
+
+  runs.sort_by_int(run => run.extent.first)
+  Usage { runs }
+}
+
+fn Usage.run_at(self, slot: Int) -> read Run? {
+  run = try @runs.get(@runs.partition_point(each => each.end() <= slot))
+  if run.extent.first <= slot { run } else { none }
+}
+
+pub fn Usage.is_used(self, slot: Int) -> Bool { @run_at(slot) is not none }
+
+pub fn Usage.owner(self, slot: Int) -> Owner? {
+  run = try @run_at(slot)
+  Owner { name: run.owner.name, index: run.owner.index + slot - run.extent.first }
+}
+
+// Returns the first slot, from `from` on, that no file uses.
+pub fn Usage.next_free(self, from: Size) -> Size {
+  var slot = from
+  while @run_at(slot) is some(run) { slot = run.end() }
+  slot
+}
+
+// Returns the slot after the last one that a file uses.
+pub fn Usage.end(self) -> Size { @runs.last()?.end() else 0 }
