@@ -1,0 +1,71 @@
+// The rules for one group: a block from each data folder, and their parity.
+//
+// A block's position in its group is the number of its folder. The parity's is the last.
+import xxh
+import ./parity { Block }
+
+// What each block of a group should hold, as of the update `generation`. A block with no checksum
+// is vacant: the parity leaves it out, whatever bytes are there.
+pub data Row { generation: Size, sums: List<u64?> } where sums.size >= 2
+
+pub fn Row.vacant(folder_count: Size) -> Row {
+  Row { generation: 0, sums: List.filled(folder_count, none) }
+}
+
+pub fn Row.parity_position(self) -> Size { @sums.size - 1 }
+
+// This mustn't be a CRC. Those are linear, so errors that cancel in the parity could cancel in the
+// checksum too.
+pub fn checksum(bytes: [u8]) -> u64 { xxh.xxh64(bytes) }
+
+// Why a block, or one of the store's own records, can't be used.
+pub table Fault | description: Str {
+  missing       | "missing"
+  unreadable    | "unreadable"
+  stale         | "stale"
+  corrupt       | "corrupt"
+  no_checksum   | "no checksum"
+}
+
+pub type Reading = intact(Block) | vacant | bad(Fault)
+
+// Judges the bytes that were read at `position`, from a folder that last took part in the update
+// `folder_generation`.
+pub fn Row.judge(self, position: Size, take bytes: Block, folder_generation: Size?) -> Reading {
+  require position < @sums.size
+  claim result is not :vacant
+  claim (result is :intact(_)) == (@sums[position] == checksum(old bytes))
+  claim if result is :intact(block) { block == old bytes }
+
+  expected = @sums[position] else return :bad(:no_checksum)
+  if checksum(bytes) == expected { return :intact(bytes) }
+  is_behind = folder_generation is some(generation) and generation < @generation
+  :bad(if is_behind { :stale } else { :corrupt })
+}
+
+// Rebuilds the data block at `position` from the rest of its group, or returns none if it's lost.
+pub fn Row.rebuild(self, position: Size, readings: [Reading]) -> Block? {
+  require readings.size == @sums.size, position < @parity_position()
+
+  // Stale or damaged parity is never used, and nor is any other bad block.
+  claim if result is not none { readings[readings.size - 1] is :intact(_) }
+  claim every other in 0..readings.size {
+    if other != position and readings[other] is :bad(_) { result is none }
+  }
+
+  claim if result is some(block) { @sums[position] == checksum(block) }
+
+  :intact(old_parity) = readings[@parity_position()] else return none
+  var others = List<Block>()
+  for other in 0..@parity_position() {
+    if other == position { continue }
+    match readings[other] {
+      :intact(block) => others.push(block)
+      :vacant => {}
+      :bad(_) => return none
+    }
+  }
+
+  block = parity.rebuild(old_parity, others)
+  if @sums[position] == checksum(block) { block } else { none }
+}
