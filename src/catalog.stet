@@ -3,6 +3,7 @@
 // Slots are numbered across the data folders and then down them. With three data folders, slots 0
 // to 2 are the first group, and slot 4 is the second folder's block in the second group.
 import bytes { Bytes }
+import ./seal
 
 // A run of consecutive slots.
 pub data Extent { first: Size, count: Size }
@@ -14,6 +15,12 @@ pub data Entry { size: Size = 0, extents: List<Extent> = [] }
 pub data Catalog { generation: Size = 0, files: Map<Text, Entry> = Map() }
 
 pub Catalog is Bytes { is_saved = true }
+
+pub fn Catalog.encode(self, store_id: u64) -> List<u8> { seal.close(store_id, bytes.encode(self)) }
+
+pub fn Catalog.decode(store_id: u64, record: [u8]) -> Catalog? {
+  bytes.try_decode<Catalog>(try seal.open(store_id, record))
+}
 
 pub fn Entry.block_count(self) -> Int { @extents.sum(extent => extent.count) }
 

@@ -1,6 +1,7 @@
 // The rules for one group: a block from each data folder, and their parity.
 //
 // A block's position in its group is the number of its folder. The parity's is the last.
+import io
 import xxh
 import ./parity { Block }
 
@@ -25,6 +26,10 @@ pub table Fault | description: Str {
   stale         | "stale"
   corrupt       | "corrupt"
   no_checksum   | "no checksum"
+}
+
+pub fn Fault.of(error: io.Error) -> Fault {
+  if error.reason is :missing { :missing } else { :unreadable }
 }
 
 pub type Reading = intact(Block) | vacant | bad(Fault)

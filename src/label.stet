@@ -1,0 +1,26 @@
+// What each folder says about itself: which store it's part of, and how up to date it is.
+import bytes { Bytes }
+import ./seal
+
+// A group has to fit in memory.
+pub type BlockSize = Int where 1 <= it <= 1 << 26
+pub type BatchSize = Int where 1 <= it <= 1 << 30
+
+// What's settled when a store is made. An update is journaled about `batch_size` bytes at a time.
+pub data Layout { store_id: u64, folder_count: Size, block_size: BlockSize, batch_size: BatchSize }
+  where folder_count >= 2
+
+// The number of data folders, which is also the position of the parity folder.
+pub fn Layout.width(self) -> Size { @folder_count - 1 }
+
+// A point in a store's history. `generation` counts updates. `id` is random, because a folder that
+// was set aside may know of a different update with the same number.
+pub data Version { generation: Size, id: u64 }
+
+pub data Label { layout: Layout, position: Size, version: Version, catalog_generation: Size }
+
+pub Label is Bytes { is_saved = true }
+
+pub fn Label.encode(self) -> List<u8> { seal.close(0, bytes.encode(self)) }
+
+pub fn Label.decode(record: [u8]) -> Label? { bytes.try_decode<Label>(try seal.open(0, record)) }

@@ -1,0 +1,24 @@
+// The reasons, other than a failed system call, that a command isn't carried out.
+
+pub type Refusal =
+  | overlapping_folders(Text, Text)
+  | already_in_use(folder: Text)
+  | no_store
+  | different_stores(Text, Text)
+  | wrong_folder_count(expected: Size)
+  | wrong_position(folder: Text, position: Size)
+  | different_histories(Text, Text)
+  | no_catalog
+
+pub fn Refusal.message(self) -> Text {
+  match self {
+    :overlapping_folders(inner, outer) => "{inner} is the same folder as {outer}, or is inside it"
+    :already_in_use(folder) => "{folder} isn't empty"
+    :no_store => "none of these folders holds a store"
+    :different_stores(one, other) => "{one} and {other} belong to different stores"
+    :wrong_folder_count(expected) => "this store has {expected} folders: name even a lost one"
+    :wrong_position(folder, position) => "{folder} has to be folder number {position + 1}"
+    :different_histories(one, other) => "{one} and {other} were updated apart: set one aside"
+    :no_catalog => "every copy of the catalog is lost"
+  }
+}

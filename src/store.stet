@@ -1,0 +1,126 @@
+// Making and opening a store. Opening works out which folders are up to date, and writes nothing.
+import io
+import ./catalog { Catalog }
+import ./drive { Access, Drive }
+import ./group { Fault }
+import ./label { BatchSize, BlockSize, Label, Layout, Version }
+import ./refusal { Refusal }
+
+// `generation` is that of the folder's label. `fault` says why the folder isn't up to date, and
+// then nothing in it is trusted but the blocks that match the other folders' checksums.
+pub data Member { drive: Drive, generation: Size?, fault: Fault? }
+
+pub type Store {
+  pub readonly layout: Layout,
+  pub readonly members: List<Member>,
+  pub readonly version: Version,
+  pub readonly catalog: Catalog,
+}
+
+fn random_id() -> u64 { Random.bytes(8).le64(0) else panic("asked for eight bytes") }
+
+// One loss would take both of two folders that overlap, and a lock taken twice would wait forever.
+fn check_apart(paths: [Path]) {
+  for at, inner in paths {
+    for other, outer in paths {
+      if at == other { continue }
+
+      // A folder that can't be looked at is reported when it's opened.
+      overlaps = (io.is_same_file(inner, outer) or io.is_within(inner, outer)) catch _ { false }
+      if overlaps {
+        fail Refusal.overlapping_folders(inner.display(), outer.display())
+      }
+    }
+  }
+}
+
+// Makes an empty store. The last folder will hold the parity.
+pub fn Store.create(paths: [Path], block_size: BlockSize, batch_size: BatchSize) {
+  check_apart(paths)
+  var drives = List<Drive>()
+  for path in paths {
+    io.make_folders(path)
+    drive = Drive.open(path, :writing)
+    if not drive.is_empty() { fail Refusal.already_in_use(drive.name) }
+    drives.push(drive)
+  }
+
+  layout = Layout { store_id: random_id(), folder_count: paths.size, block_size, batch_size }
+  version = Version { generation: 0, id: 0 }
+  for position, drive in drives {
+    drive.save_label(Label { layout, position, version, catalog_generation: 0 })
+  }
+}
+
+// What a folder says, before it's compared with the others.
+data Found { drive: Drive, label: Label? = none, label_fault: Fault? = none }
+
+fn inspect(path: Path, access: Access) -> Found {
+  {
+    drive = Drive.open(path, access)
+    record = drive.read_label() else return Found { drive, label_fault: :missing }
+    label = Label.decode(record) else return Found { drive, label_fault: :corrupt }
+    Found { drive, label }
+  } catch e {
+    Found { label_fault: Fault.of(e), drive: Drive.unavailable(path, e) }
+  }
+}
+
+// Returns the newest label, after checking that the folders make up one store, in the right order.
+fn newest_label(found: [Found]) -> Label {
+  newest = found.max_by(each => each.label?.version.generation else -1) else fail Refusal.no_store
+  head = newest.label else fail Refusal.no_store
+  if head.layout.folder_count != found.size {
+    fail Refusal.wrong_folder_count(head.layout.folder_count)
+  }
+
+  for position, each in found {
+    label = each.label else continue
+    name = each.drive.name
+    if label.layout != head.layout { fail Refusal.different_stores(newest.drive.name, name) }
+    if label.position != position { fail Refusal.wrong_position(name, label.position) }
+    if label.version.generation == head.version.generation and label.version != head.version {
+      fail Refusal.different_histories(newest.drive.name, name)
+    }
+  }
+
+  head
+}
+
+pub type CatalogCopy = intact(Catalog) | bad(Fault)
+
+pub fn read_catalog(drive: Drive, layout: Layout, generation: Size) -> CatalogCopy {
+  if generation == 0 { return :intact(Catalog {}) }
+  saved = drive.read_catalog(generation) catch e { return :bad(Fault.of(e)) }
+  record = saved else return :bad(:missing)
+  catalog = Catalog.decode(layout.store_id, record) else return :bad(:corrupt)
+  if catalog.generation == generation { :intact(catalog) } else { :bad(:stale) }
+}
+
+fn find_catalog(members: [Member], head: Label) -> Catalog {
+  for member in members {
+    if member.fault is not none { continue }
+    if read_catalog(member.drive, head.layout, head.catalog_generation) is :intact(catalog) {
+      return catalog
+    }
+  }
+
+  fail Refusal.no_catalog
+}
+
+pub fn Store.open(paths: [Path], access: Access) -> Store {
+  check_apart(paths)
+  var found = List<Found>()
+  for path in paths { found.push(inspect(path, access)) }
+  head = newest_label(found)
+
+  var members = List<Member>()
+  for each in take found {
+    Found { drive, label, label_fault } = take each
+    fault = if label is some(own) and own.version != head.version { :stale } else { label_fault }
+    members.push(Member { drive, generation: label?.version.generation, fault })
+  }
+
+  catalog = find_catalog(members, head)
+  Store { layout: head.layout, members, version: head.version, catalog }
+}
