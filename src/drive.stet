@@ -2,38 +2,69 @@
 //
 //   label       which store this is, and the last update that the folder took part in
 //   catalog.N   the list of files, as update N left it
+//   blocks      this folder's block of each group. In the parity folder it's named parity
+//   checksums   a row for each group, with the checksums of all of its blocks
+//   journal     the update that's under way, in two of the folders
+//
+// The blocks and the checksums are written in place. The others are replaced whole.
 import io
 import ./label { Label }
 
 const label_name = "label"
+const catalog_prefix = "catalog."
+const journal_name = "journal"
 
 pub type Access = reading | writing
+pub type Part = blocks | checksums
 
-type Opened { folder: io.Folder, lock: io.Lock }
+type Opened { folder: io.Folder, lock: io.Lock, blocks: io.File?, checksums: io.File? }
 type State = opened(Opened) | unavailable(io.Error)
 
 // Every call on a drive that's unavailable fails with the reason for that.
-pub type Drive { pub readonly name: Text, state: State }
+pub type Drive { pub readonly name: Text, holds_parity: Bool, state: State }
+
+table file_name(part: Part, holds_parity: Bool) -> Str {
+  :blocks    | true  => "parity"
+  :blocks    | false => "blocks"
+  :checksums | _     => "checksums"
+}
+
+fn open_if_present(folder: io.Folder, name: Str) -> io.File? {
+  some(folder.open(name)) catch io.Error { reason: :missing, .. } { none }
+}
 
 // Opens and locks the folder. Readers share the lock, and a writer waits to have it alone.
-pub fn Drive.open(path: Path, access: Access) -> Drive {
+pub fn Drive.open(path: Path, holds_parity: Bool, access: Access) -> Drive {
   folder = match access {
     :reading => io.Folder.open_to_read(path)
     :writing => io.Folder.open_to_edit(path)
   }
 
   lock = folder.lock(shared: access is :reading)
-  Drive { name: path.display(), state: :opened(Opened { folder, lock }) }
+  blocks = open_if_present(folder, file_name(:blocks, holds_parity))
+  checksums = open_if_present(folder, file_name(:checksums, holds_parity))
+  state = State.opened(Opened { folder, lock, blocks, checksums })
+  Drive { name: path.display(), holds_parity, state }
 }
 
-pub fn Drive.unavailable(path: Path, take reason: io.Error) -> Drive {
-  Drive { name: path.display(), state: :unavailable(reason) }
+pub fn Drive.unavailable(path: Path, holds_parity: Bool, take reason: io.Error) -> Drive {
+  Drive { name: path.display(), holds_parity, state: :unavailable(reason) }
 }
 
 fn Drive.opened(self) -> read Opened {
   match @state {
     :opened(opened) => opened
     :unavailable(reason) => fail reason
+  }
+}
+
+// Opens the blocks and the checksums for writing, and creates them if they're missing.
+pub fn Drive.allow_writes(edit self) {
+  blocks = @opened().folder.open_to_write(file_name(:blocks, @holds_parity))
+  checksums = @opened().folder.open_to_write(file_name(:checksums, @holds_parity))
+  if edit @state is :opened(opened) {
+    opened.blocks = blocks
+    opened.checksums = checksums
   }
 }
 
@@ -51,8 +82,48 @@ pub fn Drive.read_label(self) -> List<u8>? { @read_if_present(label_name) }
 
 pub fn Drive.save_label(self, label: Label) { @opened().folder.save(label_name, label.encode()) }
 
-fn catalog_name(generation: Size) -> Text { "catalog.{generation}" }
+fn catalog_name(generation: Size) -> Text { "{catalog_prefix}{generation}" }
 
 pub fn Drive.read_catalog(self, generation: Size) -> List<u8>? {
   @read_if_present(catalog_name(generation))
 }
+
+pub fn Drive.save_catalog(self, generation: Size, record: [u8]) {
+  @opened().folder.save(catalog_name(generation), record)
+}
+
+pub fn Drive.remove_catalogs_except(self, generation: Size) {
+  folder = @opened().folder
+  for name in folder.list_names() {
+    if name.starts_with(catalog_prefix) and name != catalog_name(generation) {
+      folder.remove(name, durable: false)
+    }
+  }
+}
+
+pub fn Drive.save_journal(self, record: [u8]) { @opened().folder.save(journal_name, record) }
+
+pub fn Drive.remove_journal(self) {
+  folder = @opened().folder
+  if folder.exists(journal_name) { folder.remove(journal_name) }
+}
+
+fn Drive.file(self, part: Part) -> read io.File {
+  opened = @opened()
+  file = match part {
+    :blocks => opened.blocks
+    :checksums => opened.checksums
+  }
+
+  file else fail opened.folder.error(file_name(part, @holds_parity), :missing)
+}
+
+// Fails with `missing` if the file ends first.
+pub fn Drive.read(self, part: Part, at: Size, size: Size) -> List<u8> {
+  file = @file(part)
+  file.read_exact(at, size) else fail file.error(:missing)
+}
+
+pub fn Drive.overwrite(self, part: Part, at: Size, bytes: [u8]) { @file(part).write_at(at, bytes) }
+
+pub fn Drive.sync(self, part: Part) { @file(part).sync() }

@@ -9,6 +9,7 @@ pub type Refusal =
   | wrong_position(folder: Text, position: Size)
   | different_histories(Text, Text)
   | no_catalog
+  | needs_repair(folder: Text)
 
 pub fn Refusal.message(self) -> Text {
   match self {
@@ -20,5 +21,6 @@ pub fn Refusal.message(self) -> Text {
     :wrong_position(folder, position) => "{folder} has to be folder number {position + 1}"
     :different_histories(one, other) => "{one} and {other} were updated apart: set one aside"
     :no_catalog => "every copy of the catalog is lost"
+    :needs_repair(folder) => "{folder} needs repair before the store can be updated"
   }
 }

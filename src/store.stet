@@ -1,10 +1,14 @@
 // Making and opening a store. Opening works out which folders are up to date, and writes nothing.
+part store_blocks, store_commit
+
 import io
-import ./catalog { Catalog }
-import ./drive { Access, Drive }
-import ./group { Fault }
+import ./catalog { Catalog, Entry }
+import ./drive { Access, Drive, Part }
+import ./group { Fault, Reading, Row }
+import ./journal { GroupChange, Update }
 import ./label { BatchSize, BlockSize, Label, Layout, Version }
 import ./refusal { Refusal }
+import ./rows
 
 // `generation` is that of the folder's label. `fault` says why the folder isn't up to date, and
 // then nothing in it is trusted but the blocks that match the other folders' checksums.
@@ -38,9 +42,9 @@ fn check_apart(paths: [Path]) {
 pub fn Store.create(paths: [Path], block_size: BlockSize, batch_size: BatchSize) {
   check_apart(paths)
   var drives = List<Drive>()
-  for path in paths {
+  for position, path in paths {
     io.make_folders(path)
-    drive = Drive.open(path, :writing)
+    drive = Drive.open(path, position == paths.size - 1, :writing)
     if not drive.is_empty() { fail Refusal.already_in_use(drive.name) }
     drives.push(drive)
   }
@@ -55,14 +59,14 @@ pub fn Store.create(paths: [Path], block_size: BlockSize, batch_size: BatchSize)
 // What a folder says, before it's compared with the others.
 data Found { drive: Drive, label: Label? = none, label_fault: Fault? = none }
 
-fn inspect(path: Path, access: Access) -> Found {
+fn inspect(path: Path, holds_parity: Bool, access: Access) -> Found {
   {
-    drive = Drive.open(path, access)
+    drive = Drive.open(path, holds_parity, access)
     record = drive.read_label() else return Found { drive, label_fault: :missing }
     label = Label.decode(record) else return Found { drive, label_fault: :corrupt }
     Found { drive, label }
   } catch e {
-    Found { label_fault: Fault.of(e), drive: Drive.unavailable(path, e) }
+    Found { label_fault: Fault.of(e), drive: Drive.unavailable(path, holds_parity, e) }
   }
 }
 
@@ -111,7 +115,10 @@ fn find_catalog(members: [Member], head: Label) -> Catalog {
 pub fn Store.open(paths: [Path], access: Access) -> Store {
   check_apart(paths)
   var found = List<Found>()
-  for path in paths { found.push(inspect(path, access)) }
+  for position, path in paths {
+    found.push(inspect(path, position == paths.size - 1, access))
+  }
+
   head = newest_label(found)
 
   var members = List<Member>()

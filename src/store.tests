@@ -1,0 +1,47 @@
+import system { FakeDisk }
+import ./group { checksum }
+import ./journal { NewBlock }
+
+with Fs, Disk, FileInfo, FileControl = FakeDisk.new()
+
+fn paths() -> List<Path> { ["a", "b", "p"] }
+
+// Commits a file of one block, whose parity is a copy of it.
+fn commit_block(block: List<u8>) {
+  var store = Store.open_to_update(paths())
+  sum = checksum(block)
+  row = Row { generation: store.next_generation(), sums: [sum, none, sum] }
+  blocks: List<NewBlock> = [
+    NewBlock { position: 0, bytes: block },
+    NewBlock { position: 2, bytes: block },
+  ]
+  entry = Entry { size: block.size, extents: [catalog.Extent { first: 0, count: 1 }] }
+  store.commit([GroupChange { group: 0, row, blocks }], Map.of_pairs([("x", entry)]))
+}
+
+fn readings() -> List<Reading> {
+  store = Store.open(paths(), :reading)
+  row = store.row(0) else panic("no row")
+  [store.read_block(0, row, 0), store.read_block(0, row, 2)]
+}
+
+test "a commit reaches every folder, and leaves no journal" {
+  Store.create(paths(), 2, 100)
+  commit_block([1, 2])
+  commit_block([3, 4])
+  expect readings() == [:intact([3, 4]), :intact([3, 4])]
+  expect Store.open(paths(), :reading).catalog.files.keys() == ["x"]
+  expect io.list_names("b") == ["blocks", "catalog.2", "checksums", "label"]
+  expect io.list_names("p") == ["catalog.2", "checksums", "label", "parity"]
+}
+
+test "a folder that missed an update is stale, and stops further ones" {
+  Store.create(paths(), 2, 100)
+  commit_block([1, 2])
+  saved = io.list_names("p").map(name => (name, io.read("p/{name}")))
+  commit_block([3, 4])
+  for (name, contents) in saved { io.save("p/{name}", contents) }
+
+  expect readings() == [:intact([3, 4]), :bad(:stale)]
+  expect commit_block([5, 6]) fails Refusal.needs_repair("p")
+}

@@ -1,0 +1,68 @@
+// The one way that blocks and checksums are changed: journal an update twice, then apply it.
+part of store
+
+// Opens a store that has all of its folders, since what's written now has to survive the loss of
+// any one of them.
+pub fn Store.open_to_update(paths: [Path]) -> Store {
+  var store = Store.open(paths, :writing)
+  for member in store.members {
+    if member.fault is not none { fail Refusal.needs_repair(member.drive.name) }
+  }
+
+  for edit member in store.members { member.drive.allow_writes() }
+  store
+}
+
+pub fn Store.next_generation(self) -> Size { @version.generation + 1 }
+
+// Changes these groups, and replaces the list of files if there's a new one, all or nothing.
+pub fn Store.commit(edit self, take changes: List<GroupChange>, take files: Map<Text, Entry>?) {
+  version = Version { generation: @next_generation(), id: random_id() }
+  var catalog: Catalog? = none
+  if take files is some(listed) {
+    catalog = Catalog { generation: version.generation, files: listed }
+  }
+
+  @carry_out(Update { parent: @version, version, changes, catalog })
+}
+
+fn Store.save_journal(self, position: Size, record: [u8]) {
+  @members[position].drive.save_journal(record)
+}
+
+fn Store.carry_out(edit self, take update: Update) {
+  record = update.encode(@layout.store_id)
+  (first, second) = journal.holders(update.version.generation, @layout.folder_count)
+  @save_journal(first, record)
+  @save_journal(second, record)
+
+  catalog_record = update.catalog?.encode(@layout.store_id)
+  for position in 0..@members.size { @apply(position, update, catalog_record) }
+  @version = update.version
+  if take update.catalog is some(catalog) { @catalog = catalog }
+  for member in @members { member.drive.remove_journal() }
+}
+
+// Writes one folder's share of an update. It's safe to do this again after a crash.
+fn Store.apply(self, position: Size, update: Update, catalog_record: List<u8>?) {
+  drive = @members[position].drive
+  for change in update.changes {
+    if change.block_at(position) is some(block) {
+      drive.overwrite(:blocks, change.group * @layout.block_size, block)
+    }
+
+    row = rows.encode(@layout, change.group, change.row)
+    drive.overwrite(:checksums, change.group * row.size, row)
+  }
+
+  if not update.changes.is_empty() {
+    for part in Part.all { drive.sync(part) }
+  }
+
+  catalog_generation = update.catalog?.generation else @catalog.generation
+  if catalog_record is some(record) { drive.save_catalog(catalog_generation, record) }
+
+  // The label comes after all that it vouches for.
+  drive.save_label(Label { layout: @layout, position, version: update.version, catalog_generation })
+  drive.remove_catalogs_except(catalog_generation)
+}
