@@ -101,7 +101,17 @@ pub fn Drive.remove_catalogs_except(self, generation: Size) {
   }
 }
 
-pub fn Drive.save_journal(self, record: [u8]) { @opened().folder.save(journal_name, record) }
+pub fn Drive.read_journal(self) -> List<u8>? { @read_if_present(journal_name) }
+
+// A copy that's already here is kept, since a full drive may have no room to replace it.
+pub fn Drive.save_journal(self, record: [u8]) {
+  folder = @opened().folder
+  if @read_journal() is some(saved) and saved == record {
+    folder.sync()
+  } else {
+    folder.save(journal_name, record)
+  }
+}
 
 pub fn Drive.remove_journal(self) {
   folder = @opened().folder

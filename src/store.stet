@@ -12,13 +12,16 @@ import ./rows
 
 // `generation` is that of the folder's label. `fault` says why the folder isn't up to date, and
 // then nothing in it is trusted but the blocks that match the other folders' checksums.
-pub data Member { drive: Drive, generation: Size?, fault: Fault? }
+pub data Member { drive: Drive, generation: Size?, fault: Fault?, has_bad_journal: Bool }
 
+// A `pending` update is in the journal, but may not have reached every folder. The store is read as
+// if it had, so reading needs no writes, and `version` and `catalog` are those that follow it.
 pub type Store {
   pub readonly layout: Layout,
   pub readonly members: List<Member>,
   pub readonly version: Version,
   pub readonly catalog: Catalog,
+  pub readonly pending: Update?,
 }
 
 fn random_id() -> u64 { Random.bytes(8).le64(0) else panic("asked for eight bytes") }
@@ -57,16 +60,24 @@ pub fn Store.create(paths: [Path], block_size: BlockSize, batch_size: BatchSize)
 }
 
 // What a folder says, before it's compared with the others.
-data Found { drive: Drive, label: Label? = none, label_fault: Fault? = none }
+data Found { drive: Drive, label: Label?, label_fault: Fault?, journal: List<u8>? }
 
 fn inspect(path: Path, holds_parity: Bool, access: Access) -> Found {
   {
     drive = Drive.open(path, holds_parity, access)
-    record = drive.read_label() else return Found { drive, label_fault: :missing }
-    label = Label.decode(record) else return Found { drive, label_fault: :corrupt }
-    Found { drive, label }
+    record = drive.read_label()
+    label = if record is some(saved) { Label.decode(saved) } else { none }
+    fault: Fault = if record is none { :missing } else { :corrupt }
+    label_fault = if label is none { some(fault) } else { none }
+    Found { journal: drive.read_journal(), drive, label, label_fault }
   } catch e {
-    Found { label_fault: Fault.of(e), drive: Drive.unavailable(path, holds_parity, e) }
+    label_fault = Fault.of(e)
+    Found {
+      drive: Drive.unavailable(path, holds_parity, e),
+      label: none,
+      label_fault,
+      journal: none,
+    }
   }
 }
 
@@ -121,13 +132,30 @@ pub fn Store.open(paths: [Path], access: Access) -> Store {
 
   head = newest_label(found)
 
-  var members = List<Member>()
+  var journals = List<Update>(), members = List<Member>(), versions = List<Version?>()
   for each in take found {
-    Found { drive, label, label_fault } = take each
-    fault = if label is some(own) and own.version != head.version { :stale } else { label_fault }
-    members.push(Member { drive, generation: label?.version.generation, fault })
+    Found { drive, label, label_fault, journal: record } = take each
+    update = if record is some(saved) { Update.decode(head.layout.store_id, saved) } else { none }
+    has_bad_journal = record is not none and update is none
+    if take update is some(valid) { journals.push(valid) }
+    generation = label?.version.generation
+    members.push(Member { drive, generation, fault: label_fault, has_bad_journal })
+    versions.push(label?.version)
   }
 
-  catalog = find_catalog(members, head)
-  Store { layout: head.layout, members, version: head.version, catalog }
+  pending = journal.interrupted(journals, head.version)
+  for position, labeled in versions {
+    version = labeled else continue
+    is_current = pending?.applies_to(version) else (version == head.version)
+    if not is_current { members[position].fault = :stale }
+  }
+
+  catalog = pending?.catalog else find_catalog(members, head)
+  Store {
+    layout: head.layout,
+    members,
+    version: pending?.version else head.version,
+    catalog,
+    pending,
+  }
 }

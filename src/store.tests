@@ -45,3 +45,39 @@ test "a folder that missed an update is stale, and stops further ones" {
   expect readings() == [:intact([3, 4]), :bad(:stale)]
   expect commit_block([5, 6]) fails Refusal.needs_repair("p")
 }
+
+// Makes a store, and cuts the power after `steps` changes to the disk in its second commit.
+fn crash_in_commit(steps: Int) -> Bool {
+  Store.create(paths(), 2, 100)
+  commit_block([1, 2])
+  Disk.power_loss_after = steps
+  has_committed = {
+    commit_block([3, 4])
+    true
+  } catch _ {
+    false
+  }
+
+  Disk.restart(steps)
+  has_committed
+}
+
+test "an interrupted commit reads as old or new, and is then finished" {
+  steps = each(0..=70)
+  has_committed = crash_in_commit(steps)
+  expect has_committed or steps < 70
+
+  before = readings()
+  expect before == [:intact([3, 4]), :intact([3, 4])]
+    or (before == [:intact([1, 2]), :intact([1, 2])] and not has_committed)
+
+  _ = Store.open_to_update(paths())
+  expect Store.open(paths(), :reading).pending is none
+  expect readings() == before
+}
+
+test "a journal that's damaged stops updates" {
+  Store.create(paths(), 2, 100)
+  io.save("b/journal", "junk")
+  expect commit_block([1, 2]) fails Refusal.needs_repair("b")
+}

@@ -14,6 +14,8 @@ pub fn Store.row_copy(self, position: Size, group: Size) -> RowCopy {
 
 // Returns the newest copy of a group's row. Only a group that holds part of a file has one.
 pub fn Store.row(self, group: Size) -> Row? {
+  if @pending?.change_to(group) is some(change) { return change.row }
+
   var newest: Row? = none
   for position, member in @members {
     if member.fault is not none { continue }
@@ -24,9 +26,18 @@ pub fn Store.row(self, group: Size) -> Row? {
   newest
 }
 
-pub fn Store.read_block(self, group: Size, row: Row, position: Size) -> Reading {
+// Reads a block from its folder, even if a pending update has a newer one.
+pub fn Store.block_copy(self, group: Size, row: Row, position: Size) -> Reading {
   member = @members[position]
   size = @layout.block_size
   bytes = member.drive.read(:blocks, group * size, size) catch e { return :bad(Fault.of(e)) }
   row.judge(position, bytes, member.generation)
+}
+
+pub fn Store.read_block(self, group: Size, row: Row, position: Size) -> Reading {
+  if @pending?.change_to(group)?.block_at(position) is some(block) {
+    return row.judge(position, block, none)
+  }
+
+  @block_copy(group, row, position)
 }

@@ -6,11 +6,19 @@ part of store
 pub fn Store.open_to_update(paths: [Path]) -> Store {
   var store = Store.open(paths, :writing)
   for member in store.members {
-    if member.fault is not none { fail Refusal.needs_repair(member.drive.name) }
+    if member.fault is not none or member.has_bad_journal {
+      fail Refusal.needs_repair(member.drive.name)
+    }
   }
 
-  for edit member in store.members { member.drive.allow_writes() }
+  store.recover()
   store
+}
+
+// Gets the folders ready for writing, and finishes an update that a crash interrupted.
+fn Store.recover(edit self) {
+  for edit member in @members { member.drive.allow_writes() }
+  if @pending.take() is some(update) { @carry_out(update) }
 }
 
 pub fn Store.next_generation(self) -> Size { @version.generation + 1 }
@@ -31,6 +39,13 @@ fn Store.save_journal(self, position: Size, record: [u8]) {
 }
 
 fn Store.carry_out(edit self, take update: Update) {
+  // Even an update that's being redone is journaled in two different folders first.
+  claim before Drive.overwrite(_, _, _, _) {
+    any Store.save_journal(_, one, _) returned _ {
+      any Store.save_journal(_, other, _) returned _ { one != other }
+    }
+  }
+
   record = update.encode(@layout.store_id)
   (first, second) = journal.holders(update.version.generation, @layout.folder_count)
   @save_journal(first, record)
