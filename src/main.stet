@@ -1,9 +1,13 @@
 // The command line. README.md describes the commands and their exit codes.
 import cli
+import file_details
 import io
+import ./fetch
 import ./label { BatchSize, BlockSize }
 import ./refusal { Refusal }
+import ./report
 import ./store { Store }
+import ./update { Summary }
 
 // Stores files across several folders, with parity from which any one folder can be rebuilt.
 data Options {
@@ -15,8 +19,19 @@ data Options {
 type Folders = List<cli.File> where it.size >= 2, "has to be given for at least two folders"
 
 type Command =
-  | init(Init)  // make an empty store
-  | list        // print each file's size and name
+  | init(Init)                            // make an empty store
+  | put(name: Name, file: cli.File)       // store a file, or replace one
+  | get(name: Name, out: cli.File?, Get)  // copy a file out, or print it
+  | list                                  // print each file's size and name
+
+// Reports have a line for each thing, so a name can't have a line break.
+type Name = Text
+  where not it.is_empty() and not it.chars.any(char => char.is_unsafe_to_print()),
+    "can't be empty or have control characters"
+
+data Get {
+  salvage: Bool,  // write the file even if parts are lost, with zeros in their place
+}
 
 data Init {
   block_size: BlockSize = 65_536,      // the bytes in a block
@@ -25,6 +40,8 @@ data Init {
 
 Options is cli.Cli { folders as "-f --folder FOLDER", command as "COMMAND" }
 
+Get is cli.Cli
+
 Init is cli.Cli {
   block_size as "--block-size BYTES", batch_size as "--batch-size BYTES"
 }
@@ -32,6 +49,7 @@ Init is cli.Cli {
 table Exit | code: u8 {
   done     | 0
   failed   | 2
+  lost     | 3
 }
 
 fn warn(message: Str) { io.print_error("parity: {message}") }
@@ -53,9 +71,54 @@ fn list(paths: [Path]) {
   for name in files.keys().sorted() { Console.print("{files[name].size} {name}") }
 }
 
+fn announce(name: Str, summary: Summary) {
+  for damage in summary.damage {
+    warn("group {damage.group} had a bad block ({report.describe([damage.cause])}): run repair")
+  }
+
+  Console.print(
+    "committed {name} (parity: {summary.adjusted} adjusted, {summary.recalculated} recalculated)"
+  )
+}
+
+fn put(paths: [Path], name: Str, file: Path) {
+  source = file_details.open_regular_file(file)
+  var store = Store.open_to_update(paths)
+  announce(name, update.put(edit store, name, source))
+}
+
+type Incomplete {}
+
+// Without `salvage`, a file that's partly lost isn't saved, and printing stops where the loss is.
+fn get(paths: [Path], name: Str, out: Path?, salvage: Bool) -> Exit {
+  store = open_to_read(paths)
+  for folder in paths {
+    if out is some(file) and (io.is_within(file, folder) catch _ { false }) {
+      fail Refusal.output_in_store(folder.display())
+    }
+  }
+
+  var lost = 0
+  io.save_or_print(out, add => {
+    lost = fetch.file(
+      store,
+      name,
+      finding => io.print_error(finding.line()),
+      (piece, is_whole_so_far) => if is_whole_so_far or salvage { add(piece) },
+    )
+    if lost > 0 and not salvage { fail Incomplete {} }
+  }) catch Incomplete(_) {}
+
+  if lost == 0 { return :done }
+  warn("{name} has lost {lost.with_noun("byte", "bytes")}")
+  :lost
+}
+
 fn run(paths: [Path], command: Command) -> Exit {
   match command {
     :init(init) => Store.create(paths, init.block_size, init.batch_size)
+    :put(name, file) => put(paths, name, file.path())
+    :get(name, out, options) => return get(paths, name, out?.path(), options.salvage)
     :list => list(paths)
   }
 

@@ -1,5 +1,8 @@
 // These tests run the real main on a simulated machine.
-import server/scenarios { CommandResult, read_file_bytes, remove_file, run_command, write_file }
+import io
+import server/scenarios {
+  CommandResult, main_host, read_file_bytes, remove_file, run_command, write_file,
+}
 
 with scenarios
 
@@ -18,6 +21,24 @@ fn refused(message: Str) -> CommandResult {
 }
 
 fn contents(path: Str) -> List<u8> { read_file_bytes(path) else panic("no such file") }
+
+fn store_text(name: Str, text: Str) -> Text {
+  write_file("in", text)
+  run = parity("put {name} in")
+  expect run.exit_code == 0 and run.stderr == ""
+  run.stdout
+}
+
+fn lose(folder: Str) { main_host().run_function(() => io.remove_tree("./{folder}")) }
+
+fn flip_byte(path: Str, at: Int) {
+  var bytes = contents(path)
+  bytes[at] ^= 1
+  write_file(path, bytes)
+}
+
+// Seven blocks, so two full groups and one more block.
+const alphabet = "abcdefghijklmnopqrstuvwxyz"
 
 test "a new store is empty, and can't be made again" {
   with_store(() => {
@@ -53,5 +74,76 @@ test "a store opens without some of its labels" {
     write_file("b/label", contents("b/label")[1..])
     expect parity("list").stderr
       == "parity: a needs repair (label: missing)\nparity: b needs repair (label: corrupt)\n"
+  })
+}
+
+test "files are stored, replaced, listed and read back" {
+  with_store(() => {
+    expect store_text("z", alphabet) == "committed z (parity: 0 adjusted, 3 recalculated)\n"
+    expect store_text("y", "1") == "committed y (parity: 0 adjusted, 1 recalculated)\n"
+    expect store_text("y", "22") == "committed y (parity: 1 adjusted, 0 recalculated)\n"
+    expect store_text("'an/empty one'", "")
+      == "committed an/empty one (parity: 0 adjusted, 0 recalculated)\n"
+    expect parity("list") == CommandResult { stdout: "0 an/empty one\n2 y\n26 z\n" }
+    expect parity("get y") == CommandResult { stdout: "22" }
+    expect parity("get z out") == CommandResult {} and contents("out") == alphabet.bytes
+
+    expect parity("get x") == refused("the store has no file named x")
+    expect parity("get z a/blocks") == refused("the output can't be inside a")
+    expect parity("put x nothing") == refused("./nothing: no such file or folder")
+    expect parity("put 'x\ny' in").exit_code == 2
+  })
+}
+
+test "a lost folder's blocks are rebuilt as they're read, and updates wait for a repair" {
+  with_store(() => {
+    _ = store_text("z", alphabet)
+    lose("b")
+    expect parity("get z") == CommandResult {
+      stdout: alphabet,
+      stderr: """
+        parity: b needs repair (label: missing)
+        rebuilt bytes 4-7 of z (b: missing)
+        rebuilt bytes 16-19 of z (b: missing)
+
+        """,
+    }
+
+    expect parity("put y in") == refused("b needs repair before the store can be updated")
+  })
+}
+
+test "two bad blocks in a group lose just their own ranges" {
+  with_store(() => {
+    _ = store_text("z", alphabet)
+    flip_byte("a/blocks", 5)
+    flip_byte("c/blocks", 4)
+    stderr = """
+      lost bytes 12-15 of z (a: corrupt, c: corrupt)
+      lost bytes 20-23 of z (a: corrupt, c: corrupt)
+      parity: z has lost 8 bytes
+
+      """
+    expect parity("get z") == CommandResult { exit_code: 3, stdout: "abcdefghijkl", stderr }
+    expect parity("get z out") == CommandResult { exit_code: 3, stderr }
+    expect read_file_bytes("out") is none
+    expect parity("get z out --salvage") == CommandResult { exit_code: 3, stderr }
+    expect contents("out") == "abcdefghijkl\0\0\0\0qrst\0\0\0\0yz".bytes
+  })
+}
+
+test "an update doesn't adjust bad parity, or write beside a bad block" {
+  with_store(() => {
+    _ = store_text("x", "12345678")
+    flip_byte("p/parity", 0)
+    expect parity("put y in") == CommandResult {
+      stdout: "committed y (parity: 0 adjusted, 2 recalculated)\n",
+      stderr: "parity: group 0 had a bad block (p: corrupt): run repair\n",
+    }
+
+    flip_byte("a/blocks", 4)
+    expect parity("put z in").stderr == "parity: group 1 had a bad block (a: corrupt): run repair\n"
+    lose("b")
+    for name in ["x", "y", "z"] { expect parity("get {name}").stdout == "12345678" }
   })
 }

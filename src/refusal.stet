@@ -10,6 +10,8 @@ pub type Refusal =
   | different_histories(Text, Text)
   | no_catalog
   | needs_repair(folder: Text)
+  | no_such_file(name: Text)
+  | output_in_store(folder: Text)
 
 pub fn Refusal.message(self) -> Text {
   match self {
@@ -22,5 +24,7 @@ pub fn Refusal.message(self) -> Text {
     :different_histories(one, other) => "{one} and {other} were updated apart: set one aside"
     :no_catalog => "every copy of the catalog is lost"
     :needs_repair(folder) => "{folder} needs repair before the store can be updated"
+    :no_such_file(name) => "the store has no file named {name}"
+    :output_in_store(folder) => "the output can't be inside {folder}"
   }
 }

@@ -8,6 +8,7 @@ import ./group { Fault, Reading, Row }
 import ./journal { GroupChange, Update }
 import ./label { BatchSize, BlockSize, Label, Layout, Version }
 import ./refusal { Refusal }
+import ./report { Cause }
 import ./rows
 
 // `generation` is that of the folder's label. `fault` says why the folder isn't up to date, and

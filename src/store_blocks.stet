@@ -41,3 +41,7 @@ pub fn Store.read_block(self, group: Size, row: Row, position: Size) -> Reading 
 
   @block_copy(group, row, position)
 }
+
+pub fn Store.cause(self, position: Size, fault: Fault) -> Cause {
+  Cause { folder: @members[position].drive.name, fault }
+}

@@ -1,0 +1,73 @@
+// Reading files back. A bad block is rebuilt in memory, and nothing is written to the store.
+import ./group { Reading, Row }
+import ./parity { Block }
+import ./refusal { Refusal }
+import ./report { Cause, Finding }
+import ./store { Store }
+
+// Reads the blocks of a group that count in its parity, and any others that `is_used` names.
+pub fn survey(store: Store, group: Size, row: Row, is_used: fn(Size) -> Bool) -> List<Reading> {
+  var readings = List<Reading>()
+  for position, sum in row.sums {
+    is_vacant = sum is none and not is_used(position)
+    readings.push(if is_vacant { :vacant } else { store.read_block(group, row, position) })
+  }
+
+  readings
+}
+
+pub fn causes_of(store: Store, readings: [Reading]) -> List<Cause> {
+  var causes = List<Cause>()
+  for position, reading in readings {
+    if reading is :bad(fault) { causes.push(store.cause(position, fault)) }
+  }
+
+  causes
+}
+
+// `block` is none if it's lost. `causes` is empty if it was read without rebuilding.
+pub data Fetched { block: Block?, causes: List<Cause> }
+
+pub fn block(store: Store, slot: Size) -> Fetched {
+  group = slot / store.layout.width()
+  position = slot % store.layout.width()
+  row = store.row(group) else Row.vacant(store.layout.folder_count)
+  if take store.read_block(group, row, position) is :intact(bytes) {
+    return Fetched { block: bytes, causes: [] }
+  }
+
+  readings = survey(store, group, row, other => other == position)
+  Fetched { block: row.rebuild(position, readings), causes: causes_of(store, readings) }
+}
+
+// Passes each piece of a file to `add`, with zeros for what's lost, and tells of every piece that
+// was rebuilt or lost. Returns the number of bytes that are lost.
+pub fn file<E>(store: Store, name: Str, tell: fn(Finding), add: fn([u8], Bool) fails E) -> Size {
+  entry = store.catalog.files.get(name) else fail Refusal.no_such_file(name)
+  block_size = store.layout.block_size
+  var index: Size = 0, lost: Size = 0
+  for extent in entry.extents {
+    for slot in extent.first..extent.first + extent.count {
+      fetched = block(store, slot)
+      if not fetched.causes.is_empty() {
+        tell(Finding {
+          outcome: if fetched.block is none { :lost } else { :rebuilt },
+          subject: report.range_of(name, entry.size, block_size, index),
+          causes: fetched.causes,
+        })
+      }
+
+      size = min(block_size, entry.size - index * block_size)
+      if fetched.block is some(bytes) {
+        add(bytes[..size], lost == 0)
+      } else {
+        lost += size
+        add(List.filled(size, u8(0)), false)
+      }
+
+      index += 1
+    }
+  }
+
+  lost
+}

@@ -1,0 +1,28 @@
+// The lines that say what was rebuilt, what could be, and what's lost.
+import ./group { Fault }
+
+pub type Outcome = rebuilt | rebuildable | lost
+
+pub type Subject = range(name: Text, first: Size, last: Size) | parity(group: Size)
+
+pub data Cause { folder: Text, fault: Fault }
+pub data Finding { outcome: Outcome, subject: Subject, causes: List<Cause> }
+
+// The bytes of a file that its block number `index` holds.
+pub fn range_of(name: Str, file_size: Size, block_size: Size, index: Size) -> Subject {
+  first = index * block_size
+  :range(name, first, min(first + block_size, file_size) - 1)
+}
+
+pub fn describe(causes: [Cause]) -> Text {
+  causes.map(cause => "{cause.folder}: {cause.fault.description}").join(", ")
+}
+
+pub fn Finding.line(self) -> Text {
+  subject = match @subject {
+    :range(name, first, last) => "bytes {first}-{last} of {name}"
+    :parity(group) => "parity of group {group}"
+  }
+
+  "{@outcome.name} {subject} ({describe(@causes)})"
+}
