@@ -19,8 +19,11 @@ data Options {
 type Folders = List<cli.File> where it.size >= 2, "has to be given for at least two folders"
 
 type Command =
-  | init(Init)                            // make an empty store
-  | put(name: Name, file: cli.File)       // store a file, or replace one
+  | init(Init)                       // make an empty store
+  | put(name: Name, file: cli.File)  // store a file, or replace one
+  // overwrite part of a stored file, or extend it
+  | write(name: Name, offset: Size, file: cli.File)
+  | remove(name: Name)                    // remove a stored file
   | get(name: Name, out: cli.File?, Get)  // copy a file out, or print it
   | list                                  // print each file's size and name
 
@@ -87,6 +90,17 @@ fn put(paths: [Path], name: Str, file: Path) {
   announce(name, update.put(edit store, name, source))
 }
 
+fn write(paths: [Path], name: Str, offset: Size, file: Path) {
+  source = file_details.open_regular_file(file)
+  var store = Store.open_to_update(paths)
+  announce(name, update.write(edit store, name, offset, source))
+}
+
+fn remove(paths: [Path], name: Str) {
+  var store = Store.open_to_update(paths)
+  update.remove(edit store, name)
+}
+
 type Incomplete {}
 
 // Without `salvage`, a file that's partly lost isn't saved, and printing stops where the loss is.
@@ -118,6 +132,8 @@ fn run(paths: [Path], command: Command) -> Exit {
   match command {
     :init(init) => Store.create(paths, init.block_size, init.batch_size)
     :put(name, file) => put(paths, name, file.path())
+    :write(name, offset, file) => write(paths, name, offset, file.path())
+    :remove(name) => remove(paths, name)
     :get(name, out, options) => return get(paths, name, out?.path(), options.salvage)
     :list => list(paths)
   }

@@ -1,7 +1,7 @@
 // These tests run the real main on a simulated machine.
 import io
 import server/scenarios {
-  CommandResult, main_host, read_file_bytes, remove_file, run_command, write_file,
+  CommandResult, check_concurrent, main_host, read_file_bytes, remove_file, run_command, write_file,
 }
 
 with scenarios
@@ -145,5 +145,45 @@ test "an update doesn't adjust bad parity, or write beside a bad block" {
     expect parity("put z in").stderr == "parity: group 1 had a bad block (a: corrupt): run repair\n"
     lose("b")
     for name in ["x", "y", "z"] { expect parity("get {name}").stdout == "12345678" }
+  })
+}
+
+test "part of a file is overwritten, and a file is extended or removed" {
+  with_store(() => {
+    _ = store_text("z", alphabet)
+    write_file("in", "1234")
+    expect parity("write z 2 in").stdout == "committed z (parity: 0 adjusted, 1 recalculated)\n"
+    expect parity("write z 26 in").exit_code == 0
+    expect parity("get z") == CommandResult { stdout: "ab1234ghijklmnopqrstuvwxyz1234" }
+    expect parity("write z 31 in") == refused("the offset is past the end of z, which is at 30")
+    expect parity("write y 0 in") == refused("the store has no file named y")
+
+    expect parity("remove z") == CommandResult {}
+    expect parity("list") == CommandResult {}
+    expect parity("remove z") == refused("the store has no file named z")
+  })
+}
+
+test "a lost block can be written only whole" {
+  with_store(() => {
+    _ = store_text("z", "abcdefgh")
+    flip_byte("a/blocks", 0)
+    flip_byte("p/parity", 0)
+    write_file("in", "1234")
+    expect parity("write z 1 in")
+      == refused("the block at offset 0 is lost, so it has to be written whole")
+    expect parity("write z 0 in").exit_code == 0
+    expect parity("get z") == CommandResult { stdout: "1234efgh" }
+  })
+}
+
+test "two commands at once act as if one ran after the other" {
+  commands: List<Text> = ["put x in", "write z 3 in", "remove z", "get z"]
+  first = "-f a -f b -f c -f p {commands[each(0..4)]}"
+  second = "-f a -f b -f c -f p {commands[each(0..3)]}"
+  with_store(() => {
+    _ = store_text("z", "abcdef")
+    reads = ["list", "get x", "get z"].map(command => "-f a -f b -f c -f p {command}")
+    check_concurrent(first, second, reads)
   })
 }

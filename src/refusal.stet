@@ -11,6 +11,8 @@ pub type Refusal =
   | no_catalog
   | needs_repair(folder: Text)
   | no_such_file(name: Text)
+  | past_the_end(name: Text, size: Size)
+  | partly_lost(offset: Size)
   | output_in_store(folder: Text)
 
 pub fn Refusal.message(self) -> Text {
@@ -25,6 +27,8 @@ pub fn Refusal.message(self) -> Text {
     :no_catalog => "every copy of the catalog is lost"
     :needs_repair(folder) => "{folder} needs repair before the store can be updated"
     :no_such_file(name) => "the store has no file named {name}"
+    :past_the_end(name, size) => "the offset is past the end of {name}, which is at {size}"
+    :partly_lost(offset) => "the block at offset {offset} is lost, so it has to be written whole"
     :output_in_store(folder) => "the output can't be inside {folder}"
   }
 }

@@ -1,11 +1,13 @@
-// Storing files. New blocks always go into unused slots, so the old version of a file stays whole
-// until the catalog names the new one.
+// Storing, changing and removing files. New blocks always go into unused slots, so the old version
+// of a file stays whole until the catalog names the new one.
 import io
 import ./batch { Batch }
 import ./catalog { Entry, Extent, Usage }
+import ./fetch { Fetched }
 import ./group { Row }
 import ./parity { Block }
 import ./plan { Plan, Role }
+import ./refusal { Refusal }
 import ./report { Cause }
 import ./store { Store }
 
@@ -65,70 +67,97 @@ fn roles_in(usage: Usage, group: Size, width: Size, wanted: Size) -> List<Role> 
   roles
 }
 
-// Puts `count` new blocks into unused slots, and returns where they are. It commits each batch
-// that fills up, and leaves the last in `pending`.
-fn place<E>(
-  edit store: Store,
-  edit pending: Batch,
-  edit summary: Summary,
-  count: Size,
-  block_number: fn(Store, Size) -> Block fails E,
-) -> Entry {
+// The `size` bytes of `source` are to replace those of the file `base`, from offset `at` on.
+data Patch { base: read Entry, at: Size, source: read io.File, size: Size }
+
+fn Patch.end(self) -> Size { @at + @size }
+
+// Returns the patched file's block number `index`.
+fn Patch.block(self, store: Store, index: Size, edit summary: Summary) -> Block {
+  block_size = store.layout.block_size
+  start = index * block_size
+  from = max(@at, start)
+  to = min(@end(), start + block_size)
+  var fresh = @source.read_exact(from - @at, to - from) else fail @source.error(:changed)
+  if from == start and to >= min(@base.size, start + block_size) {
+    fresh.grow_to(block_size, 0)
+    return fresh
+  }
+
+  slot = @base.slot_of(index) else panic("a patch leaves no gap")
+  Fetched { block: found, causes } = fetch.block(store, slot)
+  for cause in causes {
+    summary.damage.push(Damage { group: slot / store.layout.width(), cause })
+  }
+
+  var block = take found else fail Refusal.partly_lost(start)
+  block[from - start..to - start].copy_from(fresh)
+  block
+}
+
+// Puts the patch's blocks into unused slots, and returns the patched file. It commits each batch
+// that fills up, and leaves the last in `batch`.
+fn place(edit store: Store, patch: Patch, edit batch: Batch, edit summary: Summary) -> Entry {
   layout = store.layout
   width = layout.width()
   usage = store.catalog.usage()
-  var placed = Entry {}, done: Size = 0, from: Size = 0
-  while done < count {
-    if pending.is_full(layout) { store.commit(pending.drain(), none) }
-    group = usage.next_free(from) / width
-    from = (group + 1) * width
-    roles = roles_in(usage, group, width, count - done)
+  first = patch.at / layout.block_size
+  end = if patch.size == 0 { first } else { patch.end().ceil_div(layout.block_size) }
+
+  var placed = Entry {}, index = first, next_slot: Size = 0
+  while index < end {
+    if batch.is_full(layout) { store.commit(batch.drain(), none) }
+    group = usage.next_free(next_slot) / width
+    next_slot = (group + 1) * width
+    roles = roles_in(usage, group, width, end - index)
     (chosen, old_blocks) = prepare(store, group, roles, edit summary) else continue
 
     var added = List<Block>()
     for position, role in roles {
       if role is not :written { continue }
-      added.push(block_number(store, done))
+      added.push(patch.block(store, index, edit summary))
       placed.extend(Extent { first: group * width + position, count: 1 })
-      done += 1
+      index += 1
     }
 
     change = chosen.change(group, store.next_generation(), layout.block_size, old_blocks, added)
-    pending.add(layout, change)
+    batch.add(layout, change)
     match chosen.method {
       :adjust => summary.adjusted += 1
       :recalculate => summary.recalculated += 1
     }
   }
 
-  placed
+  patch.base.spliced(first, placed, max(patch.base.size, patch.end()))
 }
 
-// Stores the contents of `source` under this name, in place of any file that has it.
-pub fn put(edit store: Store, name: Str, source: io.File) -> Summary {
-  block_size = store.layout.block_size
-  var pending = Batch(), summary = Summary {}
+fn commit_patched(edit store: Store, name: Str, base: Entry, at: Size, source: io.File) -> Summary {
+  var batch = Batch(), summary = Summary {}
   entry = source.fail_if_changed(() => {
-    size = source.size()
-    placed = place(
-      edit store,
-      edit pending,
-      edit summary,
-      size.ceil_div(block_size),
-      (_, index) => {
-        at = index * block_size
-        var block =
-          source.read_exact(at, min(block_size, size - at)) else fail source.error(:changed)
-        block.grow_to(block_size, 0)
-        block
-      },
-    )
-
-    Entry { ..placed, size }
+    place(edit store, Patch { base, at, source, size: source.size() }, edit batch, edit summary)
   })
 
   var files = copy store.catalog.files
   files[name] = entry
-  store.commit(pending.drain(), files)
+  store.commit(batch.drain(), files)
   summary
+}
+
+// Stores the contents of `source` under this name, in place of any file that has it.
+pub fn put(edit store: Store, name: Str, source: io.File) -> Summary {
+  commit_patched(edit store, name, Entry {}, 0, source)
+}
+
+// Writes the contents of `source` over a stored file from offset `at`, which may be its end.
+pub fn write(edit store: Store, name: Str, at: Size, source: io.File) -> Summary {
+  base = copy store.catalog.files.get(name) else fail Refusal.no_such_file(name)
+  if at > base.size { fail Refusal.past_the_end(name, base.size) }
+  commit_patched(edit store, name, base, at, source)
+}
+
+// The file's blocks stay in their groups' parity until that's next recalculated.
+pub fn remove(edit store: Store, name: Str) {
+  var files = copy store.catalog.files
+  if files.swap_remove(name) is none { fail Refusal.no_such_file(name) }
+  store.commit([], files)
 }
