@@ -134,6 +134,14 @@ pub fn Drive.read(self, part: Part, at: Size, size: Size) -> List<u8> {
   file.read_exact(at, size) else fail file.error(:missing)
 }
 
+pub fn Drive.size(self, part: Part) -> Size {
+  @file(part).size() catch io.Error { reason: :missing, .. } { 0 }
+}
+
+pub fn Drive.grow_to(self, part: Part, size: Size) {
+  if @size(part) < size { @file(part).resize(size) }
+}
+
 pub fn Drive.overwrite(self, part: Part, at: Size, bytes: [u8]) { @file(part).write_at(at, bytes) }
 
 pub fn Drive.sync(self, part: Part) { @file(part).sync() }

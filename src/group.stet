@@ -6,14 +6,20 @@ import xxh
 import ./parity { Block }
 
 // What each block of a group should hold, as of the update `generation`. A block with no checksum
-// is vacant: the parity leaves it out, whatever bytes are there.
-pub data Row { generation: Size, sums: List<u64?> } where sums.size >= 2
+// is vacant: the parity leaves it out, whatever bytes are there. `has_losses` means that a repair
+// couldn't mend the group, so its parity protects nothing.
+pub data Row { generation: Size, sums: List<u64?>, has_losses: Bool = false } where sums.size >= 2
 
 pub fn Row.vacant(folder_count: Size) -> Row {
   Row { generation: 0, sums: List.filled(folder_count, none) }
 }
 
 pub fn Row.parity_position(self) -> Size { @sums.size - 1 }
+
+// A row that changes gets a new generation, so that its older copies are known to be stale.
+pub fn Row.with_losses(self, has_losses: Bool, generation: Size) -> Row {
+  if has_losses == @has_losses { self } else { Row { ..self, has_losses, generation } }
+}
 
 // This mustn't be a CRC. Those are linear, so errors that cancel in the parity could cancel in the
 // checksum too.

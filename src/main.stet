@@ -5,7 +5,8 @@ import io
 import ./fetch
 import ./label { BatchSize, BlockSize }
 import ./refusal { Refusal }
-import ./report
+import ./report { Finding }
+import ./scrub
 import ./store { Store }
 import ./update { Summary }
 
@@ -26,6 +27,7 @@ type Command =
   | remove(name: Name)                    // remove a stored file
   | get(name: Name, out: cli.File?, Get)  // copy a file out, or print it
   | list                                  // print each file's size and name
+  | check                                 // read everything, and list what's damaged
 
 // Reports have a line for each thing, so a name can't have a line break.
 type Name = Text
@@ -51,6 +53,7 @@ Init is cli.Cli {
 
 table Exit | code: u8 {
   done     | 0
+  damaged  | 1
   failed   | 2
   lost     | 3
 }
@@ -128,6 +131,25 @@ fn get(paths: [Path], name: Str, out: Path?, salvage: Bool) -> Exit {
   :lost
 }
 
+data Tally { mendable: Size = 0, lost: Size = 0 }
+
+fn Tally.print(edit self, finding: Finding) {
+  Console.print(finding.line())
+  if finding.outcome is :lost { @lost += 1 } else { @mendable += 1 }
+}
+
+fn check(paths: [Path]) -> Exit {
+  store = Store.open(paths, :reading)
+  if store.pending is not none {
+    warn("the next update or repair will finish an interrupted one")
+  }
+
+  var tally = Tally {}
+  scrub.check(store, finding => tally.print(finding))
+  Console.print("{tally.mendable} rebuildable, {tally.lost} lost")
+  if tally.lost > 0 { :lost } else if tally.mendable > 0 { :damaged } else { :done }
+}
+
 fn run(paths: [Path], command: Command) -> Exit {
   match command {
     :init(init) => Store.create(paths, init.block_size, init.batch_size)
@@ -136,6 +158,7 @@ fn run(paths: [Path], command: Command) -> Exit {
     :remove(name) => remove(paths, name)
     :get(name, out, options) => return get(paths, name, out?.path(), options.salvage)
     :list => list(paths)
+    :check => return check(paths)
   }
 
   :done

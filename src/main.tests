@@ -187,3 +187,40 @@ test "two commands at once act as if one ran after the other" {
     check_concurrent(first, second, reads)
   })
 }
+
+const sound = CommandResult { stdout: "0 rebuildable, 0 lost\n" }
+
+test "check lists damage, and changes nothing" {
+  with_store(() => {
+    _ = store_text("z", alphabet)
+    expect parity("check") == sound
+
+    flip_byte("a/blocks", 8)
+    flip_byte("b/checksums", 0)
+    flip_byte("p/parity", 0)
+    remove_file("c/catalog.1")
+    write_file("c/blocks", contents("c/blocks")[..7])
+    before = main_host().edit_disk(disk => copy disk.files)
+    expect parity("check") == CommandResult {
+      exit_code: 1,
+      stdout: """
+        rebuildable parity of group 0 (p: corrupt)
+        rebuildable bytes 20-23 of z (c: missing)
+        rebuildable bytes 24-25 of z (a: corrupt)
+        rebuildable checksums (b: corrupt)
+        rebuildable catalog (c: missing)
+        rebuildable file length (c: missing)
+        6 rebuildable, 0 lost
+
+        """,
+    }
+
+    expect main_host().edit_disk(disk => disk.files == before)
+    expect parity("remove z") == refused("c needs repair before the store can be updated")
+
+    flip_byte("b/blocks", 0)
+    run = parity("check")
+    expect run.exit_code == 3
+    expect run.stdout.starts_with("lost bytes 4-7 of z (b: corrupt, p: corrupt)\n")
+  })
+}

@@ -15,9 +15,11 @@ pub data Plan { row: Row, roles: List<Role>, method: Method } where roles.size +
 // the old parity.
 pub fn choose(take row: Row, take roles: List<Role>) -> Plan {
   require roles.size + 1 == row.sums.size
+  claim if (old row).has_losses { result.method is :recalculate }
 
   adjusting = Plan { row, roles, method: :adjust }
   recalculating = Plan { row, roles, method: :recalculate }
+  if row.has_losses { return recalculating }
   if adjusting.reads().size < recalculating.reads().size { adjusting } else { recalculating }
 }
 
@@ -56,6 +58,7 @@ pub fn Plan.change(
   new_parity = match @method {
     :adjust => parity.adjust(old_blocks[0], old_blocks[1..], added)
     :recalculate => {
+      row.has_losses = false
       for position in @positions(:unused) { row.sums[position] = none }
       parity.recalculate(block_size, old_blocks, added)
     }

@@ -3,7 +3,14 @@ import ./group { Fault }
 
 pub type Outcome = rebuilt | rebuildable | lost
 
-pub type Subject = range(name: Text, first: Size, last: Size) | parity(group: Size)
+pub type Subject =
+  | range(name: Text, first: Size, last: Size)
+  | parity(group: Size)
+  | checksums
+  | label
+  | journal
+  | catalog
+  | length
 
 pub data Cause { folder: Text, fault: Fault }
 pub data Finding { outcome: Outcome, subject: Subject, causes: List<Cause> }
@@ -22,6 +29,11 @@ pub fn Finding.line(self) -> Text {
   subject = match @subject {
     :range(name, first, last) => "bytes {first}-{last} of {name}"
     :parity(group) => "parity of group {group}"
+    :checksums => "checksums"
+    :label => "label"
+    :journal => "journal"
+    :catalog => "catalog"
+    :length => "file length"
   }
 
   "{@outcome.name} {subject} ({describe(@causes)})"

@@ -4,7 +4,7 @@ import ./group { Row }
 import ./label { Layout }
 import ./seal
 
-const header_size = 8  // the generation
+const header_size = 9  // the generation, and whether the group has losses
 const entry_size = 9   // whether there's a checksum, and its value
 
 pub fn size(layout: Layout) -> Size { header_size + entry_size * layout.folder_count + seal.size }
@@ -16,6 +16,7 @@ pub fn encode(layout: Layout, group: Size, row: Row) -> List<u8> {
 
   var body = List<u8>()
   body.put_le64(u64(row.generation))
+  body.push(if row.has_losses { 1 } else { 0 })
   for sum in row.sums {
     body.push(if sum is none { 0 } else { 1 })
     body.put_le64(sum else 0)
@@ -34,7 +35,7 @@ pub fn decode(layout: Layout, group: Size, record: [u8]) -> Row? {
     sums.push(if entry[0] == 0 { none } else { entry.le64(1) })
   }
 
-  Row { generation, sums }
+  Row { generation, sums, has_losses: body[8] != 0 }
 }
 
 test "a row reads back only in its own place" (row: Row, store_id: u64) {

@@ -2,7 +2,7 @@
 part store_blocks, store_commit
 
 import io
-import ./catalog { Catalog, Entry }
+import ./catalog { Catalog, Entry, Usage }
 import ./drive { Access, Drive, Part }
 import ./group { Fault, Reading, Row }
 import ./journal { GroupChange, Update }
@@ -105,12 +105,16 @@ fn newest_label(found: [Found]) -> Label {
 
 pub type CatalogCopy = intact(Catalog) | bad(Fault)
 
-pub fn read_catalog(drive: Drive, layout: Layout, generation: Size) -> CatalogCopy {
+fn read_catalog(drive: Drive, layout: Layout, generation: Size) -> CatalogCopy {
   if generation == 0 { return :intact(Catalog {}) }
   saved = drive.read_catalog(generation) catch e { return :bad(Fault.of(e)) }
   record = saved else return :bad(:missing)
   catalog = Catalog.decode(layout.store_id, record) else return :bad(:corrupt)
   if catalog.generation == generation { :intact(catalog) } else { :bad(:stale) }
+}
+
+pub fn Store.catalog_copy(self, position: Size) -> CatalogCopy {
+  read_catalog(@members[position].drive, @layout, @catalog.generation)
 }
 
 fn find_catalog(members: [Member], head: Label) -> Catalog {

@@ -45,3 +45,24 @@ pub fn Store.read_block(self, group: Size, row: Row, position: Size) -> Reading 
 pub fn Store.cause(self, position: Size, fault: Fault) -> Cause {
   Cause { folder: @members[position].drive.name, fault }
 }
+
+// The number of groups, up to the last that holds part of a file.
+pub fn Store.group_count(self, usage: Usage) -> Size { usage.end().ceil_div(@layout.width()) }
+
+pub fn Store.is_in_use(self, usage: Usage, group: Size) -> Bool {
+  width = @layout.width()
+  for slot in group * width..(group + 1) * width {
+    if usage.is_used(slot) { return true }
+  }
+
+  false
+}
+
+// Every folder's blocks reach the end of the last group, so a file that was removed or truncated
+// is noticed without reading it. Only the groups that a pending update adds may be absent.
+pub fn Store.is_cut_short(self, usage: Usage, position: Size) -> Bool {
+  var count = @group_count(usage)
+  while count > 0 and @pending?.change_to(count - 1) is not none { count -= 1 }
+  size = @members[position].drive.size(:blocks) catch _ { return true }
+  size < count * @layout.block_size
+}

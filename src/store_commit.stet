@@ -5,8 +5,9 @@ part of store
 // any one of them.
 pub fn Store.open_to_update(paths: [Path]) -> Store {
   var store = Store.open(paths, :writing)
-  for member in store.members {
-    if member.fault is not none or member.has_bad_journal {
+  usage = store.catalog.usage()
+  for position, member in store.members {
+    if member.fault is not none or member.has_bad_journal or store.is_cut_short(usage, position) {
       fail Refusal.needs_repair(member.drive.name)
     }
   }
@@ -70,7 +71,8 @@ fn Store.apply(self, position: Size, update: Update, catalog_record: List<u8>?) 
     drive.overwrite(:checksums, change.group * row.size, row)
   }
 
-  if not update.changes.is_empty() {
+  if update.changes.last() is some(last) {
+    drive.grow_to(:blocks, (last.group + 1) * @layout.block_size)
     for part in Part.all { drive.sync(part) }
   }
 

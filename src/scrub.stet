@@ -1,0 +1,204 @@
+// Looking for damage, and working out what would mend it. Nothing here writes.
+import ./catalog { Usage }
+import ./fetch
+import ./group { Fault, Reading, Row }
+import ./journal { GroupChange, NewBlock }
+import ./parity { Block }
+import ./plan { Plan, Role }
+import ./report { Finding, Outcome, Subject }
+import ./store { Store }
+
+type Remedy = nothing | recalculate | rebuild(position: Size) | give_up
+
+// `is_used` says which blocks hold part of a file. The parity isn't one of them.
+fn remedy(readings: [Reading], is_used: [Bool]) -> Remedy {
+  require is_used.size == readings.size
+
+  claim (result is :nothing) == every reading in readings { reading is not :bad(_) }
+
+  // New parity would make a bad block of a file unrecoverable for good.
+  claim if result is :recalculate {
+    every at in 0..readings.size {
+      if is_used[at] { readings[at] is not :bad(_) }
+    }
+  }
+
+  // It gives up just when a file's block is bad, and so is another block of its group.
+  claim (result is :give_up) == any one in 0..readings.size {
+    is_used[one]
+      and readings[one] is :bad(_)
+      and any other in 0..readings.size { other != one and readings[other] is :bad(_) }
+  }
+
+  for position, reading in readings {
+    if reading is not :bad(_) or not is_used[position] { continue }
+    for other, neighbor in readings {
+      if other != position and neighbor is :bad(_) { return :give_up }
+    }
+
+    return :rebuild(position)
+  }
+
+  if readings.any(reading => reading is :bad(_)) { :recalculate } else { :nothing }
+}
+
+// What a slot holds, if it's the parity or part of a file.
+fn subject_at(store: Store, usage: Usage, group: Size, position: Size) -> Subject? {
+  width = store.layout.width()
+  if position == width { return :parity(group) }
+  owner = try usage.owner(group * width + position)
+  size = store.catalog.files[owner.name].size
+  report.range_of(owner.name, size, store.layout.block_size, owner.index)
+}
+
+// New parity for the blocks that files use, which leaves out any others.
+fn recalculated(
+  store: Store,
+  group: Size,
+  row: Row,
+  readings: [Reading],
+  is_used: [Bool],
+) -> GroupChange {
+  roles = is_used[..is_used.size - 1].map(used => if used { Role.kept } else { Role.unused })
+  fresh = Plan { row, roles, method: :recalculate }
+  var kept = List<Block>()
+  for position in fresh.reads() {
+    :intact(block) = readings[position] else panic("no file's block is bad")
+    kept.push(block)
+  }
+
+  fresh.change(group, store.next_generation(), store.layout.block_size, kept, [])
+}
+
+// `change` is the group as a repair would leave it. It's none if the checksums are lost too.
+pub data Diagnosis { findings: List<Finding> = [], change: GroupChange? }
+
+// Reads all of a group that holds part of a file, and whose newest row is `saved`.
+pub fn diagnose(store: Store, usage: Usage, group: Size, saved: Row?) -> Diagnosis {
+  width = store.layout.width()
+  row = saved else Row.vacant(store.layout.folder_count)
+  is_used = List.filled_by(width + 1, at => at < width and usage.is_used(group * width + at))
+  readings = fetch.survey(store, group, row, position => is_used[position])
+  causes = fetch.causes_of(store, readings)
+  sound = row.with_losses(false, store.next_generation())
+
+  match remedy(readings, is_used) {
+    :nothing => return Diagnosis { change: GroupChange { group, row: sound, blocks: [] } }
+    :recalculate => return Diagnosis {
+      findings: [Finding { outcome: :rebuildable, subject: :parity(group), causes }],
+      change: recalculated(store, group, row, readings, is_used),
+    }
+    :rebuild(position) => if row.rebuild(position, readings) is some(bytes) {
+      subject = subject_at(store, usage, group, position) else panic("a file uses this slot")
+      return Diagnosis {
+        findings: [Finding { outcome: :rebuildable, subject, causes }],
+        change: GroupChange { group, row: sound, blocks: [NewBlock { position, bytes }] },
+      }
+    }
+    :give_up => {}
+  }
+
+  // The group's blocks are left as they are, in case a lost folder turns up again.
+  var findings = List<Finding>()
+  for position in 0..width {
+    if readings[position] is :bad(_)
+        and subject_at(store, usage, group, position) is some(subject) {
+      findings.push(Finding { outcome: :lost, subject, causes })
+    }
+  }
+
+  if saved is none { return Diagnosis { findings, change: none } }
+  marked = row.with_losses(true, store.next_generation())
+  Diagnosis { findings, change: GroupChange { group, row: marked, blocks: [] } }
+}
+
+fn finding(store: Store, subject: Subject, position: Size, fault: Fault) -> Finding {
+  Finding { outcome: :rebuildable, subject, causes: [store.cause(position, fault)] }
+}
+
+// The blocks that a folder lacks and the pending update has, so that they need no parity.
+pub fn journaled_blocks(store: Store, usage: Usage) -> List<Finding> {
+  var findings = List<Finding>()
+  update = store.pending else return findings
+  for change in update.changes {
+    if not store.is_in_use(usage, change.group) { continue }
+    for block in change.blocks {
+      if store.members[block.position].fault is none { continue }
+      :bad(fault) = store.block_copy(change.group, change.row, block.position) else continue
+      subject = subject_at(store, usage, change.group, block.position) else continue
+      findings.push(finding(store, subject, block.position, fault))
+    }
+  }
+
+  findings
+}
+
+// What's wrong with each folder's label, catalog and journal, and the length of its blocks.
+pub fn bad_records(store: Store, usage: Usage) -> List<Finding> {
+  var findings = List<Finding>()
+  for position, member in store.members {
+    if member.fault is some(fault) { findings.push(finding(store, :label, position, fault)) }
+    if member.has_bad_journal { findings.push(finding(store, :journal, position, :corrupt)) }
+
+    is_catching_up = member.fault is none and store.pending?.catalog is not none
+    if not is_catching_up and store.catalog_copy(position) is :bad(fault) {
+      findings.push(finding(store, :catalog, position, fault))
+    }
+
+    if member.fault is none and store.is_cut_short(usage, position) {
+      findings.push(finding(store, :length, position, :missing))
+    }
+  }
+
+  findings
+}
+
+// The first fault that was seen in each folder's checksums.
+pub type RowFaults { faults: List<Fault?> }
+
+pub fn RowFaults.new(store: Store) -> RowFaults {
+  RowFaults { faults: List.filled(store.members.size, none) }
+}
+
+// Compares each folder's copy of a row with the newest, and returns whether they all match.
+pub fn RowFaults.compare(edit self, store: Store, group: Size, newest: Row) -> Bool {
+  is_pending = store.pending?.change_to(group) is not none
+  var all_match = true
+  for position, member in store.members {
+    if is_pending and member.fault is none { continue }
+    fault: Fault = match store.row_copy(position, group) {
+      :intact(row) if row == newest => continue
+      :intact(_) => :stale
+      :bad(found) => found
+    }
+
+    all_match = false
+    if @faults[position] is none { @faults[position] = fault }
+  }
+
+  all_match
+}
+
+pub fn RowFaults.findings(self, store: Store) -> List<Finding> {
+  var findings = List<Finding>()
+  for position, seen in @faults {
+    if seen is some(fault) { findings.push(finding(store, :checksums, position, fault)) }
+  }
+
+  findings
+}
+
+// Reads the whole store, and tells what a repair would rebuild and what's lost.
+pub fn check(store: Store, tell: fn(Finding)) {
+  usage = store.catalog.usage()
+  var row_faults = RowFaults(store)
+  for each in journaled_blocks(store, usage) { tell(each) }
+  for group in 0..store.group_count(usage) {
+    if not store.is_in_use(usage, group) { continue }
+    saved = store.row(group)
+    if saved is some(row) { _ = row_faults.compare(store, group, row) }
+    for each in diagnose(store, usage, group, saved).findings { tell(each) }
+  }
+
+  for each in row_faults.findings(store) + bad_records(store, usage) { tell(each) }
+}
