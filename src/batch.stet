@@ -12,6 +12,8 @@ pub fn Batch.add(edit self, layout: Layout, take change: GroupChange) {
   @changes.push(change)
 }
 
+pub fn Batch.is_empty(self) -> Bool { @changes.is_empty() }
+
 pub fn Batch.is_full(self, layout: Layout) -> Bool { @size >= layout.batch_size }
 
 pub fn Batch.drain(edit self) -> List<GroupChange> {

@@ -68,10 +68,25 @@ pub fn Drive.allow_writes(edit self) {
   }
 }
 
-// The top folder of an ext4 drive always has lost+found. A killed save leaves a hidden file.
-pub fn Drive.is_empty(self) -> Bool {
-  @opened().folder.list_names().all(name => name == "lost+found" or name.starts_with("."))
+pub fn Drive.unavailability(self) -> io.Error? {
+  if @state is :unavailable(reason) { reason } else { none }
 }
+
+// The top folder of an ext4 drive always has lost+found, and a killed save leaves a hidden file.
+fn Drive.visible_names(self) -> List<Text> {
+  @opened().folder.list_names().filter(name => name != "lost+found" and not name.starts_with("."))
+}
+
+pub fn Drive.is_empty(self) -> Bool { @visible_names().is_empty() }
+
+fn Drive.is_own_name(self, name: Str) -> Bool {
+  name == label_name
+    or name == journal_name
+    or is_catalog_name(name)
+    or Part.all.any(part => name == file_name(part, @holds_parity))
+}
+
+pub fn Drive.has_other_files(self) -> Bool { @visible_names().any(name => not @is_own_name(name)) }
 
 fn Drive.read_if_present(self, name: Str) -> List<u8>? {
   folder = @opened().folder
@@ -81,6 +96,10 @@ fn Drive.read_if_present(self, name: Str) -> List<u8>? {
 pub fn Drive.read_label(self) -> List<u8>? { @read_if_present(label_name) }
 
 pub fn Drive.save_label(self, label: Label) { @opened().folder.save(label_name, label.encode()) }
+
+pub fn Drive.remove_label(self) { @opened().folder.remove(label_name) }
+
+fn is_catalog_name(name: Str) -> Bool { name.strip_prefix(catalog_prefix)?.to_u64() is not none }
 
 fn catalog_name(generation: Size) -> Text { "{catalog_prefix}{generation}" }
 
@@ -95,7 +114,7 @@ pub fn Drive.save_catalog(self, generation: Size, record: [u8]) {
 pub fn Drive.remove_catalogs_except(self, generation: Size) {
   folder = @opened().folder
   for name in folder.list_names() {
-    if name.starts_with(catalog_prefix) and name != catalog_name(generation) {
+    if is_catalog_name(name) and name != catalog_name(generation) {
       folder.remove(name, durable: false)
     }
   }

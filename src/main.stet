@@ -5,6 +5,7 @@ import io
 import ./fetch
 import ./label { BatchSize, BlockSize }
 import ./refusal { Refusal }
+import ./repair as repairs
 import ./report { Finding }
 import ./scrub
 import ./store { Store }
@@ -28,6 +29,7 @@ type Command =
   | get(name: Name, out: cli.File?, Get)  // copy a file out, or print it
   | list                                  // print each file's size and name
   | check                                 // read everything, and list what's damaged
+  | repair                                // rebuild what's damaged, and list it
 
 // Reports have a line for each thing, so a name can't have a line break.
 type Name = Text
@@ -150,6 +152,18 @@ fn check(paths: [Path]) -> Exit {
   if tally.lost > 0 { :lost } else if tally.mendable > 0 { :damaged } else { :done }
 }
 
+fn repair(paths: [Path]) -> Exit {
+  var store = Store.open(paths, :writing), tally = Tally {}
+  was_interrupted = store.pending is not none
+  repairs.run(edit store, finding => tally.print(finding))
+  if was_interrupted { Console.print("finished an interrupted update") }
+  Console.print("{tally.mendable} rebuilt, {tally.lost} lost")
+  if tally.lost == 0 { return :done }
+
+  warn("to protect the rest of those groups, replace or remove the damaged files and repair again")
+  :lost
+}
+
 fn run(paths: [Path], command: Command) -> Exit {
   match command {
     :init(init) => Store.create(paths, init.block_size, init.batch_size)
@@ -158,6 +172,7 @@ fn run(paths: [Path], command: Command) -> Exit {
     :remove(name) => remove(paths, name)
     :get(name, out, options) => return get(paths, name, out?.path(), options.salvage)
     :list => list(paths)
+    :repair => return repair(paths)
     :check => return check(paths)
   }
 

@@ -224,3 +224,86 @@ test "check lists damage, and changes nothing" {
     expect run.stdout.starts_with("lost bytes 4-7 of z (b: corrupt, p: corrupt)\n")
   })
 }
+
+fn replace_with_empty(folder: Str) {
+  lose(folder)
+  main_host().run_function(() => io.make_folders("./{folder}"))
+}
+
+fn files_in(folder: Str) -> List<(Text, List<u8>)> {
+  names = main_host().run_function(() => io.list_names("./{folder}"))
+  names.map(name => ("{folder}/{name}", contents("{folder}/{name}")))
+}
+
+fn restore(folder: Str, files: [(Text, List<u8>)]) {
+  lose(folder)
+  for (path, bytes) in files { write_file(path, bytes) }
+}
+
+test "repair rebuilds a lost folder, and lists what it rebuilt" {
+  with_store(() => {
+    _ = store_text("z", alphabet)
+    lose("a")
+    expect parity("repair")
+      == refused("a: no such file or folder (to replace a lost folder, make an empty one)")
+    write_file("a/diary", "not the store's")
+    expect parity("repair") == refused("a isn't empty")
+
+    replace_with_empty("a")
+    expect parity("repair") == CommandResult {
+      stdout: """
+        rebuilt bytes 0-3 of z (a: missing)
+        rebuilt bytes 12-15 of z (a: missing)
+        rebuilt bytes 24-25 of z (a: missing)
+        rebuilt checksums (a: missing)
+        rebuilt label (a: missing)
+        rebuilt catalog (a: missing)
+        6 rebuilt, 0 lost
+
+        """,
+    }
+
+    expect parity("check") == sound
+    expect parity("repair") == CommandResult { stdout: "0 rebuilt, 0 lost\n" }
+    lose(each("b", "c", "p"))
+    expect parity("get z").stdout == alphabet
+  })
+}
+
+test "stale parity isn't used, and the lost folder's return still saves the file" {
+  with_store(() => {
+    _ = store_text("x", "1234")
+    old_parity = files_in("p")
+    _ = store_text("y", "5678")
+    restore("p", old_parity)
+    set_aside = files_in("a")
+    replace_with_empty("a")
+
+    run = parity("repair")
+    expect run.exit_code == 3
+    expect run.stdout.lines().filter(line => line.contains(" of "))
+      == ["lost bytes 0-3 of x (a: missing, p: stale)"]
+    expect parity("get x").exit_code == 3
+    expect parity("get y") == CommandResult { stdout: "5678" }
+
+    restore("a", set_aside)
+    expect parity("repair").stdout.starts_with("rebuilt parity of group 0 (p: corrupt)\n")
+    expect parity("get x") == CommandResult { stdout: "1234" }
+    expect parity("check") == sound
+  })
+}
+
+test "a group with losses takes no new blocks, and is mended once its lost files are gone" {
+  with_store(() => {
+    _ = store_text("x", "12345678")
+    flip_byte("a/blocks", 0)
+    flip_byte("b/blocks", 0)
+    expect parity("repair").exit_code == 3
+
+    write_file("in", "new")
+    expect parity("put y in").stderr == "parity: group 0 had a bad block (a: corrupt): run repair\n"
+    expect contents("a/blocks")[4..7] == "new".bytes
+    expect parity("remove x").exit_code == 0
+    expect parity("check") == sound
+  })
+}

@@ -1,4 +1,5 @@
 // The reasons, other than a failed system call, that a command isn't carried out.
+import io
 
 pub type Refusal =
   | overlapping_folders(Text, Text)
@@ -10,6 +11,7 @@ pub type Refusal =
   | different_histories(Text, Text)
   | no_catalog
   | needs_repair(folder: Text)
+  | unavailable(io.Error)
   | no_such_file(name: Text)
   | past_the_end(name: Text, size: Size)
   | partly_lost(offset: Size)
@@ -26,6 +28,7 @@ pub fn Refusal.message(self) -> Text {
     :different_histories(one, other) => "{one} and {other} were updated apart: set one aside"
     :no_catalog => "every copy of the catalog is lost"
     :needs_repair(folder) => "{folder} needs repair before the store can be updated"
+    :unavailable(reason) => "{reason.unquoted()} (to replace a lost folder, make an empty one)"
     :no_such_file(name) => "the store has no file named {name}"
     :past_the_end(name, size) => "the offset is past the end of {name}, which is at {size}"
     :partly_lost(offset) => "the block at offset {offset} is lost, so it has to be written whole"

@@ -31,7 +31,10 @@ pub fn Store.block_copy(self, group: Size, row: Row, position: Size) -> Reading 
   member = @members[position]
   size = @layout.block_size
   bytes = member.drive.read(:blocks, group * size, size) catch e { return :bad(Fault.of(e)) }
-  row.judge(position, bytes, member.generation)
+  reading = row.judge(position, bytes, member.generation)
+
+  // A new folder has zeros where a repair hasn't written yet.
+  if reading is :bad(:corrupt) and member.fault == :missing { :bad(:missing) } else { reading }
 }
 
 pub fn Store.read_block(self, group: Size, row: Row, position: Size) -> Reading {

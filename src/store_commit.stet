@@ -79,7 +79,54 @@ fn Store.apply(self, position: Size, update: Update, catalog_record: List<u8>?) 
   catalog_generation = update.catalog?.generation else @catalog.generation
   if catalog_record is some(record) { drive.save_catalog(catalog_generation, record) }
 
-  // The label comes after all that it vouches for.
-  drive.save_label(Label { layout: @layout, position, version: update.version, catalog_generation })
+  // The label comes after all that it vouches for, so a folder under repair gets none yet.
+  if @members[position].fault is none {
+    drive.save_label(Label {
+      layout: @layout,
+      position,
+      version: update.version,
+      catalog_generation,
+    })
+  }
+
   drive.remove_catalogs_except(catalog_generation)
+}
+
+// Takes in the folders that aren't up to date, which stay untrusted until `end_repair`.
+pub fn Store.begin_repair(edit self) {
+  for member in @members {
+    // A missing folder isn't made here, since its drive may just not be mounted.
+    if member.drive.unavailability() is some(reason) { fail Refusal.unavailable(reason) }
+    if member.generation is none and member.drive.has_other_files() {
+      fail Refusal.already_in_use(member.drive.name)
+    }
+  }
+
+  // An old label mustn't stay beside new checksums, or its catalog could be read against them.
+  for member in @members {
+    if member.fault is not none { member.drive.remove_label() }
+  }
+
+  @recover()
+}
+
+// Commits a repair's last changes with a new copy of the catalog, and labels the repaired folders.
+pub fn Store.end_repair(edit self, take changes: List<GroupChange>) {
+  @commit(changes, @catalog.files)
+  size = @group_count(@catalog.usage()) * @layout.block_size
+  for position, edit member in @members {
+    member.drive.grow_to(:blocks, size)
+    for part in Part.all { member.drive.sync(part) }
+    if member.fault is none { continue }
+
+    catalog_generation = @catalog.generation
+    member.drive.save_label(Label {
+      layout: @layout,
+      position,
+      version: @version,
+      catalog_generation,
+    })
+
+    member.fault = none
+  }
 }
