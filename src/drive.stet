@@ -8,6 +8,7 @@
 //
 // The blocks and the checksums are written in place. The others are replaced whole.
 import io
+import system
 import ./label { Label }
 
 const label_name = "label"
@@ -132,10 +133,7 @@ pub fn Drive.save_journal(self, record: [u8]) {
   }
 }
 
-pub fn Drive.remove_journal(self) {
-  folder = @opened().folder
-  if folder.exists(journal_name) { folder.remove(journal_name) }
-}
+pub fn Drive.remove_journal(self) { @opened().folder.remove(journal_name) }
 
 fn Drive.file(self, part: Part) -> read io.File {
   opened = @opened()
@@ -157,10 +155,37 @@ pub fn Drive.size(self, part: Part) -> Size {
   @file(part).size() catch io.Error { reason: :missing, .. } { 0 }
 }
 
+pub fn Drive.sizes(self) -> List<Size> { Part.all.map(part => @size(part)) }
+
 pub fn Drive.grow_to(self, part: Part, size: Size) {
   if @size(part) < size { @file(part).resize(size) }
 }
 
 pub fn Drive.overwrite(self, part: Part, at: Size, bytes: [u8]) { @file(part).write_at(at, bytes) }
 
-pub fn Drive.sync(self, part: Part) { @file(part).sync() }
+pub fn Drive.shrink_to(self, part: Part, size: Size) {
+  if @size(part) > size { @file(part).resize(size) }
+}
+
+// Allocates space now, so that writing there can't find the drive full.
+pub fn Drive.reserve(self, part: Part, from: Size, to: Size) {
+  file = @file(part)
+  if Disk.reserve(file.handle, from, to - from) is :failed(reason) and reason is not :unsupported {
+    fail file.error(reason)
+  }
+}
+
+pub fn Drive.require_room(self, size: Size) {
+  folder = @opened().folder
+  if Disk.free_space(folder.handle) is :ok(free) and free < size { fail folder.error("", :full) }
+}
+
+// `synced_size` is the size that the file had before the writes. After a failed sync, the space
+// that it gained can stay lost even when it's written again, unless it's cut off first.
+pub fn Drive.sync(self, part: Part, synced_size: Size) {
+  file = @file(part)
+  file.sync() catch e {
+    _ = Disk.truncate_and_reopen(file.handle, synced_size)
+    fail e
+  }
+}

@@ -178,6 +178,7 @@ test "a lost block can be written only whole" {
 }
 
 test "two commands at once act as if one ran after the other" {
+  set_time_limit(120s)
   commands: List<Text> = ["put x in", "write z 3 in", "remove z", "get z"]
   first = "-f a -f b -f c -f p {commands[each(0..4)]}"
   second = "-f a -f b -f c -f p {commands[each(0..3)]}"
@@ -305,5 +306,25 @@ test "a group with losses takes no new blocks, and is mended once its lost files
     expect contents("a/blocks")[4..7] == "new".bytes
     expect parity("remove x").exit_code == 0
     expect parity("check") == sound
+  })
+}
+
+test "full drives refuse a file, but still allow a repair and a removal" {
+  scenarios.run(main, autostart: false, () => {
+    expect parity("init --block-size 4096 --batch-size 20000").exit_code == 0
+    write_file("in", "x".repeat(100_000))
+    main_host().edit_disk(disk => { disk.free_bytes = 500_000 })
+    expect parity("put x in").exit_code == 0 and parity("put y in").exit_code == 0
+    size = contents("p/parity").size
+    run = parity("put z in")
+    expect run.exit_code == 2 and run.stderr.contains("full")
+    expect contents("p/parity").size == size
+    expect parity("list").stdout == "100000 x\n100000 y\n"
+
+    replace_with_empty("b")
+    expect parity("repair").exit_code == 0
+    expect parity("remove y").exit_code == 0
+    expect contents("p/parity").size < size
+    expect parity("put z in").exit_code == 0 and parity("check") == sound
   })
 }

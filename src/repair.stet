@@ -1,14 +1,15 @@
 // Mending a store. Rebuilt blocks go through the journal like any others, so a repair that's
 // interrupted can simply be run again.
 import ./batch { Batch }
-import ./report { Finding }
+import ./report { Finding, Outcome }
 import ./scrub { RowFaults }
 import ./store { Store }
 
 // Call this only once the rebuilding is on the drives.
-fn tell_done(findings: [Finding], tell: fn(Finding)) {
-  for finding in findings {
-    tell(Finding { ..finding, outcome: if finding.outcome is :lost { :lost } else { :rebuilt } })
+fn tell_done(take findings: List<Finding>, tell: fn(Finding)) {
+  for finding in take findings {
+    outcome: Outcome = if finding.outcome is :lost { :lost } else { :rebuilt }
+    tell(Finding { ..finding, outcome })
   }
 }
 

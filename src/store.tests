@@ -63,9 +63,9 @@ fn crash_in_commit(steps: Int) -> Bool {
 }
 
 test "an interrupted commit reads as old or new, and is then finished" {
-  steps = each(0..=70)
+  steps = each(0..=100)
   has_committed = crash_in_commit(steps)
-  expect has_committed or steps < 70
+  expect has_committed or steps < 100  // The range has to reach the end of the commit.
 
   before = readings()
   expect before == [:intact([3, 4]), :intact([3, 4])]

@@ -19,27 +19,70 @@ pub fn Store.open_to_update(paths: [Path]) -> Store {
 // Gets the folders ready for writing, and finishes an update that a crash interrupted.
 fn Store.recover(edit self) {
   for edit member in @members { member.drive.allow_writes() }
-  if @pending.take() is some(update) { @carry_out(update) }
+  if @pending.take() is some(update) { @carry_out(update, :redone) }
 }
 
 pub fn Store.next_generation(self) -> Size { @version.generation + 1 }
 
-// Changes these groups, and replaces the list of files if there's a new one, all or nothing.
-pub fn Store.commit(edit self, take changes: List<GroupChange>, take files: Map<Text, Entry>?) {
+// Changes these groups, and replaces the list of files if there's a new one, all or nothing. It
+// fails unless each drive has `headroom` to spare. After any failure, open the store again.
+pub fn Store.commit(
+  edit self,
+  take changes: List<GroupChange>,
+  take files: Map<Text, Entry>?,
+  headroom: Size = 0,
+) {
   version = Version { generation: @next_generation(), id: random_id() }
+  has_files = files is not none
   var catalog: Catalog? = none
   if take files is some(listed) {
     catalog = Catalog { generation: version.generation, files: listed }
   }
 
-  @carry_out(Update { parent: @version, version, changes, catalog })
+  @carry_out(Update { parent: @version, version, changes, catalog }, :new(headroom))
+  if has_files { @trim() }
+}
+
+// Gives back the space after the last group in use, with any batches of an unfinished file.
+fn Store.trim(self) {
+  count = @group_count(@catalog.usage())
+  for member in @members {
+    for part in Part.all { member.drive.shrink_to(part, count * @stride(part)) }
+  }
+}
+
+// The bytes that each group takes in one of a folder's files.
+fn Store.stride(self, part: Part) -> Size {
+  match part {
+    :blocks => @layout.block_size
+    :checksums => rows.size(@layout)
+  }
+}
+
+// For the label, and for the file system's own records.
+const spare_room = 65_536
+
+// A drive that filled up after the journaling would hold up every later update, even a removal. So
+// this finds out beforehand.
+fn Store.make_room(self, changes: [GroupChange], free_size: Size) {
+  for member in @members {
+    if changes.first() is some(first) and changes.last() is some(last) {
+      for part in Part.all {
+        member.drive.reserve(part, first.group * @stride(part), (last.group + 1) * @stride(part))
+      }
+    }
+
+    member.drive.require_room(free_size + spare_room)
+  }
 }
 
 fn Store.save_journal(self, position: Size, record: [u8]) {
   @members[position].drive.save_journal(record)
 }
 
-fn Store.carry_out(edit self, take update: Update) {
+type Attempt = new(headroom: Size) | redone
+
+fn Store.carry_out(edit self, take update: Update, attempt: Attempt) {
   // Even an update that's being redone is journaled in two different folders first.
   claim before Drive.overwrite(_, _, _, _) {
     any Store.save_journal(_, one, _) returned _ {
@@ -48,19 +91,50 @@ fn Store.carry_out(edit self, take update: Update) {
   }
 
   record = update.encode(@layout.store_id)
-  (first, second) = journal.holders(update.version.generation, @layout.folder_count)
-  @save_journal(first, record)
-  @save_journal(second, record)
-
   catalog_record = update.catalog?.encode(@layout.store_id)
-  for position in 0..@members.size { @apply(position, update, catalog_record) }
+  synced_sizes = @members.map(member => member.drive.sizes())
+  (first, second) = journal.holders(update.version.generation, @layout.folder_count)
+  {
+    if attempt is :new(headroom) {
+      @make_room(update.changes, record.size + (catalog_record?.size else 0) + headroom)
+    }
+
+    @save_journal(first, record)
+    @save_journal(second, record)
+  } catch e {
+    // Nothing has been overwritten yet, so a new update is taken back. If that fails too, it's left
+    // as a crash would leave it.
+    if attempt is :new(_) {
+      {
+        @remove_journals()
+        @trim()
+      } catch _ {}
+    }
+
+    fail e
+  }
+
+  for position in 0..@members.size {
+    @apply(position, update, catalog_record, synced_sizes[position])
+  }
+
   @version = update.version
   if take update.catalog is some(catalog) { @catalog = catalog }
+  @remove_journals()
+}
+
+fn Store.remove_journals(self) {
   for member in @members { member.drive.remove_journal() }
 }
 
 // Writes one folder's share of an update. It's safe to do this again after a crash.
-fn Store.apply(self, position: Size, update: Update, catalog_record: List<u8>?) {
+fn Store.apply(
+  self,
+  position: Size,
+  update: Update,
+  catalog_record: List<u8>?,
+  synced_sizes: [Size],
+) {
   drive = @members[position].drive
   for change in update.changes {
     if change.block_at(position) is some(block) {
@@ -73,7 +147,7 @@ fn Store.apply(self, position: Size, update: Update, catalog_record: List<u8>?) 
 
   if update.changes.last() is some(last) {
     drive.grow_to(:blocks, (last.group + 1) * @layout.block_size)
-    for part in Part.all { drive.sync(part) }
+    for part in Part.all { drive.sync(part, synced_sizes[Int(part)]) }
   }
 
   catalog_generation = update.catalog?.generation else @catalog.generation
@@ -115,8 +189,9 @@ pub fn Store.end_repair(edit self, take changes: List<GroupChange>) {
   @commit(changes, @catalog.files)
   size = @group_count(@catalog.usage()) * @layout.block_size
   for position, edit member in @members {
+    synced_sizes = member.drive.sizes()
     member.drive.grow_to(:blocks, size)
-    for part in Part.all { member.drive.sync(part) }
+    for part in Part.all { member.drive.sync(part, synced_sizes[Int(part)]) }
     if member.fault is none { continue }
 
     catalog_generation = @catalog.generation

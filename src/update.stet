@@ -1,7 +1,7 @@
 // Storing, changing and removing files. New blocks always go into unused slots, so the old version
 // of a file stays whole until the catalog names the new one.
 import io
-import ./batch { Batch }
+import ./batch { Batch, headroom }
 import ./catalog { Entry, Extent, Usage }
 import ./fetch { Fetched }
 import ./group { Row }
@@ -106,7 +106,7 @@ fn place(edit store: Store, patch: Patch, edit batch: Batch, edit summary: Summa
 
   var placed = Entry {}, index = first, next_slot: Size = 0
   while index < end {
-    if batch.is_full(layout) { store.commit(batch.drain(), none) }
+    if batch.is_full(layout) { store.commit(batch.drain(), none, headroom(layout)) }
     group = usage.next_free(next_slot) / width
     next_slot = (group + 1) * width
     roles = roles_in(usage, group, width, end - index)
@@ -139,7 +139,7 @@ fn commit_patched(edit store: Store, name: Str, base: Entry, at: Size, source: i
 
   var files = copy store.catalog.files
   files[name] = entry
-  store.commit(batch.drain(), files)
+  store.commit(batch.drain(), files, headroom(store.layout))
   summary
 }
 
