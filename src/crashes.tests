@@ -1,0 +1,159 @@
+// Stops each kind of update at each of its changes to the disk, and then takes away each folder.
+import io
+import system { FakeDisk }
+import ./fixture {
+  Command, Files, check, expect_protected, model, paths_of, read_all, repair, run, swapped,
+}
+import ./store { Store }
+
+with Fs, Disk, FileInfo, FileControl = FakeDisk.new()
+
+const folders: List<Text> = ["a", "b", "c", "p"]
+
+// The first group is left with two blocks in use and one that's not, so its parity gets adjusted.
+// A batch is two groups.
+fn set_up() -> Files {
+  Store.create(paths_of(folders), 2, 100)
+  var files = Map<Text, List<u8>>()
+  history: List<Command> = [
+    :put("kept", [1, 2, 3]),
+    :put("gone", [4]),
+    :put("x", [5, 6, 7, 8, 9]),
+    :remove("gone"),
+  ]
+  for command in history {
+    run(folders, command)
+    files = model(files, command) else panic("the command is valid")
+  }
+
+  files
+}
+
+const commands: List<Command> = [
+  :put("x", [10, 11, 12, 13, 14, 15, 16, 17, 18, 19, 20]),
+  :write("x", 1, [21]),
+  :remove("x"),
+]
+
+// With any one folder gone, the files can be read, and a repair protects them again.
+fn expect_recovery(lost: Int, allowed: [Files]) {
+  survivors = swapped(folders, lost, "new")
+  seen = read_all(survivors)
+  expect allowed.has(seen)
+
+  io.make_folders("new")
+  _ = repair(survivors)
+  expect check(survivors).is_empty()
+  expect_protected(survivors, [seen])
+}
+
+type Job = update(Command) | repair
+
+fn Job.succeeds(self) -> Bool {
+  {
+    match self {
+      :update(command) => run(folders, command)
+      :repair => _ = repair(folders)
+    }
+
+    true
+  } catch _ {
+    false
+  }
+}
+
+// `disk` is as the accident left it. `was_reached` is false if the job ended first.
+data Aftermath { disk: FakeDisk, was_reached: Bool, has_succeeded: Bool }
+
+type Accident = kill | power_cut | torn_power_cut | disk_error
+
+// Runs a job on a copy of the disk, with an accident after that many changes.
+fn Accident.strike(self, job: Job, steps: Int) -> Aftermath {
+  var disk = Disk.at_snapshot()
+  match self {
+    :kill => disk.snapshot_at = steps
+    :power_cut | :torn_power_cut => disk.power_loss_after = steps
+    :disk_error => disk.failing_changes = [steps]
+  }
+
+  disk.garbles_torn_writes = true
+  var has_succeeded = false
+  with Fs, Disk, FileInfo, FileControl = edit disk { has_succeeded = job.succeeds() }
+  was_reached = match self {
+    :kill => disk.has_snapshot()
+    :power_cut | :torn_power_cut => not has_succeeded
+    :disk_error => disk.failing_changes.is_empty()
+  }
+
+  match self {
+    :kill => return Aftermath {
+      disk: disk.at_snapshot(),
+      was_reached,
+      has_succeeded: not was_reached,
+    }
+    :power_cut => disk.restart(0)
+    :torn_power_cut => disk.restart(steps + 1)
+    :disk_error => {
+      // What a failed sync lost still reads back, so the next run mustn't build on it.
+      disk.failing_changes = []
+      with Fs, Disk, FileInfo, FileControl = edit disk { _ = repair(folders) }
+      disk.restart(0)
+    }
+  }
+
+  Aftermath { disk, was_reached, has_succeeded }
+}
+
+test "an accident at any point of an update, and the loss of any folder" {
+  set_time_limit(300s)
+  command = commands[each(0..3)]
+  accident = each(Accident.all)
+  lost = each(0..4)
+  before = set_up()
+  after = model(before, command) else panic("the command is valid")
+
+  var steps = 0
+  loop {
+    Aftermath { disk, was_reached, has_succeeded } = accident.strike(:update(command), steps)
+    with Fs, Disk, FileInfo, FileControl = take disk {
+      expect_recovery(lost, if has_succeeded { [after] } else { [before, after] })
+    }
+
+    if not was_reached { break }
+    steps += 1
+  }
+
+  expect steps > 30
+}
+
+test "an accident at any point of the repair that follows a kill and a loss" {
+  set_time_limit(300s)
+  accident = each(Accident.all)
+  lost = folders[each(0..4)]
+  _ = set_up()
+
+  // By this step the update is journaled, and has reached just some of the folders.
+  killed = Accident.kill.strike(:update(commands[1]), 40)
+  with Fs, Disk, FileInfo, FileControl = take killed.disk {
+    expect Store.open(paths_of(folders), :reading).pending is not none
+    io.remove_tree("./{lost}")
+    io.make_folders("./{lost}")
+    files = read_all(folders)
+
+    var steps = 0
+    loop {
+      Aftermath { disk, was_reached, has_succeeded } = accident.strike(:repair, steps)
+      with Fs, Disk, FileInfo, FileControl = take disk {
+        expect read_all(folders) == files
+        if not has_succeeded { _ = repair(folders) }
+        expect check(folders).is_empty()
+        expect_protected(folders, [files])
+      }
+
+      if not was_reached { break }
+      steps += 1
+    }
+
+    expect steps > 30
+  }
+}

@@ -1,0 +1,96 @@
+// Helpers for tests that use a store on a fake disk, and compare it with a plain Map.
+import io
+import ./fetch
+import ./repair as repairs
+import ./report { Finding }
+import ./scrub
+import ./store { Store }
+import ./update
+
+pub type Files = Map<Text, List<u8>>
+
+pub type Command =
+  | put(name: Text, List<u8>)
+  | write(name: Text, at: Size, List<u8>)
+  | remove(name: Text)
+
+pub fn paths_of(folders: [Text]) -> List<Path> {
+  var paths = List<Path>()
+  for folder in folders { paths.push("./{folder}") }
+  paths
+}
+
+// The same folders, with another in place of one.
+pub fn swapped(folders: [Text], position: Int, other: Str) -> List<Text> {
+  var changed = copy folders
+  changed[position] = other
+  changed
+}
+
+fn source(bytes: [u8]) -> io.File {
+  io.save("in", bytes, durable: false)
+  io.open("in")
+}
+
+pub fn run(folders: [Text], command: Command) {
+  var store = Store.open_to_update(paths_of(folders))
+  match command {
+    :put(name, bytes) => _ = update.put(edit store, name, source(bytes))
+    :write(name, at, bytes) => _ = update.write(edit store, name, at, source(bytes))
+    :remove(name) => update.remove(edit store, name)
+  }
+}
+
+// What a command should do, or none if it should be refused.
+pub fn model(take files: Files, command: Command) -> Files? {
+  match command {
+    :put(name, bytes) => files[name] = bytes
+    :remove(name) => _ = try files.swap_remove(name)
+    :write(name, at, bytes) => {
+      edit file = try files.get(name)
+      if at > file.size { return none }
+      for offset, byte in bytes {
+        if at + offset < file.size { file[at + offset] = byte } else { file.push(byte) }
+      }
+    }
+  }
+
+  files
+}
+
+// Every file, which has to be whole.
+pub fn read_all(folders: [Text]) -> Files {
+  store = Store.open(paths_of(folders), :reading)
+  var files = Map<Text, List<u8>>()
+  for name, _ in store.catalog.files {
+    var bytes = List<u8>()
+    expect fetch.file(store, name, _ => {}, (piece, _) => bytes.extend(piece)) == 0
+    files[name] = bytes
+  }
+
+  files
+}
+
+// The files are one of the `allowed` sets, with all of the folders and without any one of them.
+pub fn expect_protected(folders: [Text], allowed: [Files]) {
+  expect allowed.has(read_all(folders))
+  for position in 0..folders.size {
+    expect allowed.has(read_all(swapped(folders, position, "nowhere")))
+  }
+}
+
+pub fn check(folders: [Text]) -> List<Finding> {
+  store = Store.open(paths_of(folders), :reading)
+  var findings = List<Finding>()
+  scrub.check(store, finding => findings.push(finding))
+  findings
+}
+
+// Also expects the repair to do just what a check said that it would.
+pub fn repair(folders: [Text]) -> List<Text> {
+  foreseen = check(folders).map(finding => finding.line().replace("rebuildable", "rebuilt"))
+  var store = Store.open(paths_of(folders), :writing), lines = List<Text>()
+  repairs.run(edit store, finding => lines.push(finding.line()))
+  expect lines == foreseen
+  lines
+}
