@@ -73,6 +73,12 @@ pub fn Drive.unavailability(self) -> io.Error? {
   if @state is :unavailable(reason) { reason } else { none }
 }
 
+// Fails if the folder is there and can't be used, which may be for want of a permission and not
+// because anything is lost.
+pub fn Drive.fail_if_unreadable(self) {
+  if @state is :unavailable(reason) and reason.reason is not :missing { fail reason }
+}
+
 // The top folder of an ext4 drive always has lost+found, and a killed save leaves a hidden file.
 fn Drive.visible_names(self) -> List<Text> {
   @opened().folder.list_names().filter(name => name != "lost+found" and not name.starts_with("."))

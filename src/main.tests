@@ -77,6 +77,17 @@ test "a store opens without some of its labels" {
   })
 }
 
+test "a folder that can't be read isn't taken for a lost one" {
+  with_store(() => {
+    main_host().edit_disk(disk => { disk.denied = ["b"] })
+    expect parity("list")
+      == CommandResult { stderr: "parity: b needs repair (label: unreadable)\n" }
+    expect parity("remove x") == refused("b: access is denied")
+    main_host().edit_disk(disk => { disk.denied = ["a", "b", "c", "p"] })
+    expect parity("list") == refused("a: access is denied")
+  })
+}
+
 test "files are stored, replaced, listed and read back" {
   with_store(() => {
     expect store_text("z", alphabet) == "committed z (parity: 0 adjusted, 3 recalculated)\n"

@@ -85,7 +85,11 @@ fn inspect(path: Path, holds_parity: Bool, access: Access) -> Found {
 // Returns the newest label, after checking that the folders make up one store, in the right order.
 fn newest_label(found: [Found]) -> Label {
   newest = found.max_by(each => each.label?.version.generation else -1) else fail Refusal.no_store
-  head = newest.label else fail Refusal.no_store
+  head = newest.label else {
+    for each in found { each.drive.fail_if_unreadable() }
+    fail Refusal.no_store
+  }
+
   if head.layout.folder_count != found.size {
     fail Refusal.wrong_folder_count(head.layout.folder_count)
   }

@@ -7,6 +7,7 @@ pub fn Store.open_to_update(paths: [Path]) -> Store {
   var store = Store.open(paths, :writing)
   usage = store.catalog.usage()
   for position, member in store.members {
+    member.drive.fail_if_unreadable()
     if member.fault is not none or member.has_bad_journal or store.is_cut_short(usage, position) {
       fail Refusal.needs_repair(member.drive.name)
     }
