@@ -18,7 +18,15 @@ const journal_name = "journal"
 pub type Access = reading | writing
 pub type Part = blocks | checksums
 
-type Opened { folder: io.Folder, lock: io.Lock, blocks: io.File?, checksums: io.File? }
+// `first_sizes` has the size of each part when the folder was opened.
+type Opened {
+  folder: io.Folder,
+  lock: io.Lock,
+  blocks: io.File?,
+  checksums: io.File?,
+  first_sizes: [Size; 2],
+}
+
 type State = opened(Opened) | unavailable(io.Error)
 
 // Every call on a drive that's unavailable fails with the reason for that.
@@ -44,7 +52,8 @@ pub fn Drive.open(path: Path, holds_parity: Bool, access: Access) -> Drive {
   lock = folder.lock(shared: access is :reading)
   blocks = open_if_present(folder, file_name(:blocks, holds_parity))
   checksums = open_if_present(folder, file_name(:checksums, holds_parity))
-  state = State.opened(Opened { folder, lock, blocks, checksums })
+  first_sizes = [blocks?.size() else 0, checksums?.size() else 0]
+  state = State.opened(Opened { folder, lock, blocks, checksums, first_sizes })
   Drive { name: path.display(), holds_parity, state }
 }
 
@@ -155,6 +164,11 @@ fn Drive.file(self, part: Part) -> read io.File {
 pub fn Drive.read(self, part: Part, at: Size, size: Size) -> List<u8> {
   file = @file(part)
   file.read_exact(at, size) else fail file.error(:missing)
+}
+
+// Whether the file ended before `end` when it was opened, however it has grown since.
+pub fn Drive.lacked(self, part: Part, end: Size) -> Bool {
+  @state is :opened(opened) and opened.first_sizes[Int(part)] < end
 }
 
 pub fn Drive.size(self, part: Part) -> Size {

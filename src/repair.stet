@@ -18,11 +18,7 @@ pub fn run(edit store: Store, tell: fn(Finding)) {
   usage = store.catalog.usage()
   records = scrub.bad_records(store, usage)
   journaled = scrub.journaled_blocks(store, usage)
-  var row_faults = RowFaults(store)
-  if store.pending is some(update) {
-    for change in update.changes { _ = row_faults.compare(store, change.group, change.row) }
-  }
-
+  var row_faults = RowFaults(store, usage)
   store.begin_repair()
   tell_done(journaled, tell)
 

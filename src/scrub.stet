@@ -156,8 +156,15 @@ pub fn bad_records(store: Store, usage: Usage) -> List<Finding> {
 // The first fault that was seen in each folder's checksums.
 pub type RowFaults { faults: List<Fault?> }
 
-pub fn RowFaults.new(store: Store) -> RowFaults {
-  RowFaults { faults: List.filled(store.members.size, none) }
+// Starts with the pending update's rows, since finishing it would hide that a folder lacked them.
+pub fn RowFaults.new(store: Store, usage: Usage) -> RowFaults {
+  var seen = RowFaults { faults: List.filled(store.members.size, none) }
+  update = store.pending else return seen
+  for change in update.changes {
+    if store.is_in_use(usage, change.group) { _ = seen.compare(store, change.group, change.row) }
+  }
+
+  seen
 }
 
 // Compares each folder's copy of a row with the newest, and returns whether they all match.
@@ -191,7 +198,7 @@ pub fn RowFaults.findings(self, store: Store) -> List<Finding> {
 // Reads the whole store, and tells what a repair would rebuild and what's lost.
 pub fn check(store: Store, tell: fn(Finding)) {
   usage = store.catalog.usage()
-  var row_faults = RowFaults(store)
+  var row_faults = RowFaults(store, usage)
   for each in journaled_blocks(store, usage) { tell(each) }
   for group in 0..store.group_count(usage) {
     if not store.is_in_use(usage, group) { continue }

@@ -23,6 +23,8 @@ pub type Store {
   pub readonly version: Version,
   pub readonly catalog: Catalog,
   pub readonly pending: Update?,
+  // During a repair, the group and position of each block that came from the journal.
+  redone: Set<(Size, Size)>? = none,
 }
 
 fn random_id() -> u64 { Random.bytes(8).le64(0) else panic("asked for eight bytes") }

@@ -5,11 +5,10 @@ pub type RowCopy = intact(Row) | bad(Fault)
 
 pub fn Store.row_copy(self, position: Size, group: Size) -> RowCopy {
   size = rows.size(@layout)
-  record = @members[position].drive.read(:checksums, group * size, size) catch e {
-    return :bad(Fault.of(e))
-  }
-
-  :intact(rows.decode(@layout, group, record) else return :bad(:corrupt))
+  drive = @members[position].drive
+  record = drive.read(:checksums, group * size, size) catch e { return :bad(Fault.of(e)) }
+  if rows.decode(@layout, group, record) is some(row) { return :intact(row) }
+  :bad(if drive.lacked(:checksums, (group + 1) * size) { :missing } else { :corrupt })
 }
 
 // Returns the newest copy of a group's row. Only a group that holds part of a file has one.
@@ -30,11 +29,14 @@ pub fn Store.row(self, group: Size) -> Row? {
 pub fn Store.block_copy(self, group: Size, row: Row, position: Size) -> Reading {
   member = @members[position]
   size = @layout.block_size
-  bytes = member.drive.read(:blocks, group * size, size) catch e { return :bad(Fault.of(e)) }
-  reading = row.judge(position, bytes, member.generation)
 
-  // A new folder has zeros where a repair hasn't written yet.
-  if reading is :bad(:corrupt) and member.fault == :missing { :bad(:missing) } else { reading }
+  // A repair's writes leave zeros in a short file, which could pass for a block that's all zeros.
+  if @redone is some(redone) and not redone.has((group, position)) {
+    if member.drive.lacked(:blocks, (group + 1) * size) { return :bad(:missing) }
+  }
+
+  bytes = member.drive.read(:blocks, group * size, size) catch e { return :bad(Fault.of(e)) }
+  row.judge(position, bytes, member.generation)
 }
 
 pub fn Store.read_block(self, group: Size, row: Row, position: Size) -> Reading {

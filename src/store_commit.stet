@@ -182,7 +182,15 @@ pub fn Store.begin_repair(edit self) {
     if member.fault is not none { member.drive.remove_label() }
   }
 
+  var redone = Set<(Size, Size)>()
+  if @pending is some(update) {
+    for change in update.changes {
+      for block in change.blocks { _ = redone.add((change.group, block.position)) }
+    }
+  }
+
   @recover()
+  @redone = redone
 }
 
 // Commits a repair's last changes with a new copy of the catalog, and labels the repaired folders.

@@ -1,0 +1,202 @@
+// Generated histories and generated damage, compared with plain models.
+import io
+import system { FakeDisk }
+import ./fetch
+import ./fixture { Command, Files, check, expect_protected, model, paths_of, read_all, repair, run }
+import ./refusal { Refusal }
+import ./store { Store }
+
+with Fs, Disk, FileInfo, FileControl = FakeDisk.new()
+
+type FolderCount = Int where 2 <= it <= 5
+type SmallBlock = Int where 1 <= it <= 4
+type Name = x | y | z
+type Length = Int where 0 <= it <= 24
+
+// `crash` is the number of changes to the disk after which the power fails.
+type Step =
+  | put(Name, Length, crash: u8?)
+  | write(Name, at: Length, Length, crash: u8?)
+  | remove(Name, crash: u8?)
+  | lose_folder(which: u8, crash: u8?)
+  | flip_byte(which_file: u8, at: u8)
+  | save_copy(which: u8)
+  | restore_copy
+
+type Steps = List<Step> where it.size <= 12
+
+fn folder_names(count: Size) -> List<Text> { List.filled_by(count, position => "f{position}") }
+
+// Different seeds give different bytes. Seed 0 gives no zeros, and seed 3 nothing else.
+fn sample(seed: Size, length: Size) -> List<u8> {
+  List.filled_by(length, at => if seed == 3 { 0 } else { u8((seed * 31 + at * 7) % 255 + 1) })
+}
+
+fn files_in(folder: Str) -> List<(Text, List<u8>)> {
+  io.list_names("./{folder}").map(name => (name, io.read("./{folder}/{name}")))
+}
+
+fn refill(folder: Str, files: [(Text, List<u8>)]) {
+  io.remove_tree("./{folder}")
+  io.make_folders("./{folder}")
+  for (name, bytes) in files { io.save("./{folder}/{name}", bytes) }
+}
+
+fn arm(crash: u8?) {
+  Disk.power_loss_after = if crash is some(steps) { Int(steps) } else { -1 }
+}
+
+// `possible` has the states that the store may be in, which is two after a crash.
+fn try_command(
+  folders: [Text],
+  edit possible: List<Files>,
+  command: Command,
+  crash: u8?,
+  seed: Size,
+) {
+  // The command first finishes any interrupted one, so it starts from what all the folders show.
+  before = read_all(folders)
+  after = model(before, command)
+  arm(crash)
+  {
+    run(folders, command)
+    possible = [after else panic("the command should have been refused")]
+  } catch e {
+    match e {
+      Refusal(_) => {
+        expect after is none
+        possible = [before]
+      }
+      io.Error(_) => {
+        expect crash is not none
+        if after is some(files) { possible.push(files) }
+      }
+    }
+  }
+
+  Disk.restart(seed)
+}
+
+test "any history keeps every file through the loss of any folder" (
+  count: FolderCount,
+  block_size: SmallBlock,
+  steps: Steps,
+) {
+  folders = folder_names(count)
+  Store.create(paths_of(folders), block_size, 120)
+  var possible: List<Files> = [Map()], saved: (Text, List<(Text, List<u8>)>)? = none
+  for seed, step in steps {
+    var is_damaged = false
+    match step {
+      :put(name, length, crash) =>
+        try_command(folders, edit possible, :put(name.name, sample(seed, length)), crash, seed)
+      :write(name, at, length, crash) => try_command(
+        folders,
+        edit possible,
+        :write(name.name, at, sample(seed, length)),
+        crash,
+        seed,
+      )
+      :remove(name, crash) => try_command(folders, edit possible, :remove(name.name), crash, seed)
+      :lose_folder(which, crash) => {
+        refill(folders[Int(which) % count], [])
+        arm(crash)
+        _ = repair(folders) catch io.Error(_) { [] }
+        Disk.restart(seed)
+        is_damaged = true
+      }
+      :flip_byte(which_file, at) => {
+        folder = folders[seed % count]
+        var files = files_in(folder)
+        edit bytes = files[Int(which_file) % files.size].1
+        if bytes.is_empty() { continue }
+        bytes[Int(at) % bytes.size] ^= 0x40
+        refill(folder, files)
+        is_damaged = true
+      }
+      :save_copy(which) =>
+        saved = (folders[Int(which) % count], files_in(folders[Int(which) % count]))
+      :restore_copy => {
+        (folder, files) = saved else continue
+        refill(folder, files)
+        is_damaged = true
+      }
+    }
+
+    if is_damaged {
+      files = read_all(folders)
+      expect possible.has(files)
+      _ = repair(folders)
+      possible = [files]
+    }
+
+    expect check(folders).is_empty()
+    expect_protected(folders, possible)
+  }
+}
+
+// Each group has three data blocks of two bytes, and their parity.
+test "exactly the bad blocks are rebuilt or lost" (is_bad: [[Bool; 4]; 3]) {
+  folders = folder_names(4)
+  Store.create(paths_of(folders), 2, 60)
+  original = sample(0, 18)
+  run(folders, :put("x", original))
+
+  var expected_lines = List<Text>(), expected_bytes = copy original
+  for group, marks in is_bad {
+    causes = [0, 1, 2, 3].filter(at => marks[at]).map(at => "./f{at}: corrupt")
+    for position, is_marked in marks {
+      if not is_marked { continue }
+      file: Path = if position == 3 { "f3/parity" } else { "./f{position}/blocks" }
+      var bytes = io.read(file)
+      bytes[group * 2] ^= 1  // Two of these cancel in the parity, so only checksums show them.
+      io.save(file, bytes)
+
+      first = group * 6 + position * 2
+      what = if position == 3 {
+        "parity of group {group}"
+      } else {
+        "bytes {first}-{first + 1} of x"
+      }
+
+      if causes.size == 1 {
+        expected_lines.push("rebuilt {what} ({causes[0]})")
+      } else if position < 3 {
+        expected_lines.push("lost {what} ({causes.join(", ")})")
+        expected_bytes[first..first + 2].fill(0)
+      }
+    }
+  }
+
+  expect repair(folders) == expected_lines
+  expect repair(folders) == expected_lines.filter(line => line.starts_with("lost"))
+
+  store = Store.open(paths_of(folders), :reading)
+  var salvaged = List<u8>()
+  lost = fetch.file(store, "x", _ => {}, (piece, _) => salvaged.extend(piece))
+  expect salvaged == expected_bytes and lost == expected_bytes.count(byte => byte == 0)
+}
+
+test "a repair doesn't list the checksums of a batch that no file uses" {
+  folders = folder_names(2)
+  Store.create(paths_of(folders), 1, 120)
+  var possible: List<Files> = [Map()]
+  try_command(folders, edit possible, :put("y", sample(0, 5)), 20, 0)
+  expect Store.open(paths_of(folders), :reading).pending is not none
+
+  refill("f0", [])
+  expect repair(folders) == ["rebuilt label (./f0: missing)"]
+}
+
+test "a missing block is listed as such after the journal has lengthened its file" {
+  folders = folder_names(2)
+  Store.create(paths_of(folders), 1, 120)
+  empty = files_in("f0")
+  run(folders, :put("x", [each(0, 1)]))
+  var possible = List<Files>()
+  try_command(folders, edit possible, :put("z", [2]), 21, 2)
+  expect Store.open(paths_of(folders), :reading).pending is not none
+
+  refill("f0", empty)
+  expect repair(folders).has("rebuilt bytes 0-0 of x (./f0: missing)")
+}
