@@ -2,6 +2,7 @@
 part store_blocks, store_commit
 
 import io
+import tasks
 import ./catalog { Catalog, Entry, Usage }
 import ./drive { Access, Drive, Part }
 import ./group { Fault, Reading, Row }

@@ -115,8 +115,14 @@ fn Store.carry_out(edit self, take update: Update, attempt: Attempt) {
     fail e
   }
 
-  for position in 0..@members.size {
-    @apply(position, update, catalog_record, synced_sizes[position])
+  // The drives work at the same time. A failure is returned so that it doesn't cancel the others.
+  failures = tasks.map_index(@members.size, position => {
+    @apply(position, update, catalog_record, synced_sizes[position]) catch e { return some(e) }
+    none
+  })
+
+  for failure in take failures {
+    if take failure is some(error) { fail error }
   }
 
   @version = update.version
