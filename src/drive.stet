@@ -140,6 +140,11 @@ pub fn Drive.read_journal(self) -> List<u8>? { @read_if_present(journal_name) }
 
 // A copy that's already here is kept, since a full drive may have no room to replace it.
 pub fn Drive.save_journal(self, record: [u8]) {
+  claim if succeeds {
+    io.Folder.save(path: journal_name, data: record, durable: true) returned _
+      or (Drive.read_journal returned some(record) and io.Folder.sync returned _)
+  }
+
   folder = @opened().folder
   if @read_journal() is some(saved) and saved == record {
     folder.sync()

@@ -43,6 +43,8 @@ pub fn block(store: Store, slot: Size) -> Fetched {
 // Passes each piece of a file to `add`, with zeros for what's lost, and tells of every piece that
 // was rebuilt or lost. Returns the number of bytes that are lost.
 pub fn file<E>(store: Store, name: Str, tell: fn(Finding), add: fn([u8], Bool) fails E) -> Size {
+  claim never uses files except [files.read, add, tell]
+
   entry = store.catalog.files.get(name) else fail Refusal.no_such_file(name)
   block_size = store.layout.block_size
   var index: Size = 0, lost: Size = 0

@@ -11,6 +11,9 @@ import ./scrub
 import ./store { Store }
 import ./update { Summary }
 
+// Nothing is written in place except by the function that journals it first.
+claim never uses io.File.write_at except [Store.carry_out]
+
 // Stores files across several folders, with parity from which any one folder can be rebuilt.
 data Options {
   // each of the store's folders, always in the same order, with the parity's last

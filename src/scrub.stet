@@ -197,6 +197,8 @@ pub fn RowFaults.findings(self, store: Store) -> List<Finding> {
 
 // Reads the whole store, and tells what a repair would rebuild and what's lost.
 pub fn check(store: Store, tell: fn(Finding)) {
+  claim never uses files except [files.read, tell]
+
   usage = store.catalog.usage()
   var row_faults = RowFaults(store, usage)
   for each in journaled_blocks(store, usage) { tell(each) }

@@ -78,6 +78,8 @@ fn Store.make_room(self, changes: [GroupChange], free_size: Size) {
 }
 
 fn Store.save_journal(self, position: Size, record: [u8]) {
+  claim if succeeds { Drive.save_journal(_, record) returned _ }
+
   @members[position].drive.save_journal(record)
 }
 
