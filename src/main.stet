@@ -65,6 +65,17 @@ table Exit | code: u8 {
 
 fn warn(message: Str) { io.print_error("parity: {message}") }
 
+fn init(paths: [Path], options: Init) {
+  Store.create(paths, options.block_size, options.batch_size)
+  devices = paths.map(path => io.stat(path)?.device)
+  for position, device in devices {
+    if devices[..position].find(device) is some(earlier) {
+      pair = "{paths[earlier].display()} and {paths[position].display()}"
+      warn("{pair} are on the same drive, so one failure could take both")
+    }
+  }
+}
+
 fn open_to_read(paths: [Path]) -> Store {
   store = Store.open(paths, :reading)
   for member in store.members {
@@ -169,7 +180,7 @@ fn repair(paths: [Path]) -> Exit {
 
 fn run(paths: [Path], command: Command) -> Exit {
   match command {
-    :init(init) => Store.create(paths, init.block_size, init.batch_size)
+    :init(options) => init(paths, options)
     :put(name, file) => put(paths, name, file.path())
     :write(name, offset, file) => write(paths, name, offset, file.path())
     :remove(name) => remove(paths, name)

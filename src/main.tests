@@ -11,6 +11,11 @@ fn parity(command: Str) -> CommandResult { run_command("-f a -f b -f c -f p {com
 
 fn with_store(scene: fn()) {
   scenarios.run(main, autostart: false, () => {
+    for folder in ["a", "b", "c", "p"] {
+      main_host().run_function(() => io.make_folders("./{folder}"))
+      main_host().edit_disk(disk => disk.mount(folder))
+    }
+
     expect parity("init --block-size 4") == CommandResult {}
     scene()
   })
@@ -44,6 +49,14 @@ test "a new store is empty, and can't be made again" {
   with_store(() => {
     expect parity("list") == CommandResult {}
     expect parity("init") == refused("a isn't empty")
+  })
+}
+
+test "init warns of folders that share a drive" {
+  with_store(() => {
+    expect run_command("-f x -f y init") == CommandResult {
+      stderr: "parity: x and y are on the same drive, so one failure could take both\n",
+    }
   })
 }
 
