@@ -157,3 +157,45 @@ test "an accident at any point of the repair that follows a kill and a loss" {
     expect steps > 30
   }
 }
+
+// Returns the disk as a kill leaves it once the command is journaled in this many folders.
+fn killed_with_journals(command: Command, count: Int) -> FakeDisk {
+  for steps in 0..1000 {
+    var killed = Accident.kill.strike(:update(command), steps)
+    if folders.count(folder => killed.disk.files.has("{folder}/journal")) == count {
+      return take killed.disk
+    }
+  }
+
+  panic("the command wasn't journaled")
+}
+
+test "an update is finished from one journal if the other is damaged" {
+  after = model(set_up(), commands[1]) else panic("the command is valid")
+  with Fs, Disk, FileInfo, FileControl = killed_with_journals(commands[1], 2) {
+    holder = folders.filter(folder => Fs.files.has("{folder}/journal"))[each(0, 1)]
+    io.save("./{holder}/journal", io.read("./{holder}/journal")[1..])
+    expect repair(folders) == ["discarded journal (./{holder}: corrupt)"]
+    expect_protected(folders, [after])
+  }
+}
+
+test "a folder that comes back doesn't bring back the update that only it journaled" {
+  before = set_up()
+  with Fs, Disk, FileInfo, FileControl = killed_with_journals(:remove("x"), 1) {
+    holder = folders.find_where(folder => Fs.files.has("{folder}/journal")) else panic("one has it")
+    io.make_folders("new")
+    _ = repair(swapped(folders, holder, "new"))
+
+    expect read_all(folders) == before
+    _ = repair(folders)
+    expect_protected(folders, [before])
+  }
+}
+
+test "a repair finishes a store that was only partly made" {
+  Store.create(paths_of(folders), 2, 100)
+  for folder in folders[1..] { io.remove("./{folder}/label") }
+  expect repair(folders).size == 3
+  run(folders, commands[0])
+}

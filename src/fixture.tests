@@ -88,7 +88,9 @@ pub fn check(folders: [Text]) -> List<Finding> {
 
 // Also expects the repair to do just what a check said that it would.
 pub fn repair(folders: [Text]) -> List<Text> {
-  foreseen = check(folders).map(finding => finding.line().replace("rebuildable", "rebuilt"))
+  foreseen = check(folders).map(
+    finding => finding.line().replace("rebuildable", "rebuilt").replace("discardable", "discarded")
+  )
   var store = Store.open(paths_of(folders), :writing), lines = List<Text>()
   repairs.run(edit store, finding => lines.push(finding.line()))
   expect lines == foreseen

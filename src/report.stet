@@ -25,6 +25,15 @@ pub fn describe(causes: [Cause]) -> Text {
   causes.map(cause => "{cause.folder}: {cause.fault.description}").join(", ")
 }
 
+// A damaged journal isn't rebuilt, since its update is finished from the other copy.
+table verb(outcome: Outcome, subject: Subject) -> Str {
+  :rebuilt     | :journal => "discarded"
+  :rebuilt     | _        => "rebuilt"
+  :rebuildable | :journal => "discardable"
+  :rebuildable | _        => "rebuildable"
+  :lost        | _        => "lost"
+}
+
 pub fn Finding.line(self) -> Text {
   subject = match @subject {
     :range(name, first, last) => "bytes {first}-{last} of {name}"
@@ -36,5 +45,5 @@ pub fn Finding.line(self) -> Text {
     :length => "file length"
   }
 
-  "{@outcome.name} {subject} ({describe(@causes)})"
+  "{verb(@outcome, @subject)} {subject} ({describe(@causes)})"
 }
