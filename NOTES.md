@@ -15,3 +15,27 @@
 5. If two blocks of a group are bad, the affected ranges are reported as lost, and no others.
 6. The parity is the same whether it was adjusted or recalculated.
 7. A repair lists exactly what it rebuilt.
+
+## Other rules
+- A store has at least two folders, and none may be inside another. `init` makes them, and they have
+  to be empty. If it's interrupted after the first label, `repair` finishes it.
+- `repair` never makes a folder, since its drive may just be unmounted. It refuses an unlabeled
+  folder that has other files in it.
+- `get`, `list` and `check` never change the store. They share a lock, and an update waits for them.
+- A name is any text that isn't empty and has no control characters. Input has to be a regular file,
+  since a pipe whose writer died looks complete. An input that changes meanwhile fails the update.
+- Ranges include both ends, and each block gets its own line. Groups are numbered from 0.
+- Without `--salvage`, `get` saves no file if any of it is lost, and prints only up to the first loss.
+- A repair leaves a group with lost blocks as it is, so a folder that turns up can still save them.
+  The group's other blocks have no protection until its damaged files are replaced or removed, and
+  `repair` has run again. No new block is put there meanwhile.
+- A removed file's block counts in its group, and so as one of two bad blocks, until the parity is
+  next recalculated. Its bytes aren't erased.
+- An update reads only the blocks that it needs, and warns if one is bad. Only `check` and `repair`
+  read them all.
+- Replacing a file takes room for both versions. `put` and `write` leave about twice the batch size
+  free on each drive, so that a repair or a removal has room for its journal.
+- Each file takes whole blocks, and each command reads the whole catalog, so the store suits large
+  files better than millions of small ones.
+- An update that was killed between its two journals may appear or not, depending on which folders
+  are there, until the next update or repair settles it.
