@@ -87,7 +87,7 @@ type Attempt = new(headroom: Size) | redone
 
 fn Store.carry_out(edit self, take update: Update, attempt: Attempt) {
   // Even an update that's being redone is journaled in two different folders first.
-  claim before Drive.overwrite(_, _, _, _) {
+  claim before io.File.write_at(_, _, _) {
     any Store.save_journal(_, one, _) returned _ {
       any Store.save_journal(_, other, _) returned _ { one != other }
     }
