@@ -1,7 +1,8 @@
 // These tests run the real main on a simulated machine.
 import io
 import server/scenarios {
-  CommandResult, check_concurrent, main_host, read_file_bytes, remove_file, run_command, write_file,
+  CommandResult, check_all_or_nothing, check_concurrent, main_host, read_file_bytes, remove_file,
+  run_command, write_file,
 }
 
 with scenarios
@@ -350,5 +351,23 @@ test "full drives refuse a file, but still allow a repair and a removal" {
     expect parity("remove y").exit_code == 0
     expect contents("p/parity").size < size
     expect parity("put z in").exit_code == 0 and parity("check") == sound
+  })
+}
+
+// This also interrupts the run that recovers.
+test "whatever fails, a write happens completely or not at all" {
+  set_time_limit(300s)
+  with_store(() => {
+    _ = store_text("z", "abcdefgh")
+    write_file("in", "1")
+
+    // The folders' own files differ from run to run, since a version has a random id and a write
+    // that's repeated goes to another slot. So `check` judges them.
+    names: List<Text> = ["label", "blocks", "parity", "checksums", "catalog.2", "catalog.3"]
+    check_all_or_nothing(
+      "-f a -f b -f c -f p write z 2 in",
+      reads: ["-f a -f b -f c -f p get z", "-f a -f b -f c -f p check"],
+      ignored_files: ["a", "b", "c", "p"].flat_map(folder => names.map(name => "{folder}/{name}")),
+    )
   })
 }
