@@ -4,9 +4,10 @@
 // to 2 are the first group, and slot 4 is the second folder's block in the second group.
 import bytes { Bytes }
 import ./seal
+import ./stamp { Stamp, unstamped }
 
-// A run of consecutive slots.
-pub data Extent { first: Size, count: Size }
+// A run of consecutive slots that one command wrote.
+pub data Extent { first: Size, count: Size, stamp: Stamp = unstamped }
 
 // A stored file. Its last block is padded with zeros.
 pub data Entry { size: Size = 0, extents: List<Extent> = [] }
@@ -26,7 +27,9 @@ pub fn Entry.block_count(self) -> Int { @extents.sum(extent => extent.count) }
 
 // Adds blocks to the end of the file, without changing its size.
 pub fn Entry.extend(edit self, extent: Extent) {
-  if edit @extents.last() is some(last) and last.first + last.count == extent.first {
+  if edit @extents.last() is some(last)
+      and last.first + last.count == extent.first
+      and last.stamp == extent.stamp {
     last.count += extent.count
   } else {
     @extents.push(extent)
@@ -40,7 +43,7 @@ pub fn Entry.extents_in(self, from: Int, to: Int) -> List<Extent> {
     low = max(from, start)
     high = min(to, start + extent.count)
     if low < high {
-      found.push(Extent { first: extent.first + low - start, count: high - low })
+      found.push(Extent { ..extent, first: extent.first + low - start, count: high - low })
     }
 
     start += extent.count

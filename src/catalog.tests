@@ -50,3 +50,11 @@ test "the usage agrees with a plain list" (holders: List<Holder>) {
 
   expect usage.end() == (holders.find_last_where(holder => holder is not :nobody) else -1) + 1
 }
+
+test "a splice keeps each block's stamp" {
+  before = Entry { extents: [Extent { first: 0, count: 3, stamp: 7 }] }
+  patch = Entry { extents: [Extent { first: 3, count: 2, stamp: 8 }] }
+  expect before.spliced(3, patch, 5).extents == before.extents + patch.extents
+  expect before.spliced(0, patch, 3).extents
+    == patch.extents + [Extent { first: 2, count: 1, stamp: 7 }]
+}

@@ -1,14 +1,33 @@
 // The rules for one group: a block from each data folder, and their parity.
 //
 // A block's position in its group is the number of its folder. The parity's is the last.
+import bytes { Bytes }
 import io
 import xxh
 import ./parity { Block }
+import ./stamp { Stamp, unstamped }
+
+// A block's checksum, and the stamp of the command that wrote it.
+pub data Sum { value: u64, stamp: Stamp }
 
 // What each block of a group should hold, as of the update `generation`. A block with no checksum
 // is vacant: the parity leaves it out, whatever bytes are there. `has_losses` means that a repair
 // couldn't mend the group, so its parity protects nothing.
-pub data Row { generation: Size, sums: List<u64?>, has_losses: Bool = false } where sums.size >= 2
+pub data Row { generation: Size, sums: List<Sum?>, has_losses: Bool = false } where sums.size >= 2
+
+pub Row is Bytes {
+  version = 2
+
+  fn upgrade(take old: RowV1) -> Row {
+    sums = old.sums.map(sum => sum.map(value => Sum { value, stamp: unstamped }))
+    Row { generation: old.generation, sums, has_losses: old.has_losses }
+  }
+}
+
+// A row as the first release journaled it.
+data RowV1 { generation: Size, sums: List<u64?>, has_losses: Bool = false } where sums.size >= 2
+
+pub RowV1 is Bytes
 
 pub fn Row.vacant(folder_count: Size) -> Row {
   Row { generation: 0, sums: List.filled(folder_count, none) }
@@ -45,11 +64,11 @@ pub type Reading = intact(Block) | vacant | bad(Fault)
 pub fn Row.judge(self, position: Size, take bytes: Block, folder_generation: Size?) -> Reading {
   require position < @sums.size
   claim result is not :vacant
-  claim (result is :intact(_)) == (@sums[position] == checksum(old bytes))
+  claim (result is :intact(_)) == (@sums[position]?.value == checksum(old bytes))
   claim if result is :intact(block) { block == old bytes }
 
   expected = @sums[position] else return :bad(:no_checksum)
-  if checksum(bytes) == expected { return :intact(bytes) }
+  if checksum(bytes) == expected.value { return :intact(bytes) }
   is_behind = folder_generation is some(generation) and generation < @generation
   :bad(if is_behind { :stale } else { :corrupt })
 }
@@ -64,7 +83,7 @@ pub fn Row.rebuild(self, position: Size, readings: [Reading]) -> Block? {
     if other != position and readings[other] is :bad(_) { result is none }
   }
 
-  claim if result is some(block) { @sums[position] == checksum(block) }
+  claim if result is some(block) { @sums[position]?.value == checksum(block) }
 
   :intact(old_parity) = readings[@parity_position()] else return none
   var others = List<Block>()
@@ -78,5 +97,5 @@ pub fn Row.rebuild(self, position: Size, readings: [Reading]) -> Block? {
   }
 
   block = parity.rebuild(old_parity, others)
-  if @sums[position] == checksum(block) { block } else { none }
+  if @sums[position]?.value == checksum(block) { block } else { none }
 }

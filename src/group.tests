@@ -1,7 +1,7 @@
 const blocks: List<Block> = [[1, 2], [4, 8], [16, 32], [21, 42]]
 
 fn full_row() -> Row {
-  Row { generation: 5, sums: blocks.map(block => some(checksum(block))) }
+  Row { generation: 5, sums: blocks.map(block => some(Sum { value: checksum(block), stamp: 7 })) }
 }
 
 fn intact_readings() -> List<Reading> { blocks.map(block => Reading.intact(block)) }

@@ -138,7 +138,7 @@ test "any history keeps every file through the loss of any folder" (
 // Each group has three data blocks of two bytes, and their parity.
 test "exactly the bad blocks are rebuilt or lost" (is_bad: [[Bool; 4]; 3]) {
   folders = folder_names(4)
-  Store.create(paths_of(folders), 2, 60)
+  Store.create(paths_of(folders), 2, 88)
   original = sample(0, 18)
   run(folders, :put("x", original))
 

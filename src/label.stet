@@ -7,8 +7,14 @@ pub type BlockSize = Int where 1 <= it <= 1 << 26
 pub type BatchSize = Int where 1 <= it <= 1 << 30
 
 // What's settled when a store is made. An update is journaled about `batch_size` bytes at a time.
-pub data Layout { store_id: u64, folder_count: Size, block_size: BlockSize, batch_size: BatchSize }
-  where folder_count >= 2
+// The rows of a store that the first release made have only one byte for each stamp.
+pub data Layout {
+  store_id: u64,
+  folder_count: Size,
+  block_size: BlockSize,
+  batch_size: BatchSize,
+  has_long_stamps: Bool = false,
+} where folder_count >= 2
 
 // The number of data folders, which is also the position of the parity folder.
 pub fn Layout.width(self) -> Size { @folder_count - 1 }

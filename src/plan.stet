@@ -1,7 +1,8 @@
 // The choice between adjusting a group's parity and recalculating it.
-import ./group { Row, checksum }
+import ./group { Row, Sum, checksum }
 import ./journal { GroupChange, NewBlock }
 import ./parity { Block }
+import ./stamp { Stamp, unstamped }
 
 // What an update does with each data slot of a group. An unused slot may still count in the
 // parity, if it held part of a file that has gone.
@@ -50,6 +51,7 @@ pub fn Plan.change(
   self,
   group: Size,
   generation: Size,
+  stamp: Stamp,
   block_size: Size,
   old_blocks: [Block],
   take added: List<Block>,
@@ -66,8 +68,12 @@ pub fn Plan.change(
 
   written = @positions(:written)
   var blocks = List<NewBlock>()
-  for at, bytes in take added { blocks.push(NewBlock { position: written[at], bytes }) }
-  blocks.push(NewBlock { position: row.parity_position(), bytes: new_parity })
-  for block in blocks { row.sums[block.position] = checksum(block.bytes) }
+  for at, bytes in take added {
+    row.sums[written[at]] = Sum { value: checksum(bytes), stamp }
+    blocks.push(NewBlock { position: written[at], bytes })
+  }
+
+  row.sums[@roles.size] = Sum { value: checksum(new_parity), stamp: unstamped }
+  blocks.push(NewBlock { position: @roles.size, bytes: new_parity })
   GroupChange { group, row, blocks }
 }

@@ -6,6 +6,7 @@ import ./journal { GroupChange, NewBlock }
 import ./parity { Block }
 import ./plan { Plan, Role }
 import ./report { Finding, Outcome, Subject }
+import ./stamp { unstamped }
 import ./store { Store }
 
 type Remedy = nothing | recalculate | rebuild(position: Size) | give_up
@@ -67,7 +68,7 @@ fn recalculated(
     kept.push(block)
   }
 
-  fresh.change(group, store.next_generation(), store.layout.block_size, kept, [])
+  fresh.change(group, store.next_generation(), unstamped, store.layout.block_size, kept, [])
 }
 
 // `change` is the group as a repair would leave it. It's none if the checksums are lost too.

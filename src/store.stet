@@ -11,6 +11,7 @@ import ./label { BatchSize, BlockSize, Label, Layout, Version }
 import ./refusal { Refusal }
 import ./report { Cause }
 import ./rows
+import ./stamp { Stamp }
 
 // `generation` is that of the folder's label. `fault` says why the folder isn't up to date, and
 // then nothing in it is trusted but the blocks that match the other folders' checksums.
@@ -56,7 +57,14 @@ pub fn Store.create(paths: [Path], block_size: BlockSize, batch_size: BatchSize)
     drives.push(drive)
   }
 
-  layout = Layout { store_id: random_id(), folder_count: paths.size, block_size, batch_size }
+  layout = Layout {
+    store_id: random_id(),
+    folder_count: paths.size,
+    block_size,
+    batch_size,
+    has_long_stamps: true,
+  }
+
   version = Version { generation: 0, id: 0 }
   for position, drive in drives {
     drive.save_label(Label { layout, position, version, catalog_generation: 0 })

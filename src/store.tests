@@ -1,5 +1,5 @@
 import system { FakeDisk }
-import ./group { checksum }
+import ./group { Sum, checksum }
 import ./journal { NewBlock }
 
 with Fs, Disk, FileInfo, FileControl = FakeDisk.new()
@@ -9,13 +9,13 @@ fn paths() -> List<Path> { ["a", "b", "p"] }
 // Commits a file of one block, whose parity is a copy of it.
 fn commit_block(block: List<u8>) {
   var store = Store.open_to_update(paths())
-  sum = checksum(block)
+  sum = Sum { value: checksum(block), stamp: 7 }
   row = Row { generation: store.next_generation(), sums: [sum, none, sum] }
   blocks: List<NewBlock> = [
     NewBlock { position: 0, bytes: block },
     NewBlock { position: 2, bytes: block },
   ]
-  entry = Entry { size: block.size, extents: [catalog.Extent { first: 0, count: 1 }] }
+  entry = Entry { size: block.size, extents: [catalog.Extent { first: 0, count: 1, stamp: 7 }] }
   store.commit([GroupChange { group: 0, row, blocks }], Map.of_pairs([("x", entry)]))
 }
 

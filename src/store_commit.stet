@@ -25,6 +25,8 @@ fn Store.recover(edit self) {
 
 pub fn Store.next_generation(self) -> Size { @version.generation + 1 }
 
+pub fn Store.new_stamp(self) -> Stamp { stamp.choose(@layout, @next_generation(), random_id()) }
+
 // Changes these groups, and replaces the list of files if there's a new one, all or nothing. It
 // fails unless each drive has `headroom` to spare. After any failure, open the store again.
 pub fn Store.commit(

@@ -101,6 +101,7 @@ fn place(edit store: Store, patch: Patch, edit batch: Batch, edit summary: Summa
   layout = store.layout
   width = layout.width()
   usage = store.catalog.usage()
+  stamp = store.new_stamp()
   first = patch.at / layout.block_size
   end = if patch.size == 0 { first } else { patch.end().ceil_div(layout.block_size) }
 
@@ -116,11 +117,12 @@ fn place(edit store: Store, patch: Patch, edit batch: Batch, edit summary: Summa
     for position, role in roles {
       if role is not :written { continue }
       added.push(patch.block(store, index, edit summary))
-      placed.extend(Extent { first: group * width + position, count: 1 })
+      placed.extend(Extent { first: group * width + position, count: 1, stamp })
       index += 1
     }
 
-    change = chosen.change(group, store.next_generation(), layout.block_size, old_blocks, added)
+    generation = store.next_generation()
+    change = chosen.change(group, generation, stamp, layout.block_size, old_blocks, added)
     batch.add(layout, change)
     match chosen.method {
       :adjust => summary.adjusted += 1
