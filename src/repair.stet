@@ -15,19 +15,18 @@ fn tell_done(take findings: List<Finding>, tell: fn(Finding)) {
 
 // Rebuilds all that can be, and tells what it rebuilt and what's lost.
 pub fn run(edit store: Store, tell: fn(Finding)) {
-  usage = store.catalog.usage()
-  records = scrub.bad_records(store, usage)
-  journaled = scrub.journaled_blocks(store, usage)
-  var row_faults = RowFaults(store, usage)
+  records = scrub.bad_records(store)
+  journaled = scrub.journaled_blocks(store)
+  var row_faults = RowFaults(store)
   store.begin_repair()
   tell_done(journaled, tell)
 
   var batch = Batch(), untold = List<Finding>()
-  for group in 0..store.group_count(usage) {
-    if not store.is_in_use(usage, group) { continue }
+  for group in 0..store.group_count() {
+    if not store.is_in_use(group) { continue }
     saved = store.row(group)
     rows_match = if saved is some(row) { row_faults.compare(store, group, row) } else { true }
-    diagnosis = scrub.diagnose(store, usage, group, saved)
+    diagnosis = scrub.diagnose(store, group, saved)
     untold.extend(diagnosis.findings)
     if take diagnosis.change is some(change) {
       if not change.blocks.is_empty() or saved != change.row or not rows_match {

@@ -1,5 +1,4 @@
 // Looking for damage, and working out what would mend it. Nothing here writes.
-import ./catalog { Usage }
 import ./fetch
 import ./group { Fault, Reading, Row }
 import ./journal { GroupChange, NewBlock }
@@ -44,10 +43,10 @@ fn remedy(readings: [Reading], is_used: [Bool]) -> Remedy {
 }
 
 // What a slot holds, if it's the parity or part of a file.
-fn subject_at(store: Store, usage: Usage, group: Size, position: Size) -> Subject? {
+fn subject_at(store: Store, group: Size, position: Size) -> Subject? {
   width = store.layout.width()
   if position == width { return :parity(group) }
-  owner = try usage.owner(group * width + position)
+  owner = try store.usage.owner(group * width + position)
   size = store.catalog.files[owner.name].size
   report.range_of(owner.name, size, store.layout.block_size, owner.index)
 }
@@ -75,10 +74,10 @@ fn recalculated(
 pub data Diagnosis { findings: List<Finding> = [], change: GroupChange? }
 
 // Reads all of a group that holds part of a file, and whose newest row is `saved`.
-pub fn diagnose(store: Store, usage: Usage, group: Size, saved: Row?) -> Diagnosis {
+pub fn diagnose(store: Store, group: Size, saved: Row?) -> Diagnosis {
   width = store.layout.width()
   row = saved else Row.vacant(store.layout.folder_count)
-  is_used = List.filled_by(width + 1, at => at < width and usage.is_used(group * width + at))
+  is_used = List.filled_by(width + 1, at => at < width and store.usage.is_used(group * width + at))
   readings = fetch.survey(store, group, row, position => is_used[position])
   causes = fetch.causes_of(store, readings)
   sound = row.with_losses(false, store.next_generation())
@@ -90,7 +89,7 @@ pub fn diagnose(store: Store, usage: Usage, group: Size, saved: Row?) -> Diagnos
       change: recalculated(store, group, row, readings, is_used),
     }
     :rebuild(position) => if row.rebuild(position, readings) is some(bytes) {
-      subject = subject_at(store, usage, group, position) else panic("a file uses this slot")
+      subject = subject_at(store, group, position) else panic("a file uses this slot")
       return Diagnosis {
         findings: [Finding { outcome: :rebuildable, subject, causes }],
         change: GroupChange { group, row: sound, blocks: [NewBlock { position, bytes }] },
@@ -102,8 +101,7 @@ pub fn diagnose(store: Store, usage: Usage, group: Size, saved: Row?) -> Diagnos
   // The group's blocks are left as they are, in case a lost folder turns up again.
   var findings = List<Finding>()
   for position in 0..width {
-    if readings[position] is :bad(_)
-        and subject_at(store, usage, group, position) is some(subject) {
+    if readings[position] is :bad(_) and subject_at(store, group, position) is some(subject) {
       findings.push(Finding { outcome: :lost, subject, causes })
     }
   }
@@ -118,15 +116,15 @@ fn finding(store: Store, subject: Subject, position: Size, fault: Fault) -> Find
 }
 
 // The blocks that a folder lacks and the pending update has, so that they need no parity.
-pub fn journaled_blocks(store: Store, usage: Usage) -> List<Finding> {
+pub fn journaled_blocks(store: Store) -> List<Finding> {
   var findings = List<Finding>()
   update = store.pending else return findings
   for change in update.changes {
-    if not store.is_in_use(usage, change.group) { continue }
+    if not store.is_in_use(change.group) { continue }
     for block in change.blocks {
       if store.members[block.position].fault is none { continue }
       :bad(fault) = store.block_copy(change.group, change.row, block.position) else continue
-      subject = subject_at(store, usage, change.group, block.position) else continue
+      subject = subject_at(store, change.group, block.position) else continue
       findings.push(finding(store, subject, block.position, fault))
     }
   }
@@ -135,7 +133,7 @@ pub fn journaled_blocks(store: Store, usage: Usage) -> List<Finding> {
 }
 
 // What's wrong with each folder's label, catalog and journal, and the length of its blocks.
-pub fn bad_records(store: Store, usage: Usage) -> List<Finding> {
+pub fn bad_records(store: Store) -> List<Finding> {
   var findings = List<Finding>()
   for position, member in store.members {
     if member.fault is some(fault) { findings.push(finding(store, :label, position, fault)) }
@@ -146,7 +144,7 @@ pub fn bad_records(store: Store, usage: Usage) -> List<Finding> {
       findings.push(finding(store, :catalog, position, fault))
     }
 
-    if member.fault is none and store.is_cut_short(usage, position) {
+    if member.fault is none and store.is_cut_short(position) {
       findings.push(finding(store, :length, position, :missing))
     }
   }
@@ -158,11 +156,11 @@ pub fn bad_records(store: Store, usage: Usage) -> List<Finding> {
 pub type RowFaults { faults: List<Fault?> }
 
 // Starts with the pending update's rows, since finishing it would hide that a folder lacked them.
-pub fn RowFaults.new(store: Store, usage: Usage) -> RowFaults {
+pub fn RowFaults.new(store: Store) -> RowFaults {
   var seen = RowFaults { faults: List.filled(store.members.size, none) }
   update = store.pending else return seen
   for change in update.changes {
-    if store.is_in_use(usage, change.group) { _ = seen.compare(store, change.group, change.row) }
+    if store.is_in_use(change.group) { _ = seen.compare(store, change.group, change.row) }
   }
 
   seen
@@ -200,15 +198,14 @@ pub fn RowFaults.findings(self, store: Store) -> List<Finding> {
 pub fn check(store: Store, tell: fn(Finding)) {
   claim never uses files except [files.read, tell]
 
-  usage = store.catalog.usage()
-  var row_faults = RowFaults(store, usage)
-  for each in journaled_blocks(store, usage) { tell(each) }
-  for group in 0..store.group_count(usage) {
-    if not store.is_in_use(usage, group) { continue }
+  var row_faults = RowFaults(store)
+  for each in journaled_blocks(store) { tell(each) }
+  for group in 0..store.group_count() {
+    if not store.is_in_use(group) { continue }
     saved = store.row(group)
     if saved is some(row) { _ = row_faults.compare(store, group, row) }
-    for each in diagnose(store, usage, group, saved).findings { tell(each) }
+    for each in diagnose(store, group, saved).findings { tell(each) }
   }
 
-  for each in row_faults.findings(store) + bad_records(store, usage) { tell(each) }
+  for each in row_faults.findings(store) + bad_records(store) { tell(each) }
 }

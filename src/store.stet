@@ -24,6 +24,7 @@ pub type Store {
   pub readonly members: List<Member>,
   pub readonly version: Version,
   pub readonly catalog: Catalog,
+  pub readonly usage: Usage,
   pub readonly pending: Update?,
   // During a repair, the group and position of each block that came from the journal.
   redone: Set<(Size, Size)>? = none,
@@ -175,6 +176,7 @@ pub fn Store.open(paths: [Path], access: Access) -> Store {
     layout: head.layout,
     members,
     version: pending?.version else head.version,
+    usage: catalog.usage(),
     catalog,
     pending,
   }

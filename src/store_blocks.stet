@@ -52,12 +52,12 @@ pub fn Store.cause(self, position: Size, fault: Fault) -> Cause {
 }
 
 // The number of groups, up to the last that holds part of a file.
-pub fn Store.group_count(self, usage: Usage) -> Size { usage.end().ceil_div(@layout.width()) }
+pub fn Store.group_count(self) -> Size { @usage.end().ceil_div(@layout.width()) }
 
-pub fn Store.is_in_use(self, usage: Usage, group: Size) -> Bool {
+pub fn Store.is_in_use(self, group: Size) -> Bool {
   width = @layout.width()
   for slot in group * width..(group + 1) * width {
-    if usage.is_used(slot) { return true }
+    if @usage.is_used(slot) { return true }
   }
 
   false
@@ -65,8 +65,8 @@ pub fn Store.is_in_use(self, usage: Usage, group: Size) -> Bool {
 
 // Every folder's blocks reach the end of the last group, so a file that was removed or truncated
 // is noticed without reading it. Only the groups that a pending update adds may be absent.
-pub fn Store.is_cut_short(self, usage: Usage, position: Size) -> Bool {
-  var count = @group_count(usage)
+pub fn Store.is_cut_short(self, position: Size) -> Bool {
+  var count = @group_count()
   while count > 0 and @pending?.change_to(count - 1) is not none { count -= 1 }
   size = @members[position].drive.size(:blocks) catch _ { return true }
   size < count * @layout.block_size

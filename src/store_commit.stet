@@ -5,10 +5,9 @@ part of store
 // any one of them.
 pub fn Store.open_to_update(paths: [Path]) -> Store {
   var store = Store.open(paths, :writing)
-  usage = store.catalog.usage()
   for position, member in store.members {
     member.drive.fail_if_unreadable()
-    if member.fault is not none or member.has_bad_journal or store.is_cut_short(usage, position) {
+    if member.fault is not none or member.has_bad_journal or store.is_cut_short(position) {
       fail Refusal.needs_repair(member.drive.name)
     }
   }
@@ -48,7 +47,7 @@ pub fn Store.commit(
 
 // Gives back the space after the last group in use, with any batches of an unfinished file.
 fn Store.trim(self) {
-  count = @group_count(@catalog.usage())
+  count = @group_count()
   for member in @members {
     for part in Part.all { member.drive.shrink_to(part, count * @stride(part)) }
   }
@@ -130,7 +129,11 @@ fn Store.carry_out(edit self, take update: Update, attempt: Attempt) {
   }
 
   @version = update.version
-  if take update.catalog is some(catalog) { @catalog = catalog }
+  if take update.catalog is some(catalog) {
+    @usage = catalog.usage()
+    @catalog = catalog
+  }
+
   @remove_journals()
 }
 
@@ -206,7 +209,7 @@ pub fn Store.begin_repair(edit self) {
 // Commits a repair's last changes with a new copy of the catalog, and labels the repaired folders.
 pub fn Store.end_repair(edit self, take changes: List<GroupChange>) {
   @commit(changes, @catalog.files)
-  size = @group_count(@catalog.usage()) * @layout.block_size
+  size = @group_count() * @layout.block_size
   for position, edit member in @members {
     synced_sizes = member.drive.sizes()
     member.drive.grow_to(:blocks, size)

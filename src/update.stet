@@ -100,7 +100,6 @@ fn Patch.block(self, store: Store, index: Size, edit summary: Summary) -> Block 
 fn place(edit store: Store, patch: Patch, edit batch: Batch, edit summary: Summary) -> Entry {
   layout = store.layout
   width = layout.width()
-  usage = store.catalog.usage()
   stamp = store.new_stamp()
   first = patch.at / layout.block_size
   end = if patch.size == 0 { first } else { patch.end().ceil_div(layout.block_size) }
@@ -108,9 +107,9 @@ fn place(edit store: Store, patch: Patch, edit batch: Batch, edit summary: Summa
   var placed = Entry {}, index = first, next_slot: Size = 0
   while index < end {
     if batch.is_full(layout) { store.commit(batch.drain(), none, headroom(layout)) }
-    group = usage.next_free(next_slot) / width
+    group = store.usage.next_free(next_slot) / width
     next_slot = (group + 1) * width
-    roles = roles_in(usage, group, width, end - index)
+    roles = roles_in(store.usage, group, width, end - index)
     (chosen, old_blocks) = prepare(store, group, roles, edit summary) else continue
 
     var added = List<Block>()
