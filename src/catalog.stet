@@ -96,6 +96,8 @@ fn Usage.run_at(self, slot: Int) -> read Run? {
 
 pub fn Usage.is_used(self, slot: Int) -> Bool { @run_at(slot) is not none }
 
+pub fn Usage.stamp(self, slot: Int) -> Stamp? { @run_at(slot)?.extent.stamp }
+
 pub fn Usage.owner(self, slot: Int) -> Owner? {
   run = try @run_at(slot)
   Owner { name: run.owner.name, index: run.owner.index + slot - run.extent.first }

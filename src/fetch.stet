@@ -5,11 +5,11 @@ import ./refusal { Refusal }
 import ./report { Cause, Finding }
 import ./store { Store }
 
-// Reads the blocks of a group that count in its parity, and any others that `is_used` names.
+// Reads a group's parity, the blocks that count in it, and any others that `is_used` names.
 pub fn survey(store: Store, group: Size, row: Row, is_used: fn(Size) -> Bool) -> List<Reading> {
   var readings = List<Reading>()
   for position, sum in row.sums {
-    is_vacant = sum is none and not is_used(position)
+    is_vacant = sum is none and position != row.parity_position() and not is_used(position)
     readings.push(if is_vacant { :vacant } else { store.read_block(group, row, position) })
   }
 

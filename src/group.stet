@@ -10,9 +10,9 @@ import ./stamp { Stamp, unstamped }
 // A block's checksum, and the stamp of the command that wrote it.
 pub data Sum { value: u64, stamp: Stamp }
 
-// What each block of a group should hold, as of the update `generation`. A block with no checksum
-// is vacant: the parity leaves it out, whatever bytes are there. `has_losses` means that a repair
-// couldn't mend the group, so its parity protects nothing.
+// What each block of a group should hold, as of the update `generation`. A data block with no
+// checksum is vacant: the parity leaves it out, whatever bytes are there. `has_losses` means that a
+// repair couldn't mend the group, so its parity protects nothing.
 pub data Row { generation: Size, sums: List<Sum?>, has_losses: Bool = false } where sums.size >= 2
 
 pub Row is Bytes {
@@ -38,6 +38,38 @@ pub fn Row.parity_position(self) -> Size { @sums.size - 1 }
 // A row that changes gets a new generation, so that its older copies are known to be stale.
 pub fn Row.with_losses(self, has_losses: Bool, generation: Size) -> Row {
   if has_losses == @has_losses { self } else { Row { ..self, has_losses, generation } }
+}
+
+// Whether the catalog has a block with this stamp at `position`, and the row knows nothing of it.
+fn Row.lacks(self, position: Size, stamp: Stamp?) -> Bool {
+  stamp is not none and @sums[position]?.stamp != stamp
+}
+
+// The number of the catalog's blocks that this row has no checksum for. `stamps` has the stamp of
+// each data slot that a file uses.
+pub fn Row.gap_count(self, stamps: [Stamp?]) -> Size {
+  var count: Size = 0
+  for position, stamp in stamps {
+    if @lacks(position, stamp) { count += 1 }
+  }
+
+  count
+}
+
+// Drops the checksums that aren't those of the catalog's blocks. The parity was worked out without
+// those blocks, so its checksum goes too.
+pub fn Row.tied_to(self, stamps: [Stamp?]) -> Row {
+  require stamps.size == @parity_position()
+
+  var row = copy self
+  for position, stamp in stamps {
+    if @lacks(position, stamp) {
+      row.sums[position] = none
+      row.sums[stamps.size] = none
+    }
+  }
+
+  row
 }
 
 // This mustn't be a CRC. Those are linear, so errors that cancel in the parity could cancel in the

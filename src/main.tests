@@ -371,3 +371,65 @@ test "whatever fails, a write happens completely or not at all" {
     )
   })
 }
+
+// Leaves a mirror whose only surviving checksums are from before `n` took the slot of `o`.
+fn with_outdated_checksums(scene: fn([(Text, List<u8>)])) {
+  scenarios.run(main, autostart: false, () => {
+    expect mirror("init --block-size 4").exit_code == 0
+    mirror_text("o", "OLD!")
+    mirror_text("k", "KEEP")
+    copies = ["a/blocks", "a/checksums"].map(path => (path, contents(path)))
+    expect mirror("remove o").exit_code == 0
+    mirror_text("n", "NEW!")
+    for (path, bytes) in copies { write_file(path, bytes) }
+    set_aside = files_in("p")
+    lose("p")
+    scene(set_aside)
+  })
+}
+
+fn mirror(command: Str) -> CommandResult { run_command("-f a -f p {command}") }
+
+fn mirror_text(name: Str, text: Str) {
+  write_file("in", text)
+  expect mirror("put {name} in").exit_code == 0
+}
+
+test "old checksums don't pass a removed file's bytes off as a new file's" {
+  with_outdated_checksums(_ => {
+    expect mirror("get n") == CommandResult {
+      exit_code: 3,
+      stderr: """
+        parity: p needs repair (label: missing)
+        lost bytes 0-3 of n (a: no checksum, p: missing)
+        parity: n has lost 4 bytes
+
+        """,
+    }
+
+    expect mirror("get k").stdout == "KEEP"
+    expect mirror("check").exit_code == 3
+
+    // Neither a repair nor a later update makes them good.
+    replace_with_empty("p")
+    expect mirror("repair").exit_code == 3
+    mirror_text("z", "LAST")
+    run = mirror("get n")
+    expect run.exit_code == 3 and run.stdout == ""
+
+    mirror_text("n", "NEW!")
+    expect mirror("check") == sound
+  })
+}
+
+test "a folder that turns up with the only right checksums still saves the file" {
+  with_outdated_checksums(set_aside => {
+    replace_with_empty("p")
+    expect mirror("repair").exit_code == 3
+
+    restore("p", set_aside)
+    expect mirror("repair").stdout.starts_with("rebuilt bytes 0-3 of n (a: corrupt)\n")
+    expect mirror("get n") == CommandResult { stdout: "NEW!" }
+    expect mirror("check") == sound
+  })
+}

@@ -14,7 +14,7 @@ import ./rows
 import ./stamp { Stamp }
 
 // `generation` is that of the folder's label. `fault` says why the folder isn't up to date, and
-// then nothing in it is trusted but the blocks that match the other folders' checksums.
+// then nothing in it is trusted but what matches the catalog's stamps, or a checksum that does.
 pub data Member { drive: Drive, generation: Size?, fault: Fault?, has_bad_journal: Bool }
 
 // A `pending` update is in the journal, but may not have reached every folder. The store is read as

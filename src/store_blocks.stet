@@ -11,18 +11,28 @@ pub fn Store.row_copy(self, position: Size, group: Size) -> RowCopy {
   :bad(if drive.lacked(:checksums, (group + 1) * size) { :missing } else { :corrupt })
 }
 
-// Returns the newest copy of a group's row. Only a group that holds part of a file has one.
-pub fn Store.row(self, group: Size) -> Row? {
-  if @pending?.change_to(group) is some(change) { return change.row }
-
-  var newest: Row? = none
+// Returns the copy of a group's row that knows the most of the catalog's blocks. Among those, it's
+// the newest in a folder that's up to date, if there is one.
+fn Store.best_row(self, group: Size, stamps: [Stamp?]) -> Row? {
+  var best: Row? = none, best_rank = (0, false, 0)
   for position, member in @members {
-    if member.fault is not none { continue }
+    // A short stamp may match by chance, so it can't vouch for a folder from another history.
+    if member.fault is not none and not @layout.has_long_stamps { continue }
     :intact(row) = @row_copy(position, group) else continue
-    if row.generation > (newest?.generation else -1) { newest = row }
+    rank = (-row.gap_count(stamps), member.fault is none, Int(row.generation))
+    if best is none or rank > best_rank { (best, best_rank) = (row, rank) }
   }
 
-  newest
+  best
+}
+
+// Returns a group's row, without any checksum that's out of date. Only a group that holds part of a
+// file has one.
+pub fn Store.row(self, group: Size) -> Row? {
+  width = @layout.width()
+  stamps = List.filled_by(width, position => @usage.stamp(group * width + position))
+  row = @pending?.change_to(group)?.row else try @best_row(group, stamps)
+  row.tied_to(stamps)
 }
 
 // Reads a block from its folder, even if a pending update has a newer one.
