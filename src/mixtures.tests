@@ -1,0 +1,168 @@
+// Stores that are pieced together from files of different ages, as a careless restore leaves them.
+import io
+import system { FakeDisk }
+import ./catalog { Catalog }
+import ./fetch
+import ./fixture { Command, Files, check, model, paths_of, repair, run }
+import ./label { Label }
+import ./refusal { Refusal }
+import ./report { Finding }
+import ./store { Store }
+
+with Fs, Disk, FileInfo, FileControl = FakeDisk.new()
+
+const folders: List<Text> = ["a", "b", "p"]
+const block_size = 2
+
+// The store's files at one time, and what they held.
+data Backup { disk: Map<Text, List<u8>>, catalog: Catalog, files: Files }
+
+fn current_catalog() -> Catalog { Store.open(paths_of(folders), :reading).catalog }
+
+fn back_up(files: Files) -> Backup { Backup { disk: Fs.files, catalog: current_catalog(), files } }
+
+type Piece = records | checksums | blocks
+
+table piece_of(name: Str) -> Piece {
+  "checksums"          => :checksums
+  "blocks" or "parity" => :blocks
+  else                 => :records
+}
+
+// Fills each folder with the pieces from the backups that `choose` names.
+fn restore(backups: [Backup], choose: fn(Size, Piece) -> Size?) {
+  for position, folder in folders {
+    io.remove_tree("./{folder}")
+    io.make_folders("./{folder}")
+    for number, backup in backups {
+      for path, bytes in backup.disk {
+        name = path.strip_prefix("{folder}/") else continue
+        if choose(position, piece_of(name)) == number { io.save("./{folder}/{name}", bytes) }
+      }
+    }
+  }
+}
+
+fn create(has_long_stamps: Bool) {
+  Store.create(paths_of(folders), block_size, 100)
+  for folder in folders {
+    var label = Label.decode(io.read("./{folder}/label")) else panic("it was just saved")
+    label.layout.has_long_stamps = has_long_stamps
+    io.save("./{folder}/label", label.encode())
+  }
+}
+
+// Each file after the first takes slots that another has had. No file has a zero in it.
+const history: List<Command> = [
+  :put("old", [1, 2, 3, 4, 5]),
+  :put("kept", [6, 7]),
+  :remove("old"),
+  :put("new", [8, 9, 10]),
+  :write("new", 1, [11]),
+  :put("last", [12, 13, 14]),
+]
+
+// Returns a backup from after each command. With `forks`, the last is of a copy that went another
+// way.
+fn make_backups(forks: Bool) -> List<Backup> {
+  var backups = List<Backup>(), files = Map<Text, List<u8>>()
+  for command in history {
+    run(folders, command)
+    files = model(files, command) else panic("the command is valid")
+    backups.push(back_up(files))
+  }
+
+  if forks {
+    restore(backups, (_, _) => 2)
+    other = Command.put("new", [15, 16, 17])
+    run(folders, other)
+    backups.push(back_up(model(backups[2].files, other) else panic("the command is valid")))
+  }
+
+  backups
+}
+
+fn lost_subjects(findings: [Finding]) -> Set<Text> {
+  lost = findings.filter(finding => finding.outcome is :lost)
+  Set.of(lost.map(finding => Finding { ..finding, causes: [] }.line()))
+}
+
+// Expects each byte to be right or reported as lost, and returns the ranges that are lost.
+fn salvage(files: Files) -> Set<Text> {
+  store = Store.open(paths_of(folders), :reading)
+  var findings = List<Finding>()
+  for name, original in files {
+    var bytes = List<u8>(), expected = copy original, told = List<Finding>()
+    _ = fetch.file(store, name, finding => told.push(finding), (piece, _) => bytes.extend(piece))
+    for finding in told {
+      if finding.outcome is :lost and finding.subject is :range(_, first, last) {
+        expected[first..last + 1].fill(0)
+      }
+    }
+
+    expect bytes == expected
+    findings.extend(told)
+  }
+
+  lost_subjects(findings)
+}
+
+// Also expects `get`, `check` and `repair` to agree on what's lost, which it returns.
+fn expect_no_wrong_bytes(backups: [Backup]) -> Set<Text> {
+  catalog = current_catalog()
+  shown = backups.first_where(backup => backup.catalog == catalog) else panic("an unknown catalog")
+  lost = salvage(shown.files)
+  expect lost_subjects(check(folders)) == lost
+
+  _ = repair(folders)
+  expect salvage(shown.files) == lost
+  expect lost_subjects(check(folders)) == lost
+  lost
+}
+
+test "with the parity lost, blocks and checksums from another time are never believed" {
+  has_long_stamps = each(true, false)
+  create(has_long_stamps)
+  backups = make_backups(forks: has_long_stamps)
+  for now in 0..backups.size {
+    for then in 0..backups.size {
+      restore(backups, (position, piece) => {
+        if position == 2 { none } else if piece is :records { some(now) } else { some(then) }
+      })
+
+      lost = expect_no_wrong_bytes(backups)
+      if now == then { expect lost.is_empty() }
+      if then >= 1 { expect not lost.any(line => line.contains("kept")) }
+    }
+  }
+}
+
+test "one folder's blocks and checksums from another time lose nothing" {
+  create(true)
+  backups = make_backups(forks: true)
+  mixed = each(0..3)
+  for now in 3..backups.size {
+    for then in 0..backups.size {
+      restore(backups, (position, piece) => {
+        if position == mixed and piece is not :records { then } else { now }
+      })
+
+      expect expect_no_wrong_bytes(backups).is_empty()
+    }
+  }
+}
+
+// A choice of 7 leaves that piece out.
+type Choice = Int where 0 <= it <= 7
+
+test "no mixture of backups passes off wrong bytes" (choices: [[Choice; 3]; 3]) {
+  create(true)
+  backups = make_backups(forks: true)
+  restore(backups, (position, piece) => choices[position][Int(piece)])
+  _ = Store.open(paths_of(folders), :reading) catch Refusal(refusal) {
+    expect refusal is :no_store | :different_histories(_, _)
+    return
+  }
+
+  _ = expect_no_wrong_bytes(backups)
+}
