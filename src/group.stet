@@ -1,10 +1,12 @@
 // The rules for one group: a block from each data folder, and their parity.
 //
 // A block's position in its group is the number of its folder. The parity's is the last.
+part proofs/group
+
 import bytes { Bytes }
 import io
 import xxh
-import ./parity { Block }
+import ./parity { Block, column }
 import ./stamp { Stamp, unstamped }
 
 // A block's checksum, and the stamp of the command that wrote it.
@@ -76,6 +78,28 @@ pub fn Row.tied_to(self, stamps: [Stamp?]) -> Row {
 // checksum too.
 pub fn checksum(bytes: [u8]) -> u64 { xxh.xxh64(bytes) }
 
+// The exclusive-or of the byte at offset `at` in those of the first `count` blocks that have
+// checksums.
+pub spec fn summed_column(sums: [Sum?], blocks: [Block], count: Int, at: Int) -> u8 {
+  if count <= 0 { return 0 }
+  byte = if sums.get(count - 1) is some(some(_)) { byte_of(blocks, count - 1, at) } else { 0 }
+  summed_column(sums, blocks, count - 1, at) ^ byte
+}
+
+pub spec fn byte_of(blocks: [Block], position: Int, at: Int) -> u8 {
+  block = blocks.get(position) else return 0
+  block.get(at) else 0
+}
+
+// Whether the last of a group's `blocks` is the parity of exactly the others that have checksums.
+pub spec fn has_right_parity(sums: [Sum?], blocks: [Block]) -> Bool {
+  parity = blocks.last() else return false
+  blocks.size == sums.size
+    and sums[sums.size - 1] is not none
+    and every block in blocks { block.size == parity.size }
+    and every at in 0..parity.size { parity[at] == summed_column(sums, blocks, sums.size - 1, at) }
+}
+
 // Why a block, or one of the store's own records, can't be used.
 pub table Fault | description: Str {
   missing       | "missing"
@@ -105,6 +129,19 @@ pub fn Row.judge(self, position: Size, take bytes: Block, folder_generation: Siz
   :bad(if is_behind { :stale } else { :corrupt })
 }
 
+// Whether `readings` has every block that has a checksum, apart from the one that's `lost`.
+spec fn has_the_rest(sums: [Sum?], blocks: [Block], readings: [Reading], lost: Int) -> Bool {
+  blocks.size == sums.size and readings.size == sums.size and every other in 0..sums.size {
+    if other == lost {
+      true
+    } else if sums[other] is none {
+      readings[other] is :vacant
+    } else {
+      readings[other] is :intact(block) and block == blocks[other]
+    }
+  }
+}
+
 // Rebuilds the data block at `position` from the rest of its group, or returns none if it's lost.
 pub fn Row.rebuild(self, position: Size, readings: [Reading]) -> Block? {
   require readings.size == @sums.size, position < @parity_position()
@@ -117,9 +154,25 @@ pub fn Row.rebuild(self, position: Size, readings: [Reading]) -> Block? {
 
   claim if result is some(block) { @sums[position]?.value == checksum(block) }
 
+  // From right parity and the rest of the group, it gives back the very block that was lost.
+  claim every blocks: List<Block> {
+    if has_right_parity(@sums, blocks)
+        and has_the_rest(@sums, blocks, readings, position)
+        and @sums[position]?.value == checksum(blocks[position]) {
+      result is some(block) and block == blocks[position]
+    }
+  }
+
   :intact(old_parity) = readings[@parity_position()] else return none
+  spec rest = @sums.with_item_at(position, none)
   var others = List<Block>()
   for other in 0..@parity_position() {
+    invariant every blocks: List<Block> {
+      if has_the_rest(@sums, blocks, readings, position) {
+        every at: Size { column(others, at) == summed_column(rest, blocks, other, at) }
+      }
+    }
+
     if other == position { continue }
     match readings[other] {
       :intact(block) => others.push(block)
@@ -129,5 +182,17 @@ pub fn Row.rebuild(self, position: Size, readings: [Reading]) -> Block? {
   }
 
   block = parity.rebuild(old_parity, others)
+  prove every blocks: List<Block> {
+    if has_right_parity(@sums, blocks)
+        and has_the_rest(@sums, blocks, readings, position)
+        and @sums[position] is not none {
+      block == blocks[position]
+    }
+  } by {
+    prove every at in 0..block.size { block[at] == blocks[position][at] } by {
+      leave_out(@sums, blocks, position, @sums.size - 1, at)
+    }
+  }
+
   if @sums[position]?.value == checksum(block) { block } else { none }
 }
