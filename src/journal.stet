@@ -32,6 +32,15 @@ pub fn GroupChange.block_at(self, position: Size) -> read Block? {
   block.bytes
 }
 
+// Whether writing this change's blocks over a group that held `before` leaves it holding `after`.
+pub spec fn GroupChange.leaves(self, before: [Block], after: [Block]) -> Bool {
+  after.size == before.size
+    and every block in @blocks { after.get(block.position) == block.bytes }
+    and every position in 0..before.size {
+      after[position] == before[position] or any block in @blocks { block.position == position }
+    }
+}
+
 // Whether a folder at `version` has everything that came before this update, and nothing later.
 pub fn Update.applies_to(self, version: Version) -> Bool {
   version == @parent or version == @version

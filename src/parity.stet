@@ -39,6 +39,7 @@ pub fn recalculate(block_size: Size, kept: [Block], added: [Block]) -> Block {
   require kept.all(block => block.size == block_size), added.all(block => block.size == block_size)
   claim result.size == block_size
   claim is_parity_of(result, kept + added)
+  claim every at in 0..block_size { result[at] == column(kept, at) ^ column(added, at) }
 
   var parity = List.filled(block_size, u8(0))
   mix(edit parity, kept)
