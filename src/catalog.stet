@@ -2,6 +2,8 @@
 //
 // Slots are numbered across the data folders and then down them. With three data folders, slots 0
 // to 2 are the first group, and slot 4 is the second folder's block in the second group.
+part proofs/catalog
+
 import bytes { Bytes }
 import ./seal
 import ./stamp { Stamp, unstamped }
@@ -21,6 +23,18 @@ pub fn Catalog.encode(self, store_id: u64) -> List<u8> { seal.close(store_id, by
 
 pub fn Catalog.decode(store_id: u64, record: [u8]) -> Catalog? {
   bytes.try_decode<Catalog>(try seal.open(store_id, record))
+}
+
+pub spec fn Extent.has(self, slot: Int) -> Bool { @first <= slot < @first + @count }
+
+// The number of blocks that these extents put in a slot.
+pub spec fn blocks_in(extents: [Extent], slot: Int) -> Int {
+  extents.count(extent => extent.has(slot))
+}
+
+// The number of blocks that all of these files put in a slot.
+pub spec fn load(files: Map<Text, Entry>, slot: Int) -> Int {
+  files.values().sum(entry => blocks_in(entry.extents, slot))
 }
 
 pub fn Entry.block_count(self) -> Int { @extents.sum(extent => extent.count) }
@@ -74,29 +88,98 @@ fn Run.end(self) -> Size { @extent.first + @extent.count }
 
 // A catalog's extents in the order of their slots, to look up what a slot holds.
 pub type Usage { runs: List<Run> }
+  claim are_apart(@runs)
 
+spec fn is_among(extent: Extent, runs: [Run]) -> Bool {
+  any run in runs { run.extent == extent }
+}
+
+spec fn are_apart(runs: [Run]) -> Bool {
+  every later in 0..runs.size {
+    every at in 0..later {
+      runs[at].extent.first + runs[at].extent.count <= runs[later].extent.first
+    }
+  }
+}
+
+pub spec fn Usage.has(self, slot: Int) -> Bool {
+  any run in @runs { run.extent.has(slot) }
+}
+
+pub spec fn Usage.has_extent(self, extent: Extent) -> Bool { is_among(extent, @runs) }
+
+// Whether it has these files' extents and no other slots, and no slot has two blocks.
+pub spec fn Usage.describes(self, files: Map<Text, Entry>) -> Bool {
+  every slot: Int {
+    load(files, slot) == if @has(slot) { 1 } else { 0 }
+  }
+    and every _, entry in files {
+      every extent in entry.extents { @has_extent(extent) }
+    }
+}
+
+// Panics if two blocks share a slot, which only a bug could cause.
 pub fn Catalog.usage(self) -> Usage {
+  claim result.describes(@files)
+
   var runs = List<Run>()
   for name, entry in @files {
+    invariant every done, listed in @files {
+      _rest.has(done) or every extent in listed.extents { is_among(extent, runs) }
+    }
+
     var index: Size = 0
-    for extent in entry.extents {
+    spec earlier = runs
+    for at, extent in entry.extents {
+      invariant every run in earlier { is_among(run.extent, runs) }
+      invariant every done in entry.extents[..at] { is_among(done, runs) }
+      invariant every slot: Int {
+        runs_in(runs, slot) == runs_in(earlier, slot) + blocks_in(entry.extents[..at], slot)
+      }
+
       runs.push(Run { extent, owner: Owner { name, index } })
       index += extent.count
     }
   }
 
+  spec unsorted = runs
   runs.sort_by_int(run => run.extent.first)
+  prove every run in unsorted { is_among(run.extent, runs) }
+  for at in 1..runs.size {
+    invariant are_apart(runs[..min(at, runs.size)])
+
+    if runs[at - 1].end() > runs[at].extent.first { panic("two blocks share a slot") }
+  }
+
+  prove every slot: Int { runs_in(runs, slot) == load(@files, slot) }
+  prove every slot: Int { runs_in(runs, slot) <= 1 } by { at_most_one(runs, slot) }
   Usage { runs }
 }
 
 fn Usage.run_at(self, slot: Int) -> read Run? {
+  claim if result is some(run) { run.extent.has(slot) and @runs.has(run) }
+  claim every run in @runs {
+    if run.extent.has(slot) { result == run }
+  }
+
   run = try @runs.get(@runs.partition_point(each => each.end() <= slot))
   if run.extent.first <= slot { run } else { none }
 }
 
-pub fn Usage.is_used(self, slot: Int) -> Bool { @run_at(slot) is not none }
+pub fn Usage.is_used(self, slot: Int) -> Bool {
+  claim result == @has(slot)
 
-pub fn Usage.stamp(self, slot: Int) -> Stamp? { @run_at(slot)?.extent.stamp }
+  @run_at(slot) is not none
+}
+
+pub fn Usage.stamp(self, slot: Int) -> Stamp? {
+  claim (result is not none) == @has(slot)
+  claim every extent: Extent {
+    if @has_extent(extent) and extent.has(slot) { result == extent.stamp }
+  }
+
+  @run_at(slot)?.extent.stamp
+}
 
 pub fn Usage.owner(self, slot: Int) -> Owner? {
   run = try @run_at(slot)
@@ -111,4 +194,10 @@ pub fn Usage.next_free(self, from: Size) -> Size {
 }
 
 // Returns the slot after the last one that a file uses.
-pub fn Usage.end(self) -> Size { @runs.last()?.end() else 0 }
+pub fn Usage.end(self) -> Size {
+  claim every slot: Int {
+    if @has(slot) { slot < result }
+  }
+
+  @runs.last()?.end() else 0
+}

@@ -29,6 +29,8 @@ pub type Store {
   // During a repair, the group and position of each block that came from the journal.
   redone: Set<(Size, Size)>? = none,
 }
+  // So no store that's open has two blocks in one slot.
+  claim @usage.describes(@catalog.files)
 
 fn random_id() -> u64 { Random.bytes(8).le64(0) else panic("asked for eight bytes") }
 

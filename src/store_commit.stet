@@ -96,6 +96,7 @@ fn Store.carry_out(edit self, take update: Update, attempt: Attempt) {
 
   record = update.encode(@layout.store_id)
   catalog_record = update.catalog?.encode(@layout.store_id)
+  usage = update.catalog?.usage()  // A catalog that can't be opened mustn't be saved.
   synced_sizes = @members.map(member => member.drive.sizes())
   (first, second) = journal.holders(update.version.generation, @layout.folder_count)
   {
@@ -129,8 +130,8 @@ fn Store.carry_out(edit self, take update: Update, attempt: Attempt) {
   }
 
   @version = update.version
-  if take update.catalog is some(catalog) {
-    @usage = catalog.usage()
+  if take update.catalog is some(catalog) and take usage is some(used) {
+    @usage = used
     @catalog = catalog
   }
 
