@@ -7,6 +7,10 @@ import ./store { Store }
 
 // Reads a group's parity, the blocks that count in it, and any others that `is_used` names.
 pub fn survey(store: Store, group: Size, row: Row, is_used: fn(Size) -> Bool) -> List<Reading> {
+  claim every position, reading in result {
+    if reading is :intact(block) { row.vouches_for(position, block) }
+  }
+
   var readings = List<Reading>()
   for position, sum in row.sums {
     is_vacant = sum is none and position != row.parity_position() and not is_used(position)
@@ -29,6 +33,14 @@ pub fn causes_of(store: Store, readings: [Reading]) -> List<Cause> {
 pub data Fetched { block: Block?, causes: List<Cause> }
 
 pub fn block(store: Store, slot: Size) -> Fetched {
+  // Read or rebuilt, a block has to match the checksum that was written with it.
+  spec width = store.layout.width()
+  claim if result.block is some(bytes) {
+    any Store.row(_, asked) returned some(row) {
+      asked == slot / width and store.is_tied(asked, row) and row.vouches_for(slot % width, bytes)
+    }
+  }
+
   group = slot / store.layout.width()
   position = slot % store.layout.width()
   row = store.row(group) else Row.vacant(store.layout.folder_count)

@@ -62,9 +62,33 @@ pub fn Row.gap_count(self, stamps: [Stamp?]) -> Size {
 // those blocks, so its checksum goes too.
 pub fn Row.tied_to(self, stamps: [Stamp?]) -> Row {
   require stamps.size == @parity_position()
+  claim result.sums.size == @sums.size
+  claim every position, stamp in stamps {
+    if stamp is none or @sums[position]?.stamp == stamp {
+      result.sums[position] == @sums[position]
+    } else {
+      result.sums[position] is none and result.sums[stamps.size] is none
+    }
+  }
+
+  // A row that's up to date is left as it is.
+  claim if every position, stamp in stamps { stamp is none or @sums[position]?.stamp == stamp } {
+    result == self
+  }
 
   var row = copy self
   for position, stamp in stamps {
+    invariant row.sums.size == @sums.size
+    invariant every other, listed in stamps {
+      if other < position and @lacks(other, listed) {
+        row.sums[other] is none and row.sums[stamps.size] is none
+      } else {
+        row.sums[other] == @sums[other]
+      }
+    }
+
+    invariant row == self or any other in 0..position { @lacks(other, stamps[other]) }
+
     if @lacks(position, stamp) {
       row.sums[position] = none
       row.sums[stamps.size] = none
@@ -98,6 +122,11 @@ pub spec fn has_right_parity(sums: [Sum?], blocks: [Block]) -> Bool {
     and sums[sums.size - 1] is not none
     and every block in blocks { block.size == parity.size }
     and every at in 0..parity.size { parity[at] == summed_column(sums, blocks, sums.size - 1, at) }
+}
+
+// Whether the row has a checksum at `position`, and these bytes match it.
+pub fn Row.vouches_for(self, position: Int, bytes: [u8]) -> Bool {
+  @sums.get(position) is some(some(sum)) and sum.value == checksum(bytes)
 }
 
 // Why a block, or one of the store's own records, can't be used.

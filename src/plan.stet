@@ -87,6 +87,12 @@ pub fn Plan.reads(self) -> List<Size> {
   }
 }
 
+// Whether these are the blocks that the method needs, and each matches its checksum.
+pub spec fn Plan.vouches_for(self, old_blocks: [Block]) -> Bool {
+  old_blocks.size == @needed().size
+    and every at, position in @needed() { @row.vouches_for(position, old_blocks[at]) }
+}
+
 // Whether the method can be used on a group that holds these blocks.
 pub spec fn Plan.suits(self, blocks: [Block], block_size: Int) -> Bool {
   blocks.size == @row.sums.size
@@ -109,6 +115,9 @@ pub fn Plan.change(
   take added: List<Block>,
 ) -> GroupChange {
   require added.size == @positions(:written).size
+
+  // No parity is worked out from old parity, or any other old block, that's stale or damaged.
+  proved require @vouches_for(old_blocks)
   spec written_slots = with_role(@roles, :written, @roles.size)
 
   // The new blocks go to the written slots in order, and nothing else is written but the parity.

@@ -59,6 +59,10 @@ fn recalculated(
   readings: [Reading],
   is_used: [Bool],
 ) -> GroupChange {
+  proved require every position, reading in readings {
+    if reading is :intact(block) { row.vouches_for(position, block) }
+  }
+
   roles = is_used[..is_used.size - 1].map(used => if used { Role.kept } else { Role.unused })
   fresh = Plan { row, roles, method: :recalculate }
   var kept = List<Block>()

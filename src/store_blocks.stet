@@ -26,9 +26,30 @@ fn Store.best_row(self, group: Size, stamps: [Stamp?]) -> Row? {
   best
 }
 
+// Whether each block of a file in this group has the checksum that was written with it, or else
+// neither it nor the parity has one.
+pub spec fn Store.is_tied(self, group: Int, row: Row) -> Bool {
+  width = @layout.folder_count - 1
+  row.sums.size == width + 1 and every _, entry in @catalog.files {
+    every extent in entry.extents {
+      every position in 0..width {
+        if extent.has(group * width + position) {
+          if row.sums[position] is some(sum) {
+            sum.stamp == extent.stamp
+          } else {
+            row.sums[width] is none
+          }
+        }
+      }
+    }
+  }
+}
+
 // Returns a group's row, without any checksum that's out of date. Only a group that holds part of a
 // file has one.
 pub fn Store.row(self, group: Size) -> Row? {
+  claim if result is some(row) { @is_tied(group, row) }
+
   width = @layout.width()
   stamps = List.filled_by(width, position => @usage.stamp(group * width + position))
   row = @pending?.change_to(group)?.row else try @best_row(group, stamps)
@@ -37,6 +58,8 @@ pub fn Store.row(self, group: Size) -> Row? {
 
 // Reads a block from its folder, even if a pending update has a newer one.
 pub fn Store.block_copy(self, group: Size, row: Row, position: Size) -> Reading {
+  claim if result is :intact(block) { row.vouches_for(position, block) }
+
   member = @members[position]
   size = @layout.block_size
 
@@ -50,6 +73,8 @@ pub fn Store.block_copy(self, group: Size, row: Row, position: Size) -> Reading 
 }
 
 pub fn Store.read_block(self, group: Size, row: Row, position: Size) -> Reading {
+  claim if result is :intact(block) { row.vouches_for(position, block) }
+
   if @pending?.change_to(group)?.block_at(position) is some(block) {
     return row.judge(position, block, none)
   }

@@ -17,6 +17,8 @@ pub data Damage { group: Size, cause: Cause }
 
 // Returns the old blocks that the plan needs, or none if one of them is bad.
 fn read_for(store: Store, group: Size, chosen: Plan, edit summary: Summary) -> List<Block>? {
+  claim if result is some(blocks) { chosen.vouches_for(blocks) }
+
   var blocks = List<Block>()
   for position in chosen.reads() {
     match take store.read_block(group, chosen.row, position) {
@@ -40,6 +42,8 @@ fn prepare(
   roles: [Role],
   edit summary: Summary,
 ) -> (Plan, List<Block>)? {
+  claim if result is some((chosen, blocks)) { chosen.roles == roles and chosen.vouches_for(blocks) }
+
   saved = if roles.has(:kept) { store.row(group) } else { none }
   cheaper = plan.choose(saved else Row.vacant(store.layout.folder_count), roles)
   if read_for(store, group, cheaper, edit summary) is some(blocks) { return (cheaper, blocks) }
