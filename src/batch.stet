@@ -3,7 +3,7 @@ import ./journal { GroupChange }
 import ./label { Layout }
 import ./rows
 
-pub type Batch { changes: List<GroupChange> = [], size: Size = 0 }
+pub type Batch { pub readonly changes: List<GroupChange> = [], size: Size = 0 }
 
 pub fn Batch.new() -> Batch { Batch {} }
 

@@ -14,6 +14,11 @@ import ./update { Summary }
 // Nothing is written in place except by the function that journals it first.
 claim never uses io.File.write_at except [Store.carry_out]
 
+// Only a repair writes to a slot that a file uses, so an update can't harm the old version.
+claim before Store.commit(store, changes, _, _) {
+  store.is_spared_by(changes) or Store.begin_repair called
+}
+
 // Stores files across several folders, with parity from which any one folder can be rebuilt.
 data Options {
   // each of the store's folders, always in the same order, with the parity's last

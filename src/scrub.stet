@@ -79,6 +79,19 @@ pub data Diagnosis { findings: List<Finding> = [], change: GroupChange? }
 
 // Reads all of a group that holds part of a file, and whose newest row is `saved`.
 pub fn diagnose(store: Store, group: Size, saved: Row?) -> Diagnosis {
+  // A repair writes no data block but one that matches the checksum that it had, and no block at
+  // all in a group with losses.
+  claim if result.change is some(change) {
+    change.group == group and every block in change.blocks {
+      block.position == store.layout.width()
+        or (saved is some(row) and row.vouches_for(block.position, block.bytes))
+    }
+  }
+
+  claim if result.change is some(change) and any each in result.findings { each.outcome is :lost } {
+    change.blocks.is_empty()
+  }
+
   width = store.layout.width()
   row = saved else Row.vacant(store.layout.folder_count)
   is_used = List.filled_by(width + 1, at => at < width and store.usage.is_used(group * width + at))

@@ -26,6 +26,16 @@ pub fn Store.next_generation(self) -> Size { @version.generation + 1 }
 
 pub fn Store.new_stamp(self) -> Stamp { stamp.choose(@layout, @next_generation(), random_id()) }
 
+// Whether these changes write nothing but parity, and slots that no file uses.
+pub spec fn Store.is_spared_by(self, changes: [GroupChange]) -> Bool {
+  width = @layout.folder_count - 1
+  every change in changes {
+    every block in change.blocks {
+      block.position == width or load(@catalog.files, change.group * width + block.position) == 0
+    }
+  }
+}
+
 // Changes these groups, and replaces the list of files if there's a new one, all or nothing. It
 // fails unless each drive has `headroom` to spare. After any failure, open the store again.
 pub fn Store.commit(
@@ -34,6 +44,11 @@ pub fn Store.commit(
   take files: Map<Text, Entry>?,
   headroom: Size = 0,
 ) {
+  claim @layout == old @layout
+  claim if (old files) is none {
+    identical(@catalog, old @catalog) and identical(@usage, old @usage)
+  }
+
   version = Version { generation: @next_generation(), id: random_id() }
   has_files = files is not none
   var catalog: Catalog? = none
@@ -87,6 +102,11 @@ fn Store.save_journal(self, position: Size, record: [u8]) {
 type Attempt = new(headroom: Size) | redone
 
 fn Store.carry_out(edit self, take update: Update, attempt: Attempt) {
+  claim @layout == old @layout
+  claim if (old update).catalog is none {
+    identical(@catalog, old @catalog) and identical(@usage, old @usage)
+  }
+
   // Even an update that's being redone is journaled in two different folders first.
   claim before io.File.write_at(_, _, _) {
     any Store.save_journal(_, one, _) returned _ {

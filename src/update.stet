@@ -56,8 +56,16 @@ fn prepare(
 
 // Gives the first `wanted` unused slots of a group to the update.
 fn roles_in(usage: Usage, group: Size, width: Size, wanted: Size) -> List<Role> {
+  claim result.size == width
+  claim every position, role in result { (role is :kept) == usage.has(group * width + position) }
+
   var roles = List<Role>(), left = wanted
   for slot in group * width..(group + 1) * width {
+    invariant roles.size == slot - group * width
+    invariant every position, role in roles {
+      (role is :kept) == usage.has(group * width + position)
+    }
+
     if usage.is_used(slot) {
       roles.push(:kept)
     } else if left > 0 {
@@ -102,6 +110,10 @@ fn Patch.block(self, store: Store, index: Size, edit summary: Summary) -> Block 
 // Puts the patch's blocks into unused slots, and returns the patched file. It commits each batch
 // that fills up, and leaves the last in `batch`.
 fn place(edit store: Store, patch: Patch, edit batch: Batch, edit summary: Summary) -> Entry {
+  proved require store.is_spared_by(batch.changes)
+  claim store.is_spared_by(batch.changes)
+  claim identical(store.catalog, old store.catalog)
+
   layout = store.layout
   width = layout.width()
   stamp = store.new_stamp()
@@ -110,6 +122,9 @@ fn place(edit store: Store, patch: Patch, edit batch: Batch, edit summary: Summa
 
   var placed = Entry {}, index = first, next_slot: Size = 0
   while index < end {
+    invariant identical(store.catalog, old store.catalog) and store.layout == layout
+    invariant store.is_spared_by(batch.changes)
+
     if batch.is_full(layout) { store.commit(batch.drain(), none, headroom(layout)) }
     group = store.usage.next_free(next_slot) / width
     next_slot = (group + 1) * width
@@ -126,6 +141,11 @@ fn place(edit store: Store, patch: Patch, edit batch: Batch, edit summary: Summa
 
     generation = store.next_generation()
     change = chosen.change(group, generation, stamp, layout.block_size, old_blocks, added)
+    prove every block in change.blocks {
+      block.position == width or roles[block.position] is :written
+    }
+
+    prove store.is_spared_by([change])
     batch.add(layout, change)
     match chosen.method {
       :adjust => summary.adjusted += 1
