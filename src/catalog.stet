@@ -37,10 +37,18 @@ pub spec fn load(files: Map<Text, Entry>, slot: Int) -> Int {
   files.values().sum(entry => blocks_in(entry.extents, slot))
 }
 
+pub spec fn share_no_slot(files: Map<Text, Entry>) -> Bool {
+  every slot: Int { load(files, slot) <= 1 }
+}
+
 pub fn Entry.block_count(self) -> Int { @extents.sum(extent => extent.count) }
 
 // Adds blocks to the end of the file, without changing its size.
 pub fn Entry.extend(edit self, extent: Extent) {
+  claim every slot: Int {
+    blocks_in(@extents, slot) == blocks_in(old @extents, slot) + Int(extent.has(slot))
+  }
+
   if edit @extents.last() is some(last)
       and last.first + last.count == extent.first
       and last.stamp == extent.stamp {
@@ -50,10 +58,27 @@ pub fn Entry.extend(edit self, extent: Extent) {
   }
 }
 
+// The number of a file's blocks, from number `from` up to `to`, that are in a slot.
+pub spec fn blocks_between(extents: [Extent], from: Int, to: Int, slot: Int) -> Int {
+  last = extents.last() else return 0
+  earlier = extents[..extents.size - 1]
+  index = earlier.sum(extent => extent.count) + slot - last.first
+  blocks_between(earlier, from, to, slot) + Int(last.has(slot) and from <= index < to)
+}
+
 // Returns the slots of those blocks in `from..to` that the file has.
 pub fn Entry.extents_in(self, from: Int, to: Int) -> List<Extent> {
+  claim every slot: Int {
+    blocks_in(result, slot) == blocks_between(@extents, from, to, slot)
+  }
+
   var found = List<Extent>(), start = 0
-  for extent in @extents {
+  for at, extent in @extents {
+    invariant start == @extents[..at].sum(done => done.count)
+    invariant every slot: Int {
+      blocks_in(found, slot) == blocks_between(@extents[..at], from, to, slot)
+    }
+
     low = max(from, start)
     high = min(to, start + extent.count)
     if low < high {
@@ -72,9 +97,28 @@ pub fn Entry.slot_of(self, index: Int) -> Size? { @extents_in(index, index + 1).
 pub fn Entry.spliced(self, at: Size, patch: Entry, size: Size) -> Entry {
   require at <= @block_count()
 
+  // No block is listed twice.
+  claim every slot: Int {
+    blocks_in(result.extents, slot) <= blocks_in(@extents, slot) + blocks_in(patch.extents, slot)
+  }
+
   after = @extents_in(at + patch.block_count(), @block_count())
+  extents = @extents_in(0, at) + patch.extents + after
+  prove every slot: Int {
+    blocks_in(extents, slot) <= blocks_in(@extents, slot) + blocks_in(patch.extents, slot)
+  } by {
+    ranges_are_apart(@extents, at, at + patch.block_count(), @block_count(), slot)
+  }
+
   var entry = Entry { size }
-  for extent in @extents_in(0, at) + patch.extents + after { entry.extend(extent) }
+  for done, extent in extents {
+    invariant every slot: Int {
+      blocks_in(entry.extents, slot) == blocks_in(extents[..done], slot)
+    }
+
+    entry.extend(extent)
+  }
+
   entry
 }
 
@@ -188,6 +232,8 @@ pub fn Usage.owner(self, slot: Int) -> Owner? {
 
 // Returns the first slot, from `from` on, that no file uses.
 pub fn Usage.next_free(self, from: Size) -> Size {
+  claim result >= from and not @has(result)
+
   var slot = from
   while @run_at(slot) is some(run) { slot = run.end() }
   slot

@@ -3,7 +3,7 @@ part store_blocks, store_commit
 
 import io
 import tasks
-import ./catalog { Catalog, Entry, Usage, load }
+import ./catalog { Catalog, Entry, Usage, load, share_no_slot }
 import ./drive { Access, Drive, Part }
 import ./group { Fault, Reading, Row }
 import ./journal { GroupChange, Update }

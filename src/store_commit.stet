@@ -44,6 +44,7 @@ pub fn Store.commit(
   take files: Map<Text, Entry>?,
   headroom: Size = 0,
 ) {
+  proved require if files is some(listed) { share_no_slot(listed) }
   claim @layout == old @layout
   claim if (old files) is none {
     identical(@catalog, old @catalog) and identical(@usage, old @usage)

@@ -2,7 +2,7 @@
 // of a file stays whole until the catalog names the new one.
 import io
 import ./batch { Batch, headroom }
-import ./catalog { Entry, Extent, Usage }
+import ./catalog { Entry, Extent, Usage, blocks_in, load }
 import ./fetch { Fetched }
 import ./group { Row }
 import ./parity { Block }
@@ -107,6 +107,13 @@ fn Patch.block(self, store: Store, index: Size, edit summary: Summary) -> Block 
   block
 }
 
+// Whether each of the file's blocks has an unused slot to itself, before `end`.
+spec fn takes_only_unused(entry: Entry, usage: Usage, end: Int) -> Bool {
+  every slot: Int {
+    blocks_in(entry.extents, slot) <= Int(slot < end and not usage.has(slot))
+  }
+}
+
 // Puts the patch's blocks into unused slots, and returns the patched file. It commits each batch
 // that fills up, and leaves the last in `batch`.
 fn place(edit store: Store, patch: Patch, edit batch: Batch, edit summary: Summary) -> Entry {
@@ -114,25 +121,38 @@ fn place(edit store: Store, patch: Patch, edit batch: Batch, edit summary: Summa
   claim store.is_spared_by(batch.changes)
   claim identical(store.catalog, old store.catalog)
 
+  // Beside its old slots, the file gets only unused ones, and none twice.
+  claim if succeeds {
+    every slot: Int {
+      blocks_in(result.extents, slot) + load(store.catalog.files, slot)
+        <= blocks_in(patch.base.extents, slot) + 1
+    }
+  }
+
   layout = store.layout
   width = layout.width()
   stamp = store.new_stamp()
   first = patch.at / layout.block_size
   end = if patch.size == 0 { first } else { patch.end().ceil_div(layout.block_size) }
 
-  var placed = Entry {}, index = first, next_slot: Size = 0
+  var placed = Entry {}, index = first, next_group: Size = 0
   while index < end {
     invariant identical(store.catalog, old store.catalog) and store.layout == layout
     invariant store.is_spared_by(batch.changes)
+    invariant takes_only_unused(placed, store.usage, next_group * width)
 
     if batch.is_full(layout) { store.commit(batch.drain(), none, headroom(layout)) }
-    group = store.usage.next_free(next_slot) / width
-    next_slot = (group + 1) * width
+    group = store.usage.next_free(next_group * width) / width
+    prove group >= next_group
+    prove group * width >= next_group * width
+    next_group = group + 1
     roles = roles_in(store.usage, group, width, end - index)
     (chosen, old_blocks) = prepare(store, group, roles, edit summary) else continue
 
     var added = List<Block>()
     for position, role in roles {
+      invariant takes_only_unused(placed, store.usage, group * width + position)
+
       if role is not :written { continue }
       added.push(patch.block(store, index, edit summary))
       placed.extend(Extent { first: group * width + position, count: 1, stamp })
@@ -157,6 +177,8 @@ fn place(edit store: Store, patch: Patch, edit batch: Batch, edit summary: Summa
 }
 
 fn commit_patched(edit store: Store, name: Str, base: Entry, at: Size, source: io.File) -> Summary {
+  proved require base.extents.is_empty() or store.catalog.files.get(name) == base
+
   var batch = Batch(), summary = Summary {}
   entry = source.fail_if_changed(() => {
     place(edit store, Patch { base, at, source, size: source.size() }, edit batch, edit summary)
