@@ -186,7 +186,11 @@ pub fn Drive.grow_to(self, part: Part, size: Size) {
   if @size(part) < size { @file(part).resize(size) }
 }
 
-pub fn Drive.overwrite(self, part: Part, at: Size, bytes: [u8]) { @file(part).write_at(at, bytes) }
+pub fn Drive.overwrite(self, part: Part, at: Size, bytes: [u8]) {
+  claim before io.File.write_at(_, offset, written) { offset == at and written == bytes }
+
+  @file(part).write_at(at, bytes)
+}
 
 pub fn Drive.shrink_to(self, part: Part, size: Size) {
   if @size(part) > size { @file(part).resize(size) }

@@ -22,6 +22,10 @@ pub fn Update.decode(store_id: u64, record: [u8]) -> Update? {
   bytes.try_decode<Update>(try seal.open(store_id, record))
 }
 
+pub proof fn a_journal_reads_back(update: Update, store_id: u64) {
+  claim Update.decode(store_id, update.encode(store_id)) == update
+}
+
 pub fn Update.change_to(self, group: Size) -> read GroupChange? {
   change = try @changes.get(@changes.partition_point(each => each.group < group))
   if change.group == group { change } else { none }

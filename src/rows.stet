@@ -20,11 +20,14 @@ fn key(layout: Layout, group: Size) -> u64 { layout.store_id ^ u64(group) }
 
 pub fn encode(layout: Layout, group: Size, row: Row) -> List<u8> {
   require row.sums.size == layout.folder_count
+  claim result.size == size(layout)
 
   var body = List<u8>()
   body.put_le64(u64(row.generation))
   body.push(if row.has_losses { 1 } else { 0 })
-  for sum in row.sums {
+  for position, sum in row.sums {
+    invariant body.size == header_size + entry_size(layout) * position
+
     stamp = sum?.stamp else 0
     if layout.has_long_stamps { body.put_le64(stamp) } else { body.push(u8(stamp)) }
     body.put_le64(sum?.value else 0)

@@ -94,8 +94,14 @@ fn Store.make_room(self, changes: [GroupChange], free_size: Size) {
   }
 }
 
+spec fn Store.is_at(self, position: Int, drive: Drive) -> Bool {
+  @members.get(position) is some(member) and identical(member.drive, drive)
+}
+
 fn Store.save_journal(self, position: Size, record: [u8]) {
-  claim if succeeds { Drive.save_journal(_, record) returned _ }
+  claim if succeeds {
+    any Drive.save_journal(drive, saved) returned _ { saved == record and @is_at(position, drive) }
+  }
 
   @members[position].drive.save_journal(record)
 }
@@ -110,10 +116,15 @@ fn Store.carry_out(edit self, take update: Update, attempt: Attempt) {
 
   // Even an update that's being redone is journaled in two different folders first.
   claim before io.File.write_at(_, _, _) {
-    any Store.save_journal(_, one, _) returned _ {
-      any Store.save_journal(_, other, _) returned _ { one != other }
+    any Store.save_journal(_, one, record) returned _ {
+      record == (old update).encode(old @layout.store_id)
+        and any Store.save_journal(_, other, twin) returned _ { one != other and twin == record }
     }
   }
+
+  // The update that was journaled is the one that's written.
+  claim never uses io.File.write_at except [Store.apply]
+  claim before Store.apply(_, _, applied, _, _) { applied == old update }
 
   record = update.encode(@layout.store_id)
   catalog_record = update.catalog?.encode(@layout.store_id)
@@ -171,6 +182,20 @@ fn Store.apply(
   catalog_record: List<u8>?,
   synced_sizes: [Size],
 ) {
+  // It writes nothing but the update's rows and this folder's blocks, each in its own place.
+  claim never uses io.File.write_at except [Drive.overwrite]
+  claim before Drive.overwrite(target, part, at, bytes) {
+    @is_at(position, target) and any change in update.changes {
+      at == change.group * @stride(part) and match part {
+        :blocks => any block in change.blocks {
+          block.position == position and block.bytes == bytes
+        }
+        :checksums => change.row.sums.size == @layout.folder_count
+          and bytes == rows.encode(@layout, change.group, change.row)
+      }
+    }
+  }
+
   drive = @members[position].drive
   for change in update.changes {
     if change.block_at(position) is some(block) {
