@@ -212,6 +212,8 @@ pub fn Drive.require_room(self, size: Size) {
 // `synced_size` is the size that the file had before the writes. After a failed sync, the space
 // that it gained can stay lost even when it's written again, unless it's cut off first.
 pub fn Drive.sync(self, part: Part, synced_size: Size) {
+  claim if succeeds { io.File.sync returned _ }
+
   file = @file(part)
   file.sync() catch e {
     _ = Disk.truncate_and_reopen(file.handle, synced_size)

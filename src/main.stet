@@ -19,6 +19,9 @@ claim before Store.commit(store, changes, _, _) {
   store.is_spared_by(changes) or Store.begin_repair called
 }
 
+// A new update never takes the place of an interrupted one's journal.
+claim before Store.commit(store, _, _, _) { store.pending is none }
+
 // Stores files across several folders, with parity from which any one folder can be rebuilt.
 data Options {
   // each of the store's folders, always in the same order, with the parity's last

@@ -45,7 +45,7 @@ pub fn Store.commit(
   headroom: Size = 0,
 ) {
   proved require if files is some(listed) { share_no_slot(listed) }
-  claim @layout == old @layout
+  claim @layout == old @layout and identical(@pending, old @pending)
   claim if (old files) is none {
     identical(@catalog, old @catalog) and identical(@usage, old @usage)
   }
@@ -109,7 +109,7 @@ fn Store.save_journal(self, position: Size, record: [u8]) {
 type Attempt = new(headroom: Size) | redone
 
 fn Store.carry_out(edit self, take update: Update, attempt: Attempt) {
-  claim @layout == old @layout
+  claim @layout == old @layout and identical(@pending, old @pending)
   claim if (old update).catalog is none {
     identical(@catalog, old @catalog) and identical(@usage, old @usage)
   }
@@ -125,6 +125,12 @@ fn Store.carry_out(edit self, take update: Update, attempt: Attempt) {
   // The update that was journaled is the one that's written.
   claim never uses io.File.write_at except [Store.apply]
   claim before Store.apply(_, _, applied, _, _) { applied == old update }
+
+  // Once writing has begun, the journals aren't removed until it has been tried for every folder.
+  // That they also stay if it failed is only tested.
+  claim before Drive.remove_journal(_) {
+    (attempt is :new(_) and not Store.apply called) or Store.apply.calls.size == old @members.size
+  }
 
   record = update.encode(@layout.store_id)
   catalog_record = update.catalog?.encode(@layout.store_id)
@@ -174,6 +180,10 @@ fn Store.remove_journals(self) {
   for member in @members { member.drive.remove_journal() }
 }
 
+spec fn are_writes_synced() -> Bool {
+  after Drive.overwrite(_, written, _, _) returned _ { Drive.sync(_, written) returned _ }
+}
+
 // Writes one folder's share of an update. It's safe to do this again after a crash.
 fn Store.apply(
   self,
@@ -195,6 +205,10 @@ fn Store.apply(
       }
     }
   }
+
+  // Every write is synced before the label vouches for it, and before the journals can go.
+  claim before Drive.save_label(_, _) { are_writes_synced() }
+  claim if succeeds { are_writes_synced() }
 
   drive = @members[position].drive
   for change in update.changes {
