@@ -183,6 +183,8 @@ pub fn Drive.size(self, part: Part) -> Size {
 pub fn Drive.sizes(self) -> List<Size> { Part.all.map(part => @size(part)) }
 
 pub fn Drive.grow_to(self, part: Part, size: Size) {
+  claim before io.File.resize(_, to) { last Drive.size(_, part) returned had and had < to }
+
   if @size(part) < size { @file(part).resize(size) }
 }
 
@@ -193,6 +195,8 @@ pub fn Drive.overwrite(self, part: Part, at: Size, bytes: [u8]) {
 }
 
 pub fn Drive.shrink_to(self, part: Part, size: Size) {
+  claim before io.File.resize(_, to) { to == size }
+
   if @size(part) > size { @file(part).resize(size) }
 }
 
@@ -213,6 +217,7 @@ pub fn Drive.require_room(self, size: Size) {
 // that it gained can stay lost even when it's written again, unless it's cut off first.
 pub fn Drive.sync(self, part: Part, synced_size: Size) {
   claim if succeeds { io.File.sync returned _ }
+  claim before Disk.truncate_and_reopen(_, size) { size == synced_size and io.File.sync failed }
 
   file = @file(part)
   file.sync() catch e {

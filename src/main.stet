@@ -2,6 +2,7 @@
 import cli
 import file_details
 import io
+import ./drive { Drive }
 import ./fetch
 import ./label { BatchSize, BlockSize }
 import ./refusal { Refusal }
@@ -13,6 +14,30 @@ import ./update { Summary }
 
 // Nothing is written in place except by the function that journals it first.
 claim never uses io.File.write_at except [Store.carry_out]
+
+// These are the only ways to change a file, apart from the output of `get`. So a file of blocks is
+// cut short only by `trim`, or by a sync that failed.
+claim never uses files except [
+  files.read,
+  io.make_folders,
+  io.save_or_print,
+  Drive.open,
+  Drive.allow_writes,
+  Drive.reserve,
+  Drive.overwrite,
+  Drive.grow_to,
+  Drive.sync,
+  Store.trim,
+  Drive.save_label,
+  Drive.remove_label,
+  Drive.save_catalog,
+  Drive.remove_catalogs_except,
+  Drive.save_journal,
+  Drive.remove_journal,
+]
+
+claim never uses io.File.resize except [Drive.grow_to, Store.trim]
+claim never uses Disk.truncate_and_reopen except [Drive.sync]
 
 // Only a repair writes to a slot that a file uses, so an update can't harm the old version.
 claim before Store.commit(store, changes, _, _) {

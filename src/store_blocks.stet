@@ -87,7 +87,13 @@ pub fn Store.cause(self, position: Size, fault: Fault) -> Cause {
 }
 
 // The number of groups, up to the last that holds part of a file.
-pub fn Store.group_count(self) -> Size { @usage.end().ceil_div(@layout.width()) }
+pub fn Store.group_count(self) -> Size {
+  claim every slot: Size {
+    if @usage.has(slot) { slot / @layout.width() < result }
+  }
+
+  @usage.end().ceil_div(@layout.width())
+}
 
 pub fn Store.is_in_use(self, group: Size) -> Bool {
   width = @layout.width()

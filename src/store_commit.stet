@@ -46,6 +46,20 @@ pub fn Store.commit(
 ) {
   proved require if files is some(listed) { share_no_slot(listed) }
   claim @layout == old @layout and identical(@pending, old @pending)
+  claim if succeeds and (old files) is some(listed) { identical(@catalog.files, listed) }
+
+  // Space is given back by the old catalog only if the update was taken back, and by the new one
+  // only once it's committed.
+  claim before Store.trim(store) {
+    if Store.apply called {
+      Store.carry_out returned _
+        and (old files) is some(listed)
+        and identical(store.catalog.files, listed)
+    } else {
+      Store.remove_journals returned _ and identical(store.catalog, old @catalog)
+    }
+  }
+
   claim if (old files) is none {
     identical(@catalog, old @catalog) and identical(@usage, old @usage)
   }
@@ -63,6 +77,14 @@ pub fn Store.commit(
 
 // Gives back the space after the last group in use, with any batches of an unfinished file.
 fn Store.trim(self) {
+  // It never cuts off a group that holds part of a file.
+  claim never uses files except [Drive.shrink_to]
+  claim before Drive.shrink_to(_, part, size) {
+    every slot: Size {
+      if load(@catalog.files, slot) > 0 { (slot / @layout.width() + 1) * @stride(part) <= size }
+    }
+  }
+
   count = @group_count()
   for member in @members {
     for part in Part.all { member.drive.shrink_to(part, count * @stride(part)) }
@@ -110,6 +132,7 @@ type Attempt = new(headroom: Size) | redone
 
 fn Store.carry_out(edit self, take update: Update, attempt: Attempt) {
   claim @layout == old @layout and identical(@pending, old @pending)
+  claim if succeeds and (old update).catalog is some(catalog) { identical(@catalog, catalog) }
   claim if (old update).catalog is none {
     identical(@catalog, old @catalog) and identical(@usage, old @usage)
   }
@@ -125,6 +148,11 @@ fn Store.carry_out(edit self, take update: Update, attempt: Attempt) {
   // The update that was journaled is the one that's written.
   claim never uses io.File.write_at except [Store.apply]
   claim before Store.apply(_, _, applied, _, _) { applied == old update }
+
+  // A failed sync cuts a file back only to the size that it had before this.
+  claim before Store.apply(_, position, _, _, sizes) {
+    any Drive.sizes(drive) returned had { (old self).is_at(position, drive) and had == sizes }
+  }
 
   // Once writing has begun, the journals aren't removed until it has been tried for every folder.
   // That they also stay if it failed is only tested.
@@ -205,6 +233,8 @@ fn Store.apply(
       }
     }
   }
+
+  claim before Drive.sync(_, part, size) { synced_sizes.get(Int(part)) == size }
 
   // Every write is synced before the label vouches for it, and before the journals can go.
   claim before Drive.save_label(_, _) { are_writes_synced() }
