@@ -1,10 +1,14 @@
 // Stops each kind of update at each of its changes to the disk, and then takes away each folder.
 import io
 import system { FakeDisk }
+import tasks
 import ./fixture {
   Command, Files, check, expect_protected, model, paths_of, read_all, repair, run, swapped,
 }
+import ./refusal { Refusal }
+import ./repair as repairs
 import ./store { Store }
+import ./update
 
 with Fs, Disk, FileInfo, FileControl = FakeDisk.new()
 
@@ -126,6 +130,14 @@ test "an accident at any point of an update, and the loss of any folder" {
   expect steps > 30
 }
 
+// A folder that's only partly repaired mustn't pass for a good one, or updates would count on it.
+fn expect_protected_or_refused(files: Files) {
+  with Fs, Disk, FileInfo, FileControl = Disk.at_snapshot() {
+    _ = Store.open_to_update(paths_of(folders)) catch Refusal.needs_repair(_) { return }
+    expect_protected(folders, [files])
+  }
+}
+
 test "an accident at any point of the repair that follows a kill and a loss" {
   set_time_limit(300s)
   accident = each(Accident.all)
@@ -145,6 +157,7 @@ test "an accident at any point of the repair that follows a kill and a loss" {
       Aftermath { disk, was_reached, has_succeeded } = accident.strike(:repair, steps)
       with Fs, Disk, FileInfo, FileControl = take disk {
         expect read_all(folders) == files
+        expect_protected_or_refused(files)
         if not has_succeeded { _ = repair(folders) }
         expect check(folders).is_empty()
         expect_protected(folders, [files])
@@ -198,4 +211,69 @@ test "a repair finishes a store that was only partly made" {
   for folder in folders[1..] { io.remove("./{folder}/label") }
   expect repair(folders).size == 3
   run(folders, commands[0])
+}
+
+// Returns what a repair had listed by the time that the power failed, and whether it had finished.
+fn repair_until(steps: Int) -> (List<Text>, Bool) {
+  var lines = List<Text>(), has_finished = true
+  Disk.power_loss_after = steps
+  {
+    var store = Store.open(paths_of(folders), :writing)
+    repairs.run(edit store, finding => lines.push(finding.line()))
+  } catch _ {
+    has_finished = false
+  }
+
+  (lines, has_finished)
+}
+
+test "whatever a repair has listed as rebuilt stays so after a power cut" {
+  set_time_limit(300s)
+  Store.create(paths_of(folders), 2, 100)
+  run(folders, :put("x", [7; 20]))
+  io.save("c/blocks", io.read("c/blocks")[..6])  // This loses only a vacant block.
+  has_bad_blocks = each(true, false)
+  if has_bad_blocks { io.save("a/blocks", [0; 8]) }
+
+  for steps in 0..1000 {
+    var disk = Disk.at_snapshot()
+    with Fs, Disk, FileInfo, FileControl = edit disk {
+      (lines, has_finished) = repair_until(steps)
+      Disk.restart(0)
+      for finding in check(folders) {
+        expect not lines.has(finding.line().replace("rebuildable", "rebuilt"))
+      }
+
+      if has_finished {
+        expect lines.size == (if has_bad_blocks { 5 } else { 1 }) and check(folders).is_empty()
+        return
+      }
+    }
+  }
+
+  panic("the repair never finished")
+}
+
+fn put_from(source: io.File) {
+  var store = Store.open_to_update(paths_of(folders))
+  _ = update.put(edit store, "x", source)
+}
+
+fn change_input_after_first_batch() {
+  label = io.read("a/label")
+  while io.read("a/label") == label { _ = tasks.sleep(0s) }
+  io.open_to_write("in").write_at(28, [2; 4])
+}
+
+test "an input that changes while it's stored fails the update" {
+  before = set_up()
+  io.save("in", [1; 30])
+  source = io.open("in")
+
+  expect tasks.all(() => put_from(source), () => change_input_after_first_batch()) fails io.Error {
+    reason: :changed,
+    ..,
+  }
+
+  expect_protected(folders, [before])
 }

@@ -166,3 +166,56 @@ test "no mixture of backups passes off wrong bytes" (choices: [[Choice; 3]; 3]) 
 
   _ = expect_no_wrong_bytes(backups)
 }
+
+fn check_lines() -> List<Text> { check(folders).map(finding => finding.line()) }
+
+test "folders that were updated apart are refused" {
+  create(true)
+  backups = make_backups(forks: true)
+  restore(backups, (position, _) => if position == 0 { 6 } else { 3 })
+  expect current_catalog() fails Refusal.different_histories(_, _)
+}
+
+test "a catalog from another time or another history isn't believed" {
+  create(true)
+  backups = make_backups(forks: true)
+  restore(backups, (_, _) => 3)
+  io.save("a/catalog.4", backups[2].disk["a/catalog.3"])
+  expect check_lines() == ["rebuildable catalog (./a: stale)"]
+
+  io.save("a/catalog.4", backups[6].disk["a/catalog.4"])
+  io.remove("a/label")
+  expect current_catalog() == backups[3].catalog
+}
+
+test "of the rows that match the catalog, the newest that's in an up-to-date folder is used" {
+  create(true)
+  run(folders, :put("x", [1]))
+  older = back_up(Map())
+  run(folders, :put("y", [2]))
+  run(folders, :remove("y"))
+  backups = [older, back_up(Map())]
+
+  restore(backups, (position, piece) => if position == 0 and piece is :checksums { 0 } else { 1 })
+  expect check_lines() == ["rebuildable checksums (./a: stale)"]
+
+  restore(backups, (position, piece) => if position == 0 and piece is :checksums { 1 } else { 0 })
+  io.remove("a/label")
+  expect check_lines() == ["rebuildable checksums (./a: stale)", "rebuildable label (./a: missing)"]
+}
+
+test "a short stamp doesn't vouch for a folder from another history" {
+  create(false)
+  backups = make_backups(forks: true)
+  restore(backups, (position, piece) => {
+    if piece is :records {
+      if position == 0 { none } else { some(3) }
+    } else if position == 0 {
+      some(6)
+    } else {
+      none
+    }
+  })
+
+  expect salvage(backups[3].files).has("lost bytes 0-1 of new ()")
+}
