@@ -18,7 +18,11 @@ pub data Plan { row: Row, roles: List<Role>, method: Method } where roles.size +
 // the old parity.
 pub fn choose(take row: Row, take roles: List<Role>) -> Plan {
   require roles.size + 1 == row.sums.size
+  claim result.row == old row and result.roles == old roles
   claim if (old row).has_losses { result.method is :recalculate }
+  claim (old row).has_losses or every method: Method {
+    result.needed().size <= Plan { ..result, method }.needed().size
+  }
 
   adjusting = Plan { row, roles, method: :adjust }
   recalculating = Plan { row, roles, method: :recalculate }

@@ -23,6 +23,10 @@ fn remedy(readings: [Reading], is_used: [Bool]) -> Remedy {
     }
   }
 
+  claim if result is :rebuild(at) {
+    at < readings.size and is_used[at] and readings[at] is :bad(_)
+  }
+
   // It gives up just when a file's block is bad, and so is another block of its group.
   claim (result is :give_up) == any one in 0..readings.size {
     is_used[one]
