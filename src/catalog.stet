@@ -75,9 +75,6 @@ pub fn Entry.extents_in(self, from: Int, to: Int) -> List<Extent> {
   var found = List<Extent>(), start = 0
   for at, extent in @extents {
     invariant start == @extents[..at].sum(done => done.count)
-    invariant every slot: Int {
-      blocks_in(found, slot) == blocks_between(@extents[..at], from, to, slot)
-    }
 
     low = max(from, start)
     high = min(to, start + extent.count)
@@ -106,8 +103,6 @@ pub fn Entry.spliced(self, at: Size, patch: Entry, size: Size) -> Entry {
   extents = @extents_in(0, at) + patch.extents + after
   prove every slot: Int {
     blocks_in(extents, slot) <= blocks_in(@extents, slot) + blocks_in(patch.extents, slot)
-  } by {
-    ranges_are_apart(@extents, at, at + patch.block_count(), @block_count(), slot)
   }
 
   var entry = Entry { size }

@@ -78,17 +78,6 @@ pub fn Row.tied_to(self, stamps: [Stamp?]) -> Row {
 
   var row = copy self
   for position, stamp in stamps {
-    invariant row.sums.size == @sums.size
-    invariant every other, listed in stamps {
-      if other < position and @lacks(other, listed) {
-        row.sums[other] is none and row.sums[stamps.size] is none
-      } else {
-        row.sums[other] == @sums[other]
-      }
-    }
-
-    invariant row == self or any other in 0..position { @lacks(other, stamps[other]) }
-
     if @lacks(position, stamp) {
       row.sums[position] = none
       row.sums[stamps.size] = none

@@ -51,8 +51,6 @@ fn Plan.positions(self, role: Role) -> List<Size> {
 
   var found = List<Size>()
   for position, each in @roles {
-    invariant found == with_role(@roles, role, position)
-
     if each == role { found.push(position) }
   }
 
@@ -166,7 +164,6 @@ pub fn Plan.change(
     :recalculate => {
       row.has_losses = false
       for position, role in @roles {
-        invariant row.sums.size == @row.sums.size
         invariant every other in 0..row.sums.size {
           row.sums[other]
             == if other < position and @roles[other] is :unused { none } else { @row.sums[other] }

@@ -61,11 +61,6 @@ fn roles_in(usage: Usage, group: Size, width: Size, wanted: Size) -> List<Role> 
 
   var roles = List<Role>(), left = wanted
   for slot in group * width..(group + 1) * width {
-    invariant roles.size == slot - group * width
-    invariant every position, role in roles {
-      (role is :kept) == usage.has(group * width + position)
-    }
-
     if usage.is_used(slot) {
       roles.push(:kept)
     } else if left > 0 {

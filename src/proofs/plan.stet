@@ -126,6 +126,7 @@ proof fn leaves_right_parity(
   claim has_right_parity(sums, after)
 
   prove every at in 0..block_size { after[width][at] == summed_column(sums, after, width, at) } by {
+    // Each list of blocks is restated by position, where the two inductions can count it.
     taken_column(added, after, with_role(plan.roles, :written, width), at)
     if plan.method is :adjust {
       taken_column(old_blocks[1..], before, plan.replaced(width), at)
