@@ -5,13 +5,20 @@
   survive the loss of one more folder, so updates are refused until `repair` has run. Reading works.
 - **Are the files meant to be readable on the drives without this program?** The spec speaks of
   blocks and groups, so this assumes not. A file's blocks are spread over all the data folders.
+- **Do stores that the first release made need converting?** This assumes not. They still work, but
+  rule 4 has limits there if every surviving copy of a group's checksums is out of date. Those are
+  noticed only if one of the slot's two blocks was written by a later release. And a stamp there is
+  one byte, so it repeats every 254 updates, and in copies that were updated apart. Copying the
+  files into a new store lifts both limits.
 
 ## Rules that must always hold
 1. After a kill or a power cut, and the loss of any one folder, every committed file comes back byte
    for byte.
-2. An interrupted update happens completely or not at all.
+2. An interrupted update happens completely or not at all. So it writes only slots that no file
+   uses, no two blocks share a slot, and no group in use is cut off.
 3. No block is overwritten until the new blocks are journaled in two different folders.
-4. Stale parity is never used for rebuilding, and wrong bytes are never passed off as a file's.
+4. Stale parity is never used for rebuilding, and wrong bytes are never passed off as a file's, even
+   if every surviving copy of their checksum is out of date.
 5. If two blocks of a group are bad, the affected ranges are reported as lost, and no others.
 6. The parity is the same whether it was adjusted or recalculated.
 7. A repair lists exactly what it rebuilt.
@@ -29,6 +36,12 @@
 - A repair leaves a group with lost blocks as it is, so a folder that turns up can still save them.
   The group's other blocks have no protection until its damaged files are replaced or removed, and
   `repair` has run again. No new block is put there meanwhile.
+- A block whose checksum is out of date in every folder is lost, with the cause `no checksum`, and
+  its group's parity isn't used. The group's other blocks are still read. A folder that turns up with
+  the right checksum saves it, except in a store that the first release made.
+- If every surviving label and catalog is old, the store shows that old list of files, and reports
+  as lost the blocks that have been overwritten since.
+- The first release can't open a store that a later one has made or updated.
 - A removed file's block counts in its group, and so as one of two bad blocks, until the parity is
   next recalculated. Its bytes aren't erased.
 - An update reads only the blocks that it needs, and warns if one is bad. Only `check` and `repair`
