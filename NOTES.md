@@ -37,8 +37,8 @@
   The group's other blocks have no protection until its damaged files are replaced or removed, and
   `repair` has run again. No new block is put there meanwhile.
 - A block whose checksum is out of date in every folder is lost, with the cause `no checksum`, and
-  its group's parity isn't used. The group's other blocks are still read. A folder that turns up with
-  the right checksum saves it, except in a store that the first release made.
+  its group's parity isn't used. The group's other blocks are still read. A folder that turns up
+  with the right checksum saves it, except in a store that the first release made.
 - If every surviving label and catalog is old, the store shows that old list of files, and reports
   as lost the blocks that have been overwritten since.
 - The first release can't open a store that a later one has made or updated.

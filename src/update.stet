@@ -173,14 +173,27 @@ fn place(edit store: Store, patch: Patch, edit batch: Batch, edit summary: Summa
 
 fn commit_patched(edit store: Store, name: Str, base: Entry, at: Size, source: io.File) -> Summary {
   proved require base.extents.is_empty() or store.catalog.files.get(name) == base
+  claim if succeeds {
+    every other: Text {
+      other == name or store.catalog.files.get(other) == (old store).catalog.files.get(other)
+    }
+  }
 
   var batch = Batch(), summary = Summary {}
   entry = source.fail_if_changed(() => {
     place(edit store, Patch { base, at, source, size: source.size() }, edit batch, edit summary)
   })
 
+  spec patched = entry
   var files = copy store.catalog.files
   files[name] = entry
+
+  // The new version takes the place of the old one, so the slots that it keeps count once.
+  prove every slot: Int {
+    load(files, slot) + blocks_in(base.extents, slot)
+      <= load(store.catalog.files, slot) + blocks_in(patched.extents, slot)
+  }
+
   store.commit(batch.drain(), files, headroom(store.layout))
   summary
 }
