@@ -277,3 +277,27 @@ test "an input that changes while it's stored fails the update" {
 
   expect_protected(folders, [before])
 }
+
+// An empty file takes no slot, so this only changes whose turn it is to hold the journals.
+fn pass_turns(count: Int) {
+  for _ in 0..count { run(folders, :put("empty", [])) }
+}
+
+test "a journal that comes back doesn't take the place of a half-written repair's" {
+  _ = set_up()
+  pass_turns(1)
+  with Fs, Disk, FileInfo, FileControl = killed_with_journals(:put("empty", []), 1) {
+    expect Fs.files.has("c/journal")
+    files = read_all(folders)
+    io.make_folders("new")
+
+    for steps in 0..100 {
+      var disk = Disk.at_snapshot()
+      disk.snapshot_at = steps
+      with Fs, Disk, FileInfo, FileControl = edit disk { _ = repair(swapped(folders, 2, "new")) }
+      with Fs, Disk, FileInfo, FileControl = disk.at_snapshot() {
+        expect_protected_or_refused(files)
+      }
+    }
+  }
+}
