@@ -301,3 +301,42 @@ test "a journal that comes back doesn't take the place of a half-written repair'
     }
   }
 }
+
+// An unmounted drive leaves an empty folder in its place.
+fn unmount(folder: Str) {
+  io.rename("./{folder}", "./{folder}.drive")
+  io.make_folders("./{folder}")
+}
+
+fn mount(folder: Str) {
+  io.remove_tree("./{folder}")
+  io.rename("./{folder}.drive", "./{folder}")
+}
+
+test "whichever journals a drive comes back with, a store that takes updates is protected" {
+  set_time_limit(300s)
+  _ = set_up()
+  pass_turns(each(0..4))
+  with Fs, Disk, FileInfo, FileControl = killed_with_journals(:put("empty", []), 2) {
+    holders = folders.filter(folder => Fs.files.has("{folder}/journal"))
+    files = read_all(folders)
+
+    // A kill leaves just one journal while an update is being saved, or taken back.
+    kept = each(0..2)
+    io.remove("./{holders[1 - kept]}/journal")
+    unmount(holders[kept])
+    allowed: List<Files> = [files, read_all(folders)]
+
+    for steps in 0..1000 {
+      Aftermath { disk, was_reached, has_succeeded: _ } = Accident.kill.strike(:repair, steps)
+      with Fs, Disk, FileInfo, FileControl = take disk {
+        mount(holders[kept])
+        _ = Store.open_to_update(paths_of(folders)) catch Refusal.needs_repair(_) { break }
+        expect check(folders).is_empty()
+        expect_protected(folders, allowed)
+      }
+
+      expect was_reached
+    }
+  }
+}
