@@ -295,6 +295,10 @@ pub fn Store.begin_repair(edit self) {
 
   @recover()
   @redone = redone
+
+  // A folder that's away may hold the only journal of an update that would compete with this
+  // repair's next one. So that one is empty, and moves the labels on before any block is written.
+  if @members.any(member => member.fault is not none) { @commit([], none) }
 }
 
 // Commits a repair's last changes with a new copy of the catalog, and labels the repaired folders.
