@@ -340,3 +340,15 @@ test "whichever journals a drive comes back with, a store that takes updates is 
     }
   }
 }
+
+test "a repair of drives that were away doesn't stake every file on the one that stayed" {
+  files = set_up()
+  for folder in folders[1..] { unmount(folder) }
+  _ = repair(folders)
+  for folder in folders[1..] { mount(folder) }
+
+  survivors = swapped(folders, 0, "nowhere")
+  expect read_all(survivors) == files
+  killed = Accident.kill.strike(:repair, 60)
+  with Fs, Disk, FileInfo, FileControl = take killed.disk { expect read_all(survivors) == files }
+}
