@@ -2,6 +2,7 @@
 import io
 import system { FakeDisk }
 import tasks
+import ./fetch
 import ./fixture {
   Command, Files, check, expect_protected, model, paths_of, read_all, repair, run, swapped,
 }
@@ -351,4 +352,47 @@ test "a repair of drives that were away doesn't stake every file on the one that
   expect read_all(survivors) == files
   killed = Accident.kill.strike(:repair, 60)
   with Fs, Disk, FileInfo, FileControl = take killed.disk { expect read_all(survivors) == files }
+}
+
+// The files that come back whole without one of the folders.
+fn whole_files_without(lost: Int) -> Files {
+  var files = Map<Text, List<u8>>()
+  store = Store.open(paths_of(swapped(folders, lost, "nowhere")), :reading) catch Refusal(_) {
+    return files
+  }
+
+  for name, _ in store.catalog.files {
+    var bytes = List<u8>()
+    if fetch.file(store, name, _ => {}, (piece, _) => bytes.extend(piece)) == 0 {
+      files[name] = bytes
+    }
+  }
+
+  files
+}
+
+test "a repair that's stopped never leaves a file less protected than it was" {
+  set_time_limit(300s)
+  _ = set_up()
+  away = folders.filter(_ => each(false, true))
+  if away == folders { return }
+  for folder in away { unmount(folder) }
+  _ = repair(folders)
+  for folder in away { mount(folder) }
+
+  before = List.filled_by(folders.size, lost => whole_files_without(lost))
+  var steps = 0
+  loop {
+    accident: Accident = if steps % 2 == 0 { :kill } else { :torn_power_cut }
+    Aftermath { disk, was_reached, has_succeeded: _ } = accident.strike(:repair, steps)
+    with Fs, Disk, FileInfo, FileControl = take disk {
+      for lost, safe in before {
+        after = whole_files_without(lost)
+        for name, bytes in safe { expect after.get(name) == bytes }
+      }
+    }
+
+    if not was_reached { break }
+    steps += 1
+  }
 }
