@@ -33,6 +33,8 @@
   since a pipe whose writer died looks complete. An input that changes meanwhile fails the update.
 - Ranges include both ends, and each block gets its own line. Groups are numbered from 0.
 - Without `--salvage`, `get` saves no file if any of it is lost, and prints only up to the first loss.
+- A folder that a repair has begun on is labeled `unfinished`. It has the list of files, so the store
+  can still be read if the other folders fail, but updates are refused until a repair has ended.
 - A repair leaves a group with lost blocks as it is, so a folder that turns up can still save them.
   The group's other blocks have no protection until its damaged files are replaced or removed, and
   `repair` has run again. No new block is put there meanwhile.
@@ -41,7 +43,7 @@
   with the right checksum saves it, except in a store that the first release made.
 - If every surviving label and catalog is old, the store shows that old list of files, and reports
   as lost the blocks that have been overwritten since.
-- The first release can't open a store that a later one has made or updated.
+- An earlier release can't open a store that this one has made, updated or repaired.
 - A removed file's block counts in its group, and so as one of two bad blocks, until the parity is
   next recalculated. Its bytes aren't erased.
 - An update reads only the blocks that it needs, and warns if one is bad. Only `check` and `repair`

@@ -351,7 +351,11 @@ test "a repair of drives that were away doesn't stake every file on the one that
   survivors = swapped(folders, 0, "nowhere")
   expect read_all(survivors) == files
   killed = Accident.kill.strike(:repair, 60)
-  with Fs, Disk, FileInfo, FileControl = take killed.disk { expect read_all(survivors) == files }
+  with Fs, Disk, FileInfo, FileControl = take killed.disk {
+    expect read_all(survivors) == files
+    expect check(folders).any(finding => finding.line() == "rebuildable label (./b: unfinished)")
+    expect_recovery(0, [files])
+  }
 }
 
 // The files that come back whole without one of the folders.

@@ -113,8 +113,6 @@ pub fn Drive.read_label(self) -> List<u8>? { @read_if_present(label_name) }
 
 pub fn Drive.save_label(self, label: Label) { @opened().folder.save(label_name, label.encode()) }
 
-pub fn Drive.remove_label(self) { @opened().folder.remove(label_name) }
-
 fn is_catalog_name(name: Str) -> Bool { name.strip_prefix(catalog_prefix)?.to_u64() is not none }
 
 fn catalog_name(generation: Size) -> Text { "{catalog_prefix}{generation}" }

@@ -124,6 +124,7 @@ pub table Fault | description: Str {
   unreadable    | "unreadable"
   stale         | "stale"
   corrupt       | "corrupt"
+  unfinished    | "unfinished"
   no_checksum   | "no checksum"
 }
 

@@ -23,7 +23,14 @@ pub fn Layout.width(self) -> Size { @folder_count - 1 }
 // was set aside may know of a different update with the same number.
 pub data Version { generation: Size, id: u64 }
 
-pub data Label { layout: Layout, position: Size, version: Version, catalog_generation: Size }
+// A folder that `is_under_repair` has this version's catalog, but may lack blocks and checksums.
+pub data Label {
+  layout: Layout,
+  position: Size,
+  version: Version,
+  catalog_generation: Size,
+  is_under_repair: Bool = false,
+}
 
 pub Label is Bytes { is_saved = true }
 

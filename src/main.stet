@@ -29,7 +29,6 @@ claim never uses files except [
   Drive.sync,
   Store.trim,
   Drive.save_label,
-  Drive.remove_label,
   Drive.save_catalog,
   Drive.remove_catalogs_except,
   Drive.save_journal,

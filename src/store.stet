@@ -82,8 +82,14 @@ fn inspect(path: Path, holds_parity: Bool, access: Access) -> Found {
     drive = Drive.open(path, holds_parity, access)
     record = drive.read_label()
     label = if record is some(saved) { Label.decode(saved) } else { none }
-    fault: Fault = if record is none { :missing } else { :corrupt }
-    label_fault = if label is none { some(fault) } else { none }
+    label_fault: Fault? = if label is some(intact) {
+      if intact.is_under_repair { :unfinished } else { none }
+    } else if record is none {
+      :missing
+    } else {
+      :corrupt
+    }
+
     Found { journal: drive.read_journal(), drive, label, label_fault }
   } catch e {
     label_fault = Fault.of(e)
@@ -137,7 +143,7 @@ pub fn Store.catalog_copy(self, position: Size) -> CatalogCopy {
 
 fn find_catalog(members: [Member], head: Label) -> Catalog {
   for member in members {
-    if member.fault is not none { continue }
+    if member.fault is some(fault) and fault is not :unfinished { continue }
     if read_catalog(member.drive, head.layout, head.catalog_generation) is :intact(catalog) {
       return catalog
     }

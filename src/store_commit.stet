@@ -241,6 +241,19 @@ fn Store.apply(
   claim if succeeds { are_writes_synced() }
 
   drive = @members[position].drive
+  is_under_repair = @members[position].fault is not none
+  catalog_generation = update.catalog?.generation else @catalog.generation
+  label = Label {
+    layout: @layout,
+    position,
+    version: update.version,
+    catalog_generation,
+    is_under_repair,
+  }
+
+  // A folder under repair is labeled first, or its old catalog could be read against new checksums.
+  if is_under_repair { save_records(drive, label, catalog_record) }
+
   for change in update.changes {
     if change.block_at(position) is some(block) {
       drive.overwrite(:blocks, change.group * @layout.block_size, block)
@@ -255,20 +268,15 @@ fn Store.apply(
     for part in Part.all { drive.sync(part, synced_sizes[Int(part)]) }
   }
 
-  catalog_generation = update.catalog?.generation else @catalog.generation
-  if catalog_record is some(record) { drive.save_catalog(catalog_generation, record) }
+  // Any other label vouches for the blocks, and so comes after them.
+  if not is_under_repair { save_records(drive, label, catalog_record) }
+}
 
-  // The label comes after all that it vouches for, so a folder under repair gets none yet.
-  if @members[position].fault is none {
-    drive.save_label(Label {
-      layout: @layout,
-      position,
-      version: update.version,
-      catalog_generation,
-    })
-  }
-
-  drive.remove_catalogs_except(catalog_generation)
+// Whenever this is stopped, the folder has a label and the catalog that it names.
+fn save_records(drive: Drive, label: Label, new_catalog: List<u8>?) {
+  if new_catalog is some(record) { drive.save_catalog(label.catalog_generation, record) }
+  drive.save_label(label)
+  drive.remove_catalogs_except(label.catalog_generation)
 }
 
 // Takes in the folders that aren't up to date, which stay untrusted until `end_repair`.
@@ -281,9 +289,12 @@ pub fn Store.begin_repair(edit self) {
     }
   }
 
-  // An old label mustn't stay beside new checksums, or its catalog could be read against them.
+  // The first update labels these folders, so that they can outlive those that are up to date.
+  catalog_record = @catalog.encode(@layout.store_id)
   for member in @members {
-    if member.fault is not none { member.drive.remove_label() }
+    if member.fault is not none {
+      member.drive.save_catalog(@catalog.generation, catalog_record)
+    }
   }
 
   var redone = Set<(Size, Size)>()
@@ -301,7 +312,7 @@ pub fn Store.begin_repair(edit self) {
   if @members.any(member => member.fault is not none) { @commit([], none) }
 }
 
-// Commits a repair's last changes with a new copy of the catalog, and labels the repaired folders.
+// Commits a repair's last changes with a new copy of the catalog, and labels its folders as sound.
 pub fn Store.end_repair(edit self, take changes: List<GroupChange>) {
   @commit(changes, @catalog.files)
   size = @group_count() * @layout.block_size
