@@ -218,4 +218,8 @@ test "a short stamp doesn't vouch for a folder from another history" {
   })
 
   expect salvage(backups[3].files).has("lost bytes 0-1 of new ()")
+
+  // It mustn't vouch once a repair has labeled its folder, either.
+  _ = repair(folders)
+  expect salvage(backups[3].files).any(line => line.contains("0-1 of new"))
 }
