@@ -223,3 +223,22 @@ test "a short stamp doesn't vouch for a folder from another history" {
   _ = repair(folders)
   expect salvage(backups[3].files).any(line => line.contains("0-1 of new"))
 }
+
+test "if the only checksums are in an unlabeled folder, no repair makes wrong bytes good" {
+  create(each(true, false))
+  backups = make_backups(forks: true)
+  unlabeled = each(0..3)
+  for now in 0..backups.size {
+    for then in 0..backups.size {
+      restore(backups, (position, piece) => {
+        if position == unlabeled {
+          if piece is :records { none } else { some(then) }
+        } else {
+          if piece is :checksums { none } else { some(now) }
+        }
+      })
+
+      _ = expect_no_wrong_bytes(backups)
+    }
+  }
+}
