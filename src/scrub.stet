@@ -78,7 +78,7 @@ fn recalculated(
   fresh.change(group, store.next_generation(), unstamped, store.layout.block_size, kept, [])
 }
 
-// `change` is the group as a repair would leave it. It's none if the checksums are lost too.
+// `change` is the group as a repair would leave it. It's none if the group has to be left alone.
 pub data Diagnosis { findings: List<Finding> = [], change: GroupChange? }
 
 // Reads all of a group that holds part of a file, and whose newest row is `saved`.
@@ -127,7 +127,11 @@ pub fn diagnose(store: Store, group: Size, saved: Row?) -> Diagnosis {
     }
   }
 
-  if saved is none { return Diagnosis { findings, change: none } }
+  // Even an empty row is written, or one that isn't believed would be once its folder is sound.
+  if saved is none and store.may_have_better_row(group, saved) {
+    return Diagnosis { findings, change: none }
+  }
+
   marked = row.with_losses(true, store.next_generation())
   Diagnosis { findings, change: GroupChange { group, row: marked, blocks: [] } }
 }

@@ -56,6 +56,15 @@ pub fn Store.row(self, group: Size) -> Row? {
   row.tied_to(stamps)
 }
 
+// Looks again, since a read that failed may have hidden a row that knows more than `found`.
+pub fn Store.may_have_better_row(self, group: Size, found: Row?) -> Bool {
+  for position in 0..@members.size {
+    if @row_copy(position, group) is :bad(:unreadable) { return true }
+  }
+
+  @row(group) != found
+}
+
 // Reads a block from its folder, even if a pending update has a newer one.
 pub fn Store.block_copy(self, group: Size, row: Row, position: Size) -> Reading {
   claim if result is :intact(block) { row.vouches_for(position, block) }
