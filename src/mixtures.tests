@@ -3,9 +3,10 @@ import io
 import system { FakeDisk }
 import ./catalog { Catalog }
 import ./fetch
-import ./fixture { Command, Files, check, model, paths_of, repair, run }
+import ./fixture { Command, Files, check, model, paths_of, read_all, repair, run }
 import ./label { Label }
 import ./refusal { Refusal }
+import ./repair as repairs
 import ./report { Finding }
 import ./store { Store }
 
@@ -241,4 +242,36 @@ test "if the only checksums are in an unlabeled folder, no repair makes wrong by
       _ = expect_no_wrong_bytes(backups)
     }
   }
+}
+
+// Fails each call of a repair in turn, reads too. The next repair has to bring back every file.
+fn expect_recovery_from_any_failed_call(names: [Text], files: Files) {
+  for calls in 0..10_000 {
+    var disk = Disk.at_snapshot()
+    disk.failing_calls = [calls]
+    with Fs, Disk, FileInfo, FileControl = edit disk {
+      {
+        var store = Store.open(paths_of(names), :writing)
+        repairs.run(edit store, _ => {})
+      } catch _ {}
+
+      if not Disk.failing_calls.is_empty() { return }
+      _ = repair(names)
+      expect read_all(names) == files
+    }
+  }
+
+  panic("the repair never finished")
+}
+
+test "a read that fails once doesn't make a repair overwrite a mirror's only good checksums" {
+  mirror: List<Text> = ["a", "p"]
+  Store.create(paths_of(mirror), block_size, 100)
+  run(mirror, :put("x", [1, 2]))
+  older = io.list_names("p").map(name => (name, io.read("p/{name}")))
+  run(mirror, :remove("x"))
+  run(mirror, :put("y", [3, 4]))
+  for (name, bytes) in older { io.save("p/{name}", bytes) }
+
+  expect_recovery_from_any_failed_call(mirror, read_all(mirror))
 }
