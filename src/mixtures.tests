@@ -275,3 +275,19 @@ test "a read that fails once doesn't make a repair overwrite a mirror's only goo
 
   expect_recovery_from_any_failed_call(mirror, read_all(mirror))
 }
+
+test "no call that fails once makes a repair lose what it could have rebuilt" {
+  set_time_limit(120s)
+  create(each(true, false))
+  backups = make_backups(forks: false)
+  now = backups.size - 1
+  (stale, then) = (each(0..3), each(0, 2, 4))
+
+  // Of the folders that are up to date, one has lost its checksums.
+  restore(backups, (position, piece) => {
+    if position == (stale + 1) % 3 and piece is :checksums { return none }
+    if position == stale { then } else { now }
+  })
+
+  expect_recovery_from_any_failed_call(folders, backups[now].files)
+}
