@@ -40,7 +40,8 @@
   `repair` has run again. No new block is put there meanwhile.
 - A block whose checksum is out of date in every folder is lost, with the cause `no checksum`, and
   its group's parity isn't used. The group's other blocks are still read. A folder that turns up
-  with the right checksum saves it, except in a store that the first release made.
+  with the right checksum saves it, except in a store that the first release made. If some copy of
+  the checksums can't be read, a repair reports the loss but changes none, so it can be run again.
 - If every surviving label and catalog is old, the store shows that old list of files, and reports
   as lost the blocks that have been overwritten since.
 - An earlier release can't open a store that this one has made, updated or repaired.

@@ -245,16 +245,19 @@ test "if the only checksums are in an unlabeled folder, no repair makes wrong by
 }
 
 // Fails each call of a repair in turn, reads too. The next repair has to bring back every file.
-fn expect_recovery_from_any_failed_call(names: [Text], files: Files) {
+// `inspect` gets what the first one listed.
+fn expect_recovery_from_any_failed_call(names: [Text], files: Files, inspect: fn([Finding])) {
   for calls in 0..10_000 {
     var disk = Disk.at_snapshot()
     disk.failing_calls = [calls]
     with Fs, Disk, FileInfo, FileControl = edit disk {
+      var listed = List<Finding>()
       {
         var store = Store.open(paths_of(names), :writing)
-        repairs.run(edit store, _ => {})
+        repairs.run(edit store, finding => listed.push(finding))
       } catch _ {}
 
+      inspect(listed)
       if not Disk.failing_calls.is_empty() { return }
       _ = repair(names)
       expect read_all(names) == files
@@ -273,7 +276,12 @@ test "a read that fails once doesn't make a repair overwrite a mirror's only goo
   run(mirror, :put("y", [3, 4]))
   for (name, bytes) in older { io.save("p/{name}", bytes) }
 
-  expect_recovery_from_any_failed_call(mirror, read_all(mirror))
+  expect_recovery_from_any_failed_call(mirror, read_all(mirror), listed => {
+    // The store's one group is then left alone, so no checksums were rebuilt.
+    if listed.any(finding => finding.causes.any(cause => cause.fault is :no_checksum)) {
+      expect not listed.any(finding => finding.subject is :checksums)
+    }
+  })
 }
 
 test "no call that fails once makes a repair lose what it could have rebuilt" {
@@ -289,5 +297,5 @@ test "no call that fails once makes a repair lose what it could have rebuilt" {
     if position == stale { then } else { now }
   })
 
-  expect_recovery_from_any_failed_call(folders, backups[now].files)
+  expect_recovery_from_any_failed_call(folders, backups[now].files, _ => {})
 }

@@ -25,10 +25,10 @@ pub fn run(edit store: Store, tell: fn(Finding)) {
   for group in 0..store.group_count() {
     if not store.is_in_use(group) { continue }
     saved = store.row(group)
-    rows_match = if saved is some(row) { row_faults.compare(store, group, row) } else { true }
     diagnosis = scrub.diagnose(store, group, saved)
     untold.extend(diagnosis.findings)
     if take diagnosis.change is some(change) {
+      rows_match = if saved is some(row) { row_faults.compare(store, group, row) } else { true }
       if not change.blocks.is_empty() or saved != change.row or not rows_match {
         batch.add(store.layout, change)
       }

@@ -127,11 +127,12 @@ pub fn diagnose(store: Store, group: Size, saved: Row?) -> Diagnosis {
     }
   }
 
-  // Even an empty row is written, or one that isn't believed would be once its folder is sound.
-  if saved is none and store.may_have_better_row(group, saved) {
+  // A row that lacks checksums mustn't be written over one that has them.
+  if row.sums[width] is none and store.may_have_better_row(group, saved) {
     return Diagnosis { findings, change: none }
   }
 
+  // Even an empty row is written, or one that isn't believed would be once its folder is sound.
   marked = row.with_losses(true, store.next_generation())
   Diagnosis { findings, change: GroupChange { group, row: marked, blocks: [] } }
 }
@@ -228,8 +229,11 @@ pub fn check(store: Store, tell: fn(Finding)) {
   for group in 0..store.group_count() {
     if not store.is_in_use(group) { continue }
     saved = store.row(group)
-    if saved is some(row) { _ = row_faults.compare(store, group, row) }
-    for each in diagnose(store, group, saved).findings { tell(each) }
+    diagnosis = diagnose(store, group, saved)
+    for each in diagnosis.findings { tell(each) }
+    if diagnosis.change is not none and saved is some(row) {
+      _ = row_faults.compare(store, group, row)
+    }
   }
 
   for each in row_faults.findings(store) + bad_records(store) { tell(each) }
