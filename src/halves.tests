@@ -24,3 +24,41 @@ test "the half of a mirror that had more updates doesn't overwrite the other's f
   expect repair(["a", "p"]) fails Refusal.different_histories(_, _)
   expect read_all(["a", "nowhere"]).keys() == ["x"]
 }
+
+type FolderCount = Int where 2 <= it <= 4
+type UpdateCount = Int where 0 <= it <= 3
+
+// Some of the folders, which go on without the rest if they're repaired.
+data Side { is_repaired: Bool, puts: UpdateCount }
+
+// Returns the names of the files that this side commits.
+fn Side.go_on(self, name: Str, folders: [Text]) -> List<Text> {
+  if not @is_repaired { return [] }
+  complete(folders)
+  names = List.filled_by(@puts, number => "{name}{number}")
+  for file in names { run(folders, :put(file, [7])) }
+  names
+}
+
+test "folders that are brought together list every committed file, or are refused" (
+  count: FolderCount,
+  is_left: [Bool; 4],
+  left: Side,
+  right: Side,
+) {
+  if not is_left[..count].has(true) or not is_left[..count].has(false) { return }
+  folders = List.filled_by(count, at => "f{at}")
+  Store.create(paths_of(folders), 2, 100)
+  committed = left.go_on("l", List.filled_by(count, at => if is_left[at] {
+    "f{at}"
+  } else {
+    "l{at}"
+  })) + right.go_on("r", List.filled_by(count, at => if is_left[at] { "r{at}" } else { "f{at}" }))
+
+  _ = repair(folders) catch Refusal.different_histories(_, _) {
+    expect left.is_repaired and right.is_repaired
+    return
+  }
+
+  expect Store.open(paths_of(folders), :reading).catalog.files.keys() == committed
+}
