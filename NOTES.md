@@ -44,6 +44,9 @@
   the checksums can't be read, a repair reports the loss but changes none, so it can be run again.
 - If every surviving label and catalog is old, the store shows that old list of files, and reports
   as lost the blocks that have been overwritten since.
+- Folders that were repaired apart, as a mirror's halves can be, are refused together. To keep one
+  side, name an empty folder in place of each of the other's. Or remove their labels, and a repair
+  will use their blocks where they're right, and forget their list of files.
 - An earlier release can't open a store that this one has made, updated or repaired.
 - A removed file's block counts in its group, and so as one of two bad blocks, until the parity is
   next recalculated. Its bytes aren't erased.

@@ -23,6 +23,11 @@ test "the half of a mirror that had more updates doesn't overwrite the other's f
 
   expect repair(["a", "p"]) fails Refusal.different_histories(_, _)
   expect read_all(["a", "nowhere"]).keys() == ["x"]
+
+  // Without its label, a folder is taken in like any other that's damaged.
+  io.remove("p/label")
+  _ = repair(["a", "p"])
+  expect read_all(["nowhere", "p"]).keys() == ["x"]
 }
 
 type FolderCount = Int where 2 <= it <= 4

@@ -21,7 +21,22 @@ pub fn Layout.width(self) -> Size { @folder_count - 1 }
 
 // A point in a store's history. `generation` counts updates. `id` is random, because a folder that
 // was set aside may know of a different update with the same number.
-pub data Version { generation: Size, id: u64 }
+//
+// A repair that takes in a folder starts a branch, since the folder that it replaces may go on
+// elsewhere. `branches` has the id of each such repair's first update.
+pub data Version { generation: Size, id: u64, branches: List<u64> = [] }
+
+pub fn Version.next(self, id: u64, starts_branch: Bool) -> Version {
+  branches = if starts_branch { @branches + [id] } else { copy @branches }
+  Version { generation: @generation + 1, id, branches }
+}
+
+// Whether a folder at `older` may just have missed some updates, and has had none of its own.
+pub fn Version.may_follow(self, older: Version) -> Bool {
+  self == older
+    or (older.generation < @generation
+      and @branches.first_items(older.branches.size) == older.branches)
+}
 
 // A folder that `is_under_repair` has this version's catalog, but may lack blocks and checksums.
 pub data Label {

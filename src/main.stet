@@ -39,12 +39,12 @@ claim never uses io.File.resize except [Drive.grow_to, Store.trim]
 claim never uses Disk.truncate_and_reopen except [Drive.sync]
 
 // Only a repair writes to a slot that a file uses, so an update can't harm the old version.
-claim before Store.commit(store, changes, _, _) {
+claim before Store.commit(store, changes) {
   store.is_spared_by(changes) or Store.begin_repair called
 }
 
 // A new update never takes the place of an interrupted one's journal.
-claim before Store.commit(store, _, _, _) { store.pending is none }
+claim before Store.commit(store) { store.pending is none }
 
 // Stores files across several folders, with parity from which any one folder can be rebuilt.
 data Options {

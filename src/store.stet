@@ -68,8 +68,8 @@ pub fn Store.create(paths: [Path], block_size: BlockSize, batch_size: BatchSize)
     has_long_stamps: true,
   }
 
-  version = Version { generation: 0, id: 0 }
   for position, drive in drives {
+    version = Version { generation: 0, id: 0 }
     drive.save_label(Label { layout, position, version, catalog_generation: 0 })
   }
 }
@@ -119,7 +119,7 @@ fn newest_label(found: [Found]) -> Label {
     name = each.drive.name
     if label.layout != head.layout { fail Refusal.different_stores(newest.drive.name, name) }
     if label.position != position { fail Refusal.wrong_position(name, label.position) }
-    if label.version.generation == head.version.generation and label.version != head.version {
+    if not head.version.may_follow(label.version) {
       fail Refusal.different_histories(newest.drive.name, name)
     }
   }
