@@ -46,3 +46,13 @@ test "init refuses a link to another of its folders, even one that it has yet to
     () => Store.create(["x", "link"], 2, 100),
   ) fails Refusal.overlapping_folders(_, _)
 }
+
+test "any two commands get their turns, whatever order each names the folders in" {
+  Store.create(paths_of(folders), 2, 100)
+  if each(false, true) {
+    for folder in folders { io.remove("./{folder}/label") }
+  }
+
+  other = folders.map(_ => folders[each(0..3)])
+  expect both_get_turns(folders, other, busy: folders[each(0..3)])
+}
