@@ -49,15 +49,29 @@ fn check_apart(paths: [Path]) {
   }
 }
 
+// Opens each folder, and returns them in the order given. They're locked in the order of their
+// inodes, so that two commands can't each hold one that the other needs, whatever they were given.
+fn open_each<T: Owned, E>(paths: [Path], open: fn(Path, Bool) -> T fails E) -> List<T> {
+  // A folder that can't be looked at is reported when it's opened.
+  stats = paths.map(path => io.stat(path) catch _ { none })
+  var order = List.filled_by(paths.size, position => position)
+  order.sort_by(position => (stats[position]?.device else 0, stats[position]?.inode else 0))
+
+  var opened = order.map(position => (position, open(paths[position], position == paths.size - 1)))
+  opened.sort_by_int(pair => pair.0)
+  var in_order = List<T>()
+  for (_, each) in take opened { in_order.push(each) }
+  in_order
+}
+
 // Makes an empty store. The last folder will hold the parity.
 pub fn Store.create(paths: [Path], block_size: BlockSize, batch_size: BatchSize) {
   check_apart(paths)
-  var drives = List<Drive>()
-  for position, path in paths {
-    io.make_folders(path)
-    drive = Drive.open(path, position == paths.size - 1, :writing)
+  for path in paths { io.make_folders(path) }
+  check_apart(paths)  // A link may have led nowhere until now.
+  drives = open_each(paths, (path, holds_parity) => Drive.open(path, holds_parity, :writing))
+  for drive in drives {
     if not drive.is_empty() { fail Refusal.already_in_use(drive.name) }
-    drives.push(drive)
   }
 
   layout = Layout {
@@ -154,11 +168,7 @@ fn find_catalog(members: [Member], head: Label) -> Catalog {
 
 pub fn Store.open(paths: [Path], access: Access) -> Store {
   check_apart(paths)
-  var found = List<Found>()
-  for position, path in paths {
-    found.push(inspect(path, position == paths.size - 1, access))
-  }
-
+  found = open_each(paths, (path, holds_parity) => inspect(path, holds_parity, access))
   head = newest_label(found)
 
   var journals = List<Update>(), members = List<Member>(), versions = List<Version?>()
