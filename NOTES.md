@@ -30,7 +30,8 @@
   folder that has other files in it.
 - `get`, `list` and `check` never change the store. They share a lock, and an update waits for them.
 - A name is any text that isn't empty and has no control characters. Input has to be a regular file,
-  since a pipe whose writer died looks complete. An input that changes meanwhile fails the update.
+  since a pipe whose writer died looks complete. An input that changes meanwhile fails the update,
+  and so does one whose size isn't its length, as in /proc.
 - Ranges include both ends, and each block gets its own line. Groups are numbered from 0.
 - Without `--salvage`, `get` saves no file if any of it is lost, and prints only up to the first loss.
 - A folder that a repair has begun on is labeled `unfinished`. It has the list of files, so the store

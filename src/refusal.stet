@@ -14,6 +14,7 @@ pub type Refusal =
   | unavailable(io.Error)
   | no_such_file(name: Text)
   | past_the_end(name: Text, size: Size)
+  | wrong_size(file: Text)
   | partly_lost(offset: Size)
   | output_in_store(folder: Text)
 
@@ -31,6 +32,7 @@ pub fn Refusal.message(self) -> Text {
     :unavailable(reason) => "{reason.unquoted()} (to replace a lost folder, make an empty one)"
     :no_such_file(name) => "the store has no file named {name}"
     :past_the_end(name, size) => "the offset is past the end of {name}, which is at {size}"
+    :wrong_size(file) => "{file} is longer than its size says: store a copy of it"
     :partly_lost(offset) => "the block at offset {offset} is lost, so it has to be written whole"
     :output_in_store(folder) => "the output can't be inside {folder}"
   }

@@ -181,7 +181,9 @@ fn commit_patched(edit store: Store, name: Str, base: Entry, at: Size, source: i
 
   var batch = Batch(), summary = Summary {}
   entry = source.fail_if_changed(() => {
-    place(edit store, Patch { base, at, source, size: source.size() }, edit batch, edit summary)
+    size = source.size()
+    if source.read_exact(size, 1) is not none { fail Refusal.wrong_size(source.name) }
+    place(edit store, Patch { base, at, source, size }, edit batch, edit summary)
   })
 
   spec patched = entry
