@@ -1,4 +1,5 @@
 // These tests run the real main on a simulated machine.
+import file_details
 import io
 import server/scenarios {
   CommandResult, check_all_or_nothing, check_concurrent, main_host, read_file_bytes, remove_file,
@@ -117,6 +118,19 @@ test "files are stored, replaced, listed and read back" {
     expect parity("get z a/blocks") == refused("the output can't be inside a")
     expect parity("put x nothing") == refused("./nothing: no such file or folder")
     expect parity("put 'x\ny' in").exit_code == 2
+  })
+}
+
+fn link(name: Path, target: Path) {
+  main_host().run_function(() => file_details.make_symlink(target, name))
+}
+
+test "get doesn't write into the store through a link that leads nowhere yet" {
+  with_store(() => {
+    _ = store_text("z", alphabet)
+    link("out", "a/journal")
+    expect parity("get z out").exit_code == 2
+    expect parity("check") == sound
   })
 }
 
