@@ -134,6 +134,27 @@ test "get doesn't write into the store through a link that leads nowhere yet" {
   })
 }
 
+test "get changes nothing in the store, however its output is named" {
+  with_store(() => {
+    _ = store_text("z", alphabet)
+    is_present = each(true, false)
+    name = if is_present { "blocks" } else { "journal" }
+    link("folder", "a")
+    link("once", if is_present { "a/blocks" } else { "a/journal" })
+    link("twice", "once")
+    before = files_in("a")
+    for out in ["a/{name}", "b/../a/{name}", "folder/{name}", "once", "twice"] {
+      expect parity("get z {out}").exit_code == 2
+      expect files_in("a") == before
+    }
+
+    // A link to a file elsewhere is followed.
+    link("elsewhere", "in")
+    write_file("in", "")
+    expect parity("get z elsewhere") == CommandResult {} and contents("in") == alphabet.bytes
+  })
+}
+
 test "a lost folder's blocks are rebuilt as they're read, and updates wait for a repair" {
   with_store(() => {
     _ = store_text("z", alphabet)
