@@ -33,6 +33,7 @@
   since a pipe whose writer died looks complete. An input that changes meanwhile fails the update,
   and so does one whose size isn't its length, as in /proc.
 - Ranges include both ends, and each block gets its own line. Groups are numbered from 0.
+- The output of `get` can't be inside one of the store's folders, or be a link that leads nowhere.
 - Without `--salvage`, `get` saves no file if any of it is lost, and prints only up to the first loss.
 - A folder that a repair has begun on is labeled `unfinished`. It has the list of files, so the store
   can still be read if the other folders fail, but updates are refused until a repair has ended.

@@ -152,16 +152,25 @@ fn remove(paths: [Path], name: Str) {
   update.remove(edit store, name)
 }
 
+fn check_outside(out: Path, folders: [Path]) {
+  // Saving would follow such a link, but `is_within` doesn't.
+  if io.stat(out) is none and io.stat_no_follow(out) is not none {
+    fail Refusal.dangling_link(out.display())
+  }
+
+  for folder in folders {
+    if (io.is_within(out, folder) catch _ { false }) {
+      fail Refusal.output_in_store(folder.display())
+    }
+  }
+}
+
 type Incomplete {}
 
 // Without `salvage`, a file that's partly lost isn't saved, and printing stops where the loss is.
 fn get(paths: [Path], name: Str, out: Path?, salvage: Bool) -> Exit {
   store = open_to_read(paths)
-  for folder in paths {
-    if out is some(file) and (io.is_within(file, folder) catch _ { false }) {
-      fail Refusal.output_in_store(folder.display())
-    }
-  }
+  if out is some(file) { check_outside(file, paths) }
 
   var lost = 0
   io.save_or_print(out, add => {

@@ -17,6 +17,7 @@ pub type Refusal =
   | wrong_size(file: Text)
   | partly_lost(offset: Size)
   | output_in_store(folder: Text)
+  | dangling_link(name: Text)
 
 pub fn Refusal.message(self) -> Text {
   match self {
@@ -35,5 +36,6 @@ pub fn Refusal.message(self) -> Text {
     :wrong_size(file) => "{file} is longer than its size says: store a copy of it"
     :partly_lost(offset) => "the block at offset {offset} is lost, so it has to be written whole"
     :output_in_store(folder) => "the output can't be inside {folder}"
+    :dangling_link(name) => "{name} is a link that leads nowhere"
   }
 }
