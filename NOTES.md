@@ -29,6 +29,7 @@
 - `repair` never makes a folder, since its drive may just be unmounted. It refuses an unlabeled
   folder that has other files in it.
 - `get`, `list` and `check` never change the store. They share a lock, and an update waits for them.
+  `list` lets go before it prints, but a pipe from any other command mustn't wait on an update.
 - A name is any text that isn't empty and has no control characters. Input has to be a regular file,
   since a pipe whose writer died looks complete. An input that changes meanwhile fails the update,
   and so does one whose size isn't its length, as in /proc.

@@ -119,10 +119,15 @@ fn open_to_read(paths: [Path]) -> Store {
   store
 }
 
-fn list(paths: [Path]) {
+fn listing(paths: [Path]) -> List<Text> {
   store = open_to_read(paths)
   files = store.catalog.files
-  for name in files.keys().sorted() { Console.print("{files[name].size} {name}") }
+  files.keys().sorted().map(name => "{files[name].size} {name}")
+}
+
+// The store is unlocked by the time that this prints, since its reader may go on to update it.
+fn list(paths: [Path]) {
+  for line in listing(paths) { Console.print(line) }
 }
 
 fn announce(name: Str, summary: Summary) {
