@@ -96,6 +96,18 @@ pub fn diagnose(store: Store, group: Size, saved: Row?) -> Diagnosis {
     change.blocks.is_empty()
   }
 
+  // It proposes new parity only if every block of a file in the group was read, and is intact.
+  claim if result.change is some(change)
+      and any block in change.blocks { block.position == store.layout.width() } {
+    any fetch.survey returned readings {
+      every at in 0..store.layout.width() {
+        if store.usage.has(group * store.layout.width() + at) {
+          readings.get(at) is some(:intact(_))
+        }
+      }
+    }
+  }
+
   width = store.layout.width()
   row = saved else Row.vacant(store.layout.folder_count)
   is_used = List.filled_by(width + 1, at => at < width and store.usage.is_used(group * width + at))

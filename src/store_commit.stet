@@ -241,6 +241,16 @@ fn Store.apply(
   claim before Drive.save_label(_, _) { are_writes_synced() }
   claim if succeeds { are_writes_synced() }
 
+  // Only a folder under repair is labeled ahead of its writes. It always is, and its label says so.
+  spec is_sound = @members.get(position) is some(member) and member.fault is none
+  claim before Drive.save_label(_, saved) {
+    saved.version == update.version and saved.is_under_repair != is_sound
+  }
+
+  claim before Drive.overwrite(_, _, _, _) {
+    if is_sound { not Drive.save_label called } else { Drive.save_label returned _ }
+  }
+
   drive = @members[position].drive
   is_under_repair = @members[position].fault is not none
   catalog_generation = update.catalog?.generation else @catalog.generation
