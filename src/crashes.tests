@@ -131,6 +131,24 @@ test "an accident at any point of an update, and the loss of any folder" {
   expect steps > 30
 }
 
+test "an update that a disk error stopped survives the loss of any folder, with no repair first" {
+  command = commands[each(0..3)]
+  before = set_up()
+  after = model(before, command) else panic("the command is valid")
+  for steps in 0..1000 {
+    var disk = Disk.at_snapshot()
+    disk.failing_changes = [steps]
+    with Fs, Disk, FileInfo, FileControl = edit disk {
+      has_succeeded = Job.update(command).succeeds()
+      if not Disk.failing_changes.is_empty() { return }
+      Disk.restart(0)
+      expect_protected(folders, if has_succeeded { [after] } else { [before, after] })
+    }
+  }
+
+  panic("the update never finished")
+}
+
 // A folder that's only partly repaired mustn't pass for a good one, or updates would count on it.
 fn expect_protected_or_refused(files: Files) {
   with Fs, Disk, FileInfo, FileControl = Disk.at_snapshot() {

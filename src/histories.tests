@@ -4,6 +4,7 @@ import system { FakeDisk }
 import ./fetch
 import ./fixture { Command, Files, check, expect_protected, model, paths_of, read_all, repair, run }
 import ./refusal { Refusal }
+import ./repair as repairs
 import ./store { Store }
 
 with Fs, Disk, FileInfo, FileControl = FakeDisk.new()
@@ -19,6 +20,7 @@ type Step =
   | write(Name, at: Length, Length, crash: u8?)
   | remove(Name, crash: u8?)
   | lose_folder(which: u8, crash: u8?)
+  | go_away(which: u8, crash_while_away: u8?, crash_once_back: u8?)
   | flip_byte(which_file: u8, at: u8)
   | save_copy(which: u8)
   | restore_copy
@@ -77,6 +79,12 @@ fn try_command(
   Disk.restart(seed)
 }
 
+fn try_repair(folders: [Text], crash: u8?, seed: Size) {
+  arm(crash)
+  _ = repair(folders) catch io.Error(_) { [] }
+  Disk.restart(seed)
+}
+
 test "any history keeps every file through the loss of any folder" (
   count: FolderCount,
   block_size: SmallBlock,
@@ -100,8 +108,23 @@ test "any history keeps every file through the loss of any folder" (
       :remove(name, crash) => try_command(folders, edit possible, :remove(name.name), crash, seed)
       :lose_folder(which, crash) => {
         refill(folders[Int(which) % count], [])
-        arm(crash)
-        _ = repair(folders) catch io.Error(_) { [] }
+        try_repair(folders, crash, seed)
+        is_damaged = true
+      }
+      :go_away(which, crash_while_away, crash_once_back) => {
+        folder = folders[Int(which) % count]
+        files = files_in(folder)
+        refill(folder, [])
+        try_repair(folders, crash_while_away, seed)
+        refill(folder, files)
+
+        // This may only read, and would run on past a power cut, so what it lists isn't compared.
+        arm(crash_once_back)
+        {
+          var store = Store.open(paths_of(folders), :writing)
+          repairs.run(edit store, _ => {})
+        } catch io.Error(_) {}
+
         Disk.restart(seed)
         is_damaged = true
       }
