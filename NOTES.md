@@ -8,8 +8,18 @@
 - **Do stores that the first release made need converting?** This assumes not. They still work, but
   rule 4 has limits there if every surviving copy of a group's checksums is out of date. Those are
   noticed only if one of the slot's two blocks was written by a later release. And a stamp there is
-  one byte, so it repeats every 254 updates, and in copies that were updated apart. Copying the
-  files into a new store lifts both limits.
+  one byte, so it repeats every 254 updates, and in copies that were updated apart. Within those
+  limits `get` can return a removed file's bytes and exit with 0. Rule 1 has one too: only folders
+  that are up to date are trusted for checksums there, so losing the last of them during a repair
+  loses the files. Copying the files into a new store lifts every limit. The alternative is to
+  refuse such stores, apart from `get`.
+- **Must copies of a store that were made by hand be told apart?** This assumes not. If both copies
+  are updated and their folders are then mixed, they're refused only if they've had equally many
+  updates, or the one with fewer has had a folder replaced. Otherwise the longer history wins, and
+  `repair` drops the other's new files without a word. Telling them apart would take a list of past
+  updates in every label.
+- **Should `repair` refuse an empty folder that's on the same drive as another?** An unmounted drive
+  leaves just such a folder, and `repair` fills it. Only `init` warns of a shared drive.
 
 ## Rules that must always hold
 1. After a kill or a power cut, and the loss of any one folder, every committed file comes back byte
@@ -22,6 +32,7 @@
 5. If two blocks of a group are bad, the affected ranges are reported as lost, and no others.
 6. The parity is the same whether it was adjusted or recalculated.
 7. A repair lists exactly what it rebuilt.
+8. Wherever a repair is stopped, a folder that had a label and a catalog still has both.
 
 ## Other rules
 - A store has at least two folders, and none may be inside another. `init` makes them, and they have
@@ -33,11 +44,12 @@
 - A name is any text that isn't empty and has no control characters. Input has to be a regular file,
   since a pipe whose writer died looks complete. An input that changes meanwhile fails the update,
   and so does one whose size isn't its length, as in /proc.
+- Blocks that a killed repair had rebuilt, but not yet listed, may not be listed by the next one.
 - Ranges include both ends, and each block gets its own line. Groups are numbered from 0.
 - The output of `get` can't be inside one of the store's folders, or be a link that leads nowhere.
 - Without `--salvage`, `get` saves no file if any of it is lost, and prints only up to the first loss.
-- A folder that a repair has begun on is labeled `unfinished`. It has the list of files, so the store
-  can still be read if the other folders fail, but updates are refused until a repair has ended.
+- A folder that a repair has begun on is labeled `unfinished`. It has the list of files, so the
+  store can still be read if the other folders fail. Updates are refused until a repair has ended.
 - A repair leaves a group with lost blocks as it is, so a folder that turns up can still save them.
   The group's other blocks have no protection until its damaged files are replaced or removed, and
   `repair` has run again. No new block is put there meanwhile.
@@ -50,7 +62,8 @@
 - Folders that were repaired apart, as a mirror's halves can be, are refused together. To keep one
   side, name an empty folder in place of each of the other's. Or remove their labels, and a repair
   will use their blocks where they're right, and forget their list of files.
-- An earlier release can't open a store that this one has made, updated or repaired.
+- An earlier release can't read the labels that this one writes, and takes them for damaged. So it
+  mustn't be run on a store that this one has made, updated or repaired.
 - A removed file's block counts in its group, and so as one of two bad blocks, until the parity is
   next recalculated. Its bytes aren't erased.
 - An update reads only the blocks that it needs, and warns if one is bad. Only `check` and `repair`
