@@ -1,5 +1,5 @@
-// first_release/ has a store with blocks of four bytes, as the first release wrote it. That was
-// killed once it had journaled `put late`.
+// first_release/killed/ has a store with blocks of four bytes, as the first release wrote it. It
+// was killed once it had journaled `put late`.
 import io
 import system { FakeDisk }
 import ./fixture { Command, Files, check, expect_protected, model, repair, run }
@@ -7,7 +7,7 @@ import ./fixture { Command, Files, check, expect_protected, model, repair, run }
 with Fs, Disk, FileInfo, FileControl = FakeDisk.new()
 
 const folders: List<Text> = ["a", "b", "p"]
-const saved = embed "first_release/"
+const saved = embed "first_release/killed/"
 
 fn set_up() -> Files {
   for (name, bytes) in saved {

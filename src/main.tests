@@ -468,3 +468,26 @@ test "a folder that turns up with the only right checksums still saves the file"
     expect mirror("check") == sound
   })
 }
+
+// Stores in a, b and p that the first release made, with blocks of four bytes:
+//
+//   killed     was killed once it had journaled `put late`
+//   restored   has the blocks and checksums from before `new` took the slot of `old`
+const first_release = embed "first_release/"
+
+fn unpack_first_release(store: Str) {
+  for (name, bytes) in first_release {
+    if name.strip_prefix("{store}/") is some(path) { write_file(path, bytes) }
+  }
+}
+
+fn refused_as_first_release(folder: Str) -> CommandResult {
+  refused("{folder} was made by the first release: copy its files out with the previous release")
+}
+
+test "a store that the first release made doesn't return a removed file's bytes" {
+  scenarios.run(main, autostart: false, () => {
+    unpack_first_release("restored")
+    expect run_command("-f a -f b -f p get new") == refused_as_first_release("a")
+  })
+}
