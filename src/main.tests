@@ -473,6 +473,7 @@ test "a folder that turns up with the only right checksums still saves the file"
 //
 //   killed     was killed once it had journaled `put late`
 //   restored   has the blocks and checksums from before `new` took the slot of `old`
+//   updated    is the same, after a `put` by a later release
 const first_release = embed "first_release/"
 
 fn unpack_first_release(store: Str) {
@@ -489,5 +490,51 @@ test "a store that the first release made doesn't return a removed file's bytes"
   scenarios.run(main, autostart: false, () => {
     unpack_first_release("restored")
     expect run_command("-f a -f b -f p get new") == refused_as_first_release("a")
+  })
+}
+
+fn whole_disk() -> (Map<Text, List<u8>>, Map<Text, Bool>) {
+  main_host().edit_disk(disk => (copy disk.files, copy disk.folders))
+}
+
+const commands_on_new: List<Text> = [
+  "put new in", "write new 0 in", "remove new", "get new", "get new out", "list", "check", "repair",
+]
+
+// Runs every command but `init`.
+fn expect_all_refused(folders: Str, refusal: CommandResult) {
+  write_file("in", "1")
+  before = whole_disk()
+  for command in commands_on_new {
+    expect run_command("{folders} {command}") == refusal
+    expect whole_disk() == before
+  }
+}
+
+test "every command refuses a first-release folder and changes nothing, whatever is beside it" {
+  store = each("killed", "restored", "updated")
+  position = each(0..3)
+  scenarios.run(main, autostart: false, () => {
+    unpack_first_release(store)
+    expect_all_refused("-f a -f b -f p", refused_as_first_release("a"))
+    before = whole_disk()
+    expect run_command("-f a -f b -f p init") == refused("a isn't empty") and whole_disk() == before
+
+    // These are a newer store's folders, empty ones, missing ones, and ones with damaged labels.
+    expect run_command("-f new0 -f new1 -f new2 init").exit_code == 0
+    for at in 0..3 {
+      replace_with_empty("empty{at}")
+      write_file("damaged{at}/label", "junk")
+    }
+
+    old_folder = ["a", "b", "p"][position]
+    for kind in ["new", "empty", "missing", "damaged"] {
+      folders =
+        List.filled_by(3, at => if at == position { "-f {old_folder}" } else { "-f {kind}{at}" })
+      expect_all_refused(folders.join(" "), refused_as_first_release(old_folder))
+    }
+
+    // It's the reason given even if the folders are too few, and out of order.
+    expect_all_refused("-f p -f a", refused_as_first_release("p"))
   })
 }

@@ -32,6 +32,9 @@ pub type Store {
   // So no store that's open has two blocks in one slot.
   claim @usage.describes(@catalog.files)
 
+  // Only a long stamp tells a block's checksum from that of the last block in its slot.
+  claim @layout.has_long_stamps
+
 fn random_id() -> u64 { Random.bytes(8).le64(0) else panic("asked for eight bytes") }
 
 // One loss would take both of two folders that overlap, and a lock taken twice would wait forever.
