@@ -5,14 +5,6 @@
   survive the loss of one more folder, so updates are refused until `repair` has run. Reading works.
 - **Are the files meant to be readable on the drives without this program?** The spec speaks of
   blocks and groups, so this assumes not. A file's blocks are spread over all the data folders.
-- **Do stores that the first release made need converting?** This assumes not. They still work, but
-  rule 4 has limits there if every surviving copy of a group's checksums is out of date. Those are
-  noticed only if one of the slot's two blocks was written by a later release. And a stamp there is
-  one byte, so it repeats every 254 updates, and in copies that were updated apart. Within those
-  limits `get` can return a removed file's bytes and exit with 0. Rule 1 has one too: only folders
-  that are up to date are trusted for checksums there, so losing the last of them during a repair
-  loses the files. Copying the files into a new store lifts every limit. The alternative is to
-  refuse such stores, apart from `get`.
 - **Must copies of a store that were made by hand be told apart?** This assumes not. If both copies
   are updated and their folders are then mixed, they're refused only if they've had equally many
   updates, or the one with fewer has had a folder replaced. Otherwise the longer history wins, and
@@ -33,6 +25,7 @@
 6. The parity is the same whether it was adjusted or recalculated.
 7. A repair lists exactly what it rebuilt.
 8. Wherever a repair is stopped, a folder that had a label and a catalog still has both.
+9. A folder whose label says that the first release made it is refused, and never changed.
 
 ## Other rules
 - A store has at least two folders, and none may be inside another. `init` makes them, and they have
@@ -55,13 +48,15 @@
   `repair` has run again. No new block is put there meanwhile.
 - A block whose checksum is out of date in every folder is lost, with the cause `no checksum`, and
   its group's parity isn't used. The group's other blocks are still read. A folder that turns up
-  with the right checksum saves it, except in a store that the first release made. If some copy of
-  the checksums can't be read, a repair reports the loss but changes none, so it can be run again.
+  with the right checksum saves it. If some copy of the checksums can't be read, a repair reports
+  the loss but changes none, so it can be run again.
 - If every surviving label and catalog is old, the store shows that old list of files, and reports
   as lost the blocks that have been overwritten since.
 - Folders that were repaired apart, as a mirror's halves can be, are refused together. To keep one
   side, name an empty folder in place of each of the other's. Or remove their labels, and a repair
   will use their blocks where they're right, and forget their list of files.
+- Only its label says which store a folder is from, and which release made it. So a first-release
+  folder that has lost its label is refused beside its own store's folders, but not another's.
 - An earlier release can't read the labels that this one writes, and takes them for damaged. So it
   mustn't be run on a store that this one has made, updated or repaired.
 - A removed file's block counts in its group, and so as one of two bad blocks, until the parity is

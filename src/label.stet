@@ -7,7 +7,8 @@ pub type BlockSize = Int where 1 <= it <= 1 << 26
 pub type BatchSize = Int where 1 <= it <= 1 << 30
 
 // What's settled when a store is made. An update is journaled about `batch_size` bytes at a time.
-// The rows of a store that the first release made have only one byte for each stamp.
+// Only a store that the first release made lacks long stamps. Its labels still have to decode, so
+// that it's refused and isn't taken for a damaged one.
 pub data Layout {
   store_id: u64,
   folder_count: Size,

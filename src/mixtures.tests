@@ -4,7 +4,6 @@ import system { FakeDisk }
 import ./catalog { Catalog }
 import ./fetch
 import ./fixture { Command, Files, check, model, paths_of, read_all, repair, run }
-import ./label { Label }
 import ./refusal { Refusal }
 import ./repair as repairs
 import ./report { Finding }
@@ -44,14 +43,7 @@ fn restore(backups: [Backup], choose: fn(Size, Piece) -> Size?) {
   }
 }
 
-fn create(has_long_stamps: Bool) {
-  Store.create(paths_of(folders), block_size, 100)
-  for folder in folders {
-    var label = Label.decode(io.read("./{folder}/label")) else panic("it was just saved")
-    label.layout.has_long_stamps = has_long_stamps
-    io.save("./{folder}/label", label.encode())
-  }
-}
+fn create() { Store.create(paths_of(folders), block_size, 100) }
 
 // Each file after the first takes slots that another has had. No file has a zero in it.
 const history: List<Command> = [
@@ -122,9 +114,8 @@ fn expect_no_wrong_bytes(backups: [Backup]) -> Set<Text> {
 }
 
 test "with the parity lost, blocks and checksums from another time are never believed" {
-  has_long_stamps = each(true, false)
-  create(has_long_stamps)
-  backups = make_backups(forks: has_long_stamps)
+  create()
+  backups = make_backups(forks: true)
   for now in 0..backups.size {
     for then in 0..backups.size {
       restore(backups, (position, piece) => {
@@ -139,7 +130,7 @@ test "with the parity lost, blocks and checksums from another time are never bel
 }
 
 test "one folder's blocks and checksums from another time lose nothing" {
-  create(true)
+  create()
   backups = make_backups(forks: true)
   mixed = each(0..3)
   for now in 3..backups.size {
@@ -157,7 +148,7 @@ test "one folder's blocks and checksums from another time lose nothing" {
 type Choice = Int where 0 <= it <= 7
 
 test "no mixture of backups passes off wrong bytes" (choices: [[Choice; 3]; 3]) {
-  create(true)
+  create()
   backups = make_backups(forks: true)
   restore(backups, (position, piece) => choices[position][Int(piece)])
   _ = Store.open(paths_of(folders), :reading) catch Refusal(refusal) {
@@ -171,14 +162,14 @@ test "no mixture of backups passes off wrong bytes" (choices: [[Choice; 3]; 3]) 
 fn check_lines() -> List<Text> { check(folders).map(finding => finding.line()) }
 
 test "folders that were updated apart are refused" {
-  create(true)
+  create()
   backups = make_backups(forks: true)
   restore(backups, (position, _) => if position == 0 { 6 } else { 3 })
   expect current_catalog() fails Refusal.different_histories(_, _)
 }
 
 test "a catalog from another time or another history isn't believed" {
-  create(true)
+  create()
   backups = make_backups(forks: true)
   restore(backups, (_, _) => 3)
   io.save("a/catalog.4", backups[2].disk["a/catalog.3"])
@@ -190,7 +181,7 @@ test "a catalog from another time or another history isn't believed" {
 }
 
 test "of the rows that match the catalog, the newest that's in an up-to-date folder is used" {
-  create(true)
+  create()
   run(folders, :put("x", [1]))
   older = back_up(Map())
   run(folders, :put("y", [2]))
@@ -205,28 +196,8 @@ test "of the rows that match the catalog, the newest that's in an up-to-date fol
   expect check_lines() == ["rebuildable checksums (./a: stale)", "rebuildable label (./a: missing)"]
 }
 
-test "a short stamp doesn't vouch for a folder from another history" {
-  create(false)
-  backups = make_backups(forks: true)
-  restore(backups, (position, piece) => {
-    if piece is :records {
-      if position == 0 { none } else { some(3) }
-    } else if position == 0 {
-      some(6)
-    } else {
-      none
-    }
-  })
-
-  expect salvage(backups[3].files).has("lost bytes 0-1 of new ()")
-
-  // It mustn't vouch once a repair has labeled its folder, either.
-  _ = repair(folders)
-  expect salvage(backups[3].files).any(line => line.contains("0-1 of new"))
-}
-
 test "if the only checksums are in an unlabeled folder, no repair makes wrong bytes good" {
-  create(each(true, false))
+  create()
   backups = make_backups(forks: true)
   unlabeled = each(0..3)
   for now in 0..backups.size {
@@ -286,7 +257,7 @@ test "a read that fails once doesn't make a repair overwrite a mirror's only goo
 
 test "no call that fails once makes a repair lose what it could have rebuilt" {
   set_time_limit(120s)
-  create(each(true, false))
+  create()
   backups = make_backups(forks: false)
   now = backups.size - 1
   (stale, then) = (each(0..3), each(0, 2, 4))

@@ -5,6 +5,7 @@ pub type Refusal =
   | overlapping_folders(Text, Text)
   | already_in_use(folder: Text)
   | no_store
+  | first_release(folder: Text)
   | different_stores(Text, Text)
   | wrong_folder_count(expected: Size)
   | wrong_position(folder: Text, position: Size)
@@ -24,6 +25,8 @@ pub fn Refusal.message(self) -> Text {
     :overlapping_folders(inner, outer) => "{inner} is the same folder as {outer}, or is inside it"
     :already_in_use(folder) => "{folder} isn't empty"
     :no_store => "none of these folders holds a store"
+    :first_release(folder) =>
+      "{folder} was made by the first release: copy its files out with the previous release"
     :different_stores(one, other) => "{one} and {other} belong to different stores"
     :wrong_folder_count(expected) => "this store has {expected} folders: name even a lost one"
     :wrong_position(folder, position) => "{folder} has to be folder number {position + 1}"

@@ -121,6 +121,14 @@ fn inspect(path: Path, holds_parity: Bool, access: Access) -> Found {
 
 // Returns the newest label, after checking that the folders make up one store, in the right order.
 fn newest_label(found: [Found]) -> Label {
+  claim if succeeds { result.layout.has_long_stamps }
+
+  for each in found {
+    if each.label is some(label) and not label.layout.has_long_stamps {
+      fail Refusal.first_release(each.drive.name)
+    }
+  }
+
   newest = found.max_by(each => each.label?.version.generation else -1) else fail Refusal.no_store
   head = newest.label else {
     for each in found { each.drive.fail_if_unreadable() }
