@@ -7,7 +7,7 @@ import bytes { Bytes }
 import io
 import xxh
 import ./parity { Block, column }
-import ./stamp { Stamp, unstamped }
+import ./stamp { Stamp }
 
 // A block's checksum, and the stamp of the command that wrote it.
 pub data Sum { value: u64, stamp: Stamp }
@@ -17,19 +17,7 @@ pub data Sum { value: u64, stamp: Stamp }
 // repair couldn't mend the group, so its parity protects nothing.
 pub data Row { generation: Size, sums: List<Sum?>, has_losses: Bool = false } where sums.size >= 2
 
-pub Row is Bytes {
-  version = 2
-
-  fn upgrade(take old: RowV1) -> Row {
-    sums = old.sums.map(sum => sum.map(value => Sum { value, stamp: unstamped }))
-    Row { generation: old.generation, sums, has_losses: old.has_losses }
-  }
-}
-
-// A row as the first release journaled it.
-data RowV1 { generation: Size, sums: List<u64?>, has_losses: Bool = false } where sums.size >= 2
-
-pub RowV1 is Bytes
+pub Row is Bytes { version = 2 }
 
 pub fn Row.vacant(folder_count: Size) -> Row {
   Row { generation: 0, sums: List.filled(folder_count, none) }

@@ -8,13 +8,9 @@ import ./stamp { Stamp }
 const header_size = 9  // the generation, and whether the group has losses
 
 // Each block's entry is its stamp, or 0 if it's vacant, and then its checksum.
-fn entry_size(layout: Layout) -> Size {
-  if layout.has_long_stamps { 16 } else { 9 }
-}
+const entry_size = 16
 
-pub fn size(layout: Layout) -> Size {
-  header_size + entry_size(layout) * layout.folder_count + seal.size
-}
+pub fn size(layout: Layout) -> Size { header_size + entry_size * layout.folder_count + seal.size }
 
 fn key(layout: Layout, group: Size) -> u64 { layout.store_id ^ u64(group) }
 
@@ -26,10 +22,9 @@ pub fn encode(layout: Layout, group: Size, row: Row) -> List<u8> {
   body.put_le64(u64(row.generation))
   body.push(if row.has_losses { 1 } else { 0 })
   for position, sum in row.sums {
-    invariant body.size == header_size + entry_size(layout) * position
+    invariant body.size == header_size + entry_size * position
 
-    stamp = sum?.stamp else 0
-    if layout.has_long_stamps { body.put_le64(stamp) } else { body.push(u8(stamp)) }
+    body.put_le64(sum?.stamp else 0)
     body.put_le64(sum?.value else 0)
   }
 
@@ -42,9 +37,9 @@ pub fn decode(layout: Layout, group: Size, record: [u8]) -> Row? {
   body = try seal.open(key(layout, group), record)
   generation = try Size.of(try body.le64(0))
   var sums = List<Sum?>()
-  for entry in body[header_size..].chunks(entry_size(layout)) {
-    number = if layout.has_long_stamps { try entry.le64(0) } else { u64(entry[0]) }
-    value = try entry.le64(entry.size - 8)
+  for entry in body[header_size..].chunks(entry_size) {
+    number = try entry.le64(0)
+    value = try entry.le64(8)
     sums.push(Stamp.of(number).map(stamp => Sum { value, stamp }))
   }
 
@@ -63,12 +58,4 @@ test "a row reads back only in its own place" (row: Row, store_id: u64) {
   record = encode(layout, 3, row)
   expect decode(layout, 3, record) == row
   expect decode(layout, 4, record) is none
-}
-
-test "a short row has room for any stamp that its store chooses" (generation: Size, random: u64) {
-  layout = Layout { store_id: 1, folder_count: 2, block_size: 1, batch_size: 1 }
-  chosen = stamp.choose(layout, generation, random)
-  row = Row { generation, sums: [Sum { value: random, stamp: chosen }, none] }
-  expect decode(layout, 3, encode(layout, 3, row)) == row
-  expect chosen != stamp.unstamped
 }

@@ -16,8 +16,6 @@ pub fn Store.row_copy(self, position: Size, group: Size) -> RowCopy {
 fn Store.best_row(self, group: Size, stamps: [Stamp?]) -> Row? {
   var best: Row? = none, best_rank = (0, false, 0)
   for position, member in @members {
-    // A short stamp may match by chance, so it can't vouch for a folder from another history.
-    if member.fault is not none and not @layout.has_long_stamps { continue }
     :intact(row) = @row_copy(position, group) else continue
     rank = (-row.gap_count(stamps), member.fault is none, Int(row.generation))
     if best is none or rank > best_rank { (best, best_rank) = (row, rank) }

@@ -24,7 +24,7 @@ fn Store.recover(edit self) {
 
 pub fn Store.next_generation(self) -> Size { @version.generation + 1 }
 
-pub fn Store.new_stamp(self) -> Stamp { stamp.choose(@layout, @next_generation(), random_id()) }
+pub fn new_stamp() -> Stamp { stamp.choose(random_id()) }
 
 // Whether these changes write nothing but parity, and slots that no file uses.
 pub spec fn Store.is_spared_by(self, changes: [GroupChange]) -> Bool {

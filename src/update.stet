@@ -9,7 +9,7 @@ import ./parity { Block }
 import ./plan { Plan, Role }
 import ./refusal { Refusal }
 import ./report { Cause }
-import ./store { Store }
+import ./store { Store, new_stamp }
 
 // How many groups had their parity adjusted or recalculated, and the bad blocks met on the way.
 pub data Summary { adjusted: Size = 0, recalculated: Size = 0, damage: List<Damage> = [] }
@@ -126,7 +126,7 @@ fn place(edit store: Store, patch: Patch, edit batch: Batch, edit summary: Summa
 
   layout = store.layout
   width = layout.width()
-  stamp = store.new_stamp()
+  stamp = new_stamp()
   first = patch.at / layout.block_size
   end = if patch.size == 0 { first } else { patch.end().ceil_div(layout.block_size) }
 
