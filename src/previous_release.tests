@@ -1,0 +1,51 @@
+// previous_release/ has a store with blocks of four bytes, from before labels listed past updates.
+// It has had a folder replaced, and was killed once it had journaled `put late`. Two more folders
+// can stand in for b: `backup` has only missed updates, and `apart` is from a copy's repair.
+import io
+import system { FakeDisk }
+import ./fixture { Command, Files, check, expect_protected, model, repair, run }
+import ./refusal { Refusal }
+
+with Fs, Disk, FileInfo, FileControl = FakeDisk.new()
+
+const folders: List<Text> = ["a", "b", "p"]
+const saved = embed "previous_release/"
+const commands: List<Command> = [:write("kept", 3, [1, 2]), :remove("late"), :put("new", [3; 9])]
+
+// Returns the store's files after this many of the commands.
+fn set_up(command_count: Size) -> Files {
+  for (name, bytes) in saved {
+    (folder, some(file)) = name.cut('/') else panic("each file is in a folder")
+    io.make_folders("./{folder}")
+    io.save("./{folder}/{file}", bytes)
+  }
+
+  var files: Files =
+    Map.of_pairs([("kept", copy "0123456789".bytes), ("late", copy "pending".bytes)])
+  for command in commands[..command_count] {
+    run(folders, command)
+    files = model(files, command) else panic("the command is valid")
+  }
+
+  files
+}
+
+test "the previous release's store is read, updated and repaired" {
+  files = set_up(each(0..=3))
+  expect check(folders).is_empty()
+  expect_protected(folders, [files])
+
+  lost = folders[each(0..3)]
+  io.remove_tree("./{lost}")
+  io.make_folders("./{lost}")
+  _ = repair(folders)
+  expect check(folders).is_empty()
+  expect_protected(folders, [files])
+}
+
+test "the previous release's backup is taken in, and its folder that was repaired apart isn't" {
+  files = set_up(each(0..=3))
+  expect repair(["a", "apart", "p"]) fails Refusal.different_histories(_, _)
+  _ = repair(["a", "backup", "p"])
+  expect_protected(["a", "backup", "p"], [files])
+}

@@ -1,0 +1,2 @@
+‚6w~bDkept‚€[üú¡ÆÀEäºya©§)`™
+ÃX×§¯‰@
