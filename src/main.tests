@@ -538,3 +538,28 @@ test "every command refuses a first-release folder and changes nothing, whatever
     expect_all_refused("-f p -f a", refused_as_first_release("p"))
   })
 }
+
+fn copy_folder(from: Str, to: Str) {
+  for (path, bytes) in files_in(from) { write_file("{to}{path[from.size..]}", bytes) }
+}
+
+test "a folder that's borrowed from a copy doesn't wipe out committed files" {
+  scenarios.run(main, autostart: false, () => {
+    (original, other) = ("-f a -f b -f p", "-f a2 -f b2 -f p2")
+    write_file("f", "abcd")
+    for command in ["init", "put base f"] {
+      expect run_command("{original} {command}").exit_code == 0
+    }
+
+    for folder in ["a", "b", "p"] { copy_folder(folder, "{folder}2") }
+    expect run_command("{original} put mine f").exit_code == 0
+    for command in ["put t f", "remove t"] {
+      expect run_command("{other} {command}").exit_code == 0
+    }
+
+    apart = refused("b2 and a were updated apart: set one aside")
+    expect run_command("-f a -f b2 -f p repair") == apart
+    expect_all_refused("-f a -f b2 -f p", apart)
+    expect run_command("{original} list") == CommandResult { stdout: "4 base\n4 mine\n" }
+  })
+}
