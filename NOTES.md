@@ -5,11 +5,6 @@
   survive the loss of one more folder, so updates are refused until `repair` has run. Reading works.
 - **Are the files meant to be readable on the drives without this program?** The spec speaks of
   blocks and groups, so this assumes not. A file's blocks are spread over all the data folders.
-- **Must copies of a store that were made by hand be told apart?** This assumes not. If both copies
-  are updated and their folders are then mixed, they're refused only if they've had equally many
-  updates, or the one with fewer has had a folder replaced. Otherwise the longer history wins, and
-  `repair` drops the other's new files without a word. Telling them apart would take a list of past
-  updates in every label.
 - **Should `repair` refuse an empty folder that's on the same drive as another?** An unmounted drive
   leaves just such a folder, and `repair` fills it. Only `init` warns of a shared drive.
 
@@ -26,6 +21,9 @@
 7. A repair lists exactly what it rebuilt.
 8. Wherever a repair is stopped, a folder that had a label and a catalog still has both.
 9. A folder whose label says that the first release made it is refused, and never changed.
+10. Bringing folders together never drops a committed file without saying so. Folders that were
+    updated apart are refused, and one that has only missed updates is taken in.
+11. A crash, or the loss of one folder, never gets a store's own folders refused.
 
 ## Other rules
 - A store has at least two folders, and none may be inside another. `init` makes them, and they have
@@ -52,9 +50,12 @@
   the loss but changes none, so it can be run again.
 - If every surviving label and catalog is old, the store shows that old list of files, and reports
   as lost the blocks that have been overwritten since.
-- Folders that were repaired apart, as a mirror's halves can be, are refused together. To keep one
-  side, name an empty folder in place of each of the other's. Or remove their labels, and a repair
-  will use their blocks where they're right, and forget their list of files.
+- A repair that writes anything counts as an update, so a mirror's halves or two copies that were
+  just repaired apart are refused together too. To keep one side, name an empty folder in place of
+  each of the other's. Or remove their labels, and a repair will use their blocks where they're
+  right, and forget their list of files. It does the same with a folder whose label is damaged.
+- Copies that only an earlier release updated apart may still be merged, and the longer history
+  wins. They're told apart once this release has updated the shorter one.
 - Only its label says which store a folder is from, and which release made it. So a first-release
   folder that has lost its label is refused beside its own store's folders, but not another's.
 - An earlier release can't read the labels that this one writes, and takes them for damaged. So it

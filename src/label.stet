@@ -20,23 +20,31 @@ pub data Layout {
 // The number of data folders, which is also the position of the parity folder.
 pub fn Layout.width(self) -> Size { @folder_count - 1 }
 
-// A point in a store's history. `generation` counts updates. `id` is random, because a folder that
-// was set aside may know of a different update with the same number.
-//
-// A repair that takes in a folder starts a branch, since the folder that it replaces may go on
-// elsewhere. `branches` has the id of each such repair's first update.
-pub data Version { generation: Size, id: u64, branches: List<u64> = [] }
+// The last update that a command made.
+pub data Mark { generation: Size, id: u64 }
 
-pub fn Version.next(self, id: u64, starts_branch: Bool) -> Version {
-  branches = if starts_branch { @branches + [id] } else { copy @branches }
-  Version { generation: @generation + 1, id, branches }
+// A point in a store's history. `generation` counts updates. `id` is random, because a folder that
+// was set aside may know of a different update with the same number. A command's updates share one,
+// so that a file of many batches takes just one place in `past`, which lists the earlier commands.
+//
+// Earlier releases kept no `past`. They listed each repair that took in a folder in `branches`.
+pub data Version { generation: Size, id: u64, branches: List<u64> = [], past: List<Mark> = [] }
+
+pub fn Version.next(self, id: u64) -> Version {
+  var next = Version { ..self, generation: @generation + 1, id }
+  if id != @id { next.past.push(Mark { generation: @generation, id: @id }) }
+  next
 }
 
 // Whether a folder at `older` may just have missed some updates, and has had none of its own.
 pub fn Version.may_follow(self, older: Version) -> Bool {
-  self == older
-    or (older.generation < @generation
-      and @branches.first_items(older.branches.size) == older.branches)
+  if older.id == @id { return older.generation <= @generation }
+  if @past.any(mark => mark.id == older.id and older.generation <= mark.generation) { return true }
+
+  // If an earlier release wrote it, and it's from before this history's list, only repairs show.
+  older.past.is_empty()
+    and older.generation < (@past.first()?.generation else @generation)
+    and @branches.first_items(older.branches.size) == older.branches
 }
 
 // A folder that `is_under_repair` has this version's catalog, but may lack blocks and checksums.

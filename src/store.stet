@@ -26,6 +26,8 @@ pub type Store {
   pub readonly catalog: Catalog,
   pub readonly usage: Usage,
   pub readonly pending: Update?,
+  // The id of the updates that are committed from now on.
+  command_id: u64,
   // During a repair, the group and position of each block that came from the journal.
   redone: Set<(Size, Size)>? = none,
 }
@@ -208,5 +210,6 @@ pub fn Store.open(paths: [Path], access: Access) -> Store {
     usage: catalog.usage(),
     catalog,
     pending,
+    command_id: random_id(),
   }
 }

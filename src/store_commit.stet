@@ -43,7 +43,6 @@ pub fn Store.commit(
   take changes: List<GroupChange>,
   take files: Map<Text, Entry>?,
   headroom: Size = 0,
-  starts_branch: Bool = false,
 ) {
   proved require if files is some(listed) { share_no_slot(listed) }
   claim @layout == old @layout and identical(@pending, old @pending)
@@ -65,7 +64,7 @@ pub fn Store.commit(
     identical(@catalog, old @catalog) and identical(@usage, old @usage)
   }
 
-  version = @version.next(random_id(), starts_branch)
+  version = @version.next(@command_id)
   has_files = files is not none
   var catalog: Catalog? = none
   if take files is some(listed) {
@@ -320,7 +319,7 @@ pub fn Store.begin_repair(edit self) {
 
   // A folder that's away may hold the only journal of an update that would compete with this
   // repair's next one. So that one is empty, and moves the labels on before any block is written.
-  if @members.any(member => member.fault is not none) { @commit([], none, starts_branch: true) }
+  if @members.any(member => member.fault is not none) { @commit([], none) }
 }
 
 // Commits a repair's last changes with a new copy of the catalog, and labels its folders as sound.

@@ -1,0 +1,58 @@
+// A store and its copies, as a tree. Each version but the first has the number of its parent.
+data Node { version: Version, parent: Size?, is_listed: Bool }
+
+type Writer = same_command | new_command | earlier_release | earlier_repair
+
+data Growth { parent: u8, writer: Writer }
+
+fn tree_of(growths: [Growth]) -> List<Node> {
+  var nodes: List<Node> = [
+    Node { version: Version { generation: 0, id: 0 }, parent: none, is_listed: false },
+  ]
+
+  for growth in growths {
+    at = Int(growth.parent) % nodes.size
+    parent = copy nodes[at]
+    id = u64(nodes.size)
+
+    // An earlier release can't read this one's labels, and a command runs on just one copy.
+    is_listed = parent.is_listed or growth.writer is :same_command | :new_command
+    may_go_on = parent.is_listed
+      and not nodes.any(node => node.parent == at and node.version.id == parent.version.id)
+    version = if is_listed {
+      parent.version.next(
+        if growth.writer is :same_command and may_go_on { parent.version.id } else { id }
+      )
+    } else {
+      var branches = copy parent.version.branches
+      if growth.writer is :earlier_repair { branches.push(id) }
+      Version { generation: parent.version.generation + 1, id, branches }
+    }
+
+    nodes.push(Node { version, parent: at, is_listed })
+  }
+
+  nodes
+}
+
+fn descends(nodes: [Node], from: Size, at: Size) -> Bool {
+  at == from or (nodes[at].parent is some(parent) and descends(nodes, from, parent))
+}
+
+test "a version follows its ancestors, and no other that this release wrote" (
+  growths: List<Growth>,
+) {
+  nodes = tree_of(growths.first_items(30))
+  for at, node in nodes {
+    for from, other in nodes {
+      (newer, older) = (node.version, other.version)
+      if descends(nodes, from, at) {
+        expect newer.may_follow(older)
+      } else if other.is_listed
+          or older.generation >= newer.generation
+          or not older.branches.all(id => newer.branches.has(id)) {
+        expect not newer.may_follow(older)
+      }
+    }
+  }
+}
