@@ -86,3 +86,12 @@ test "a borrowed folder is refused if both sites went on, and otherwise no file 
   _ = repair(mixed)
   expect_protected(mixed, [files])
 }
+
+test "a backup is taken in after a file of more batches than there are commands on the list" {
+  folders: List<Text> = ["a", "p"]
+  Store.create(paths_of(folders), 1, 1)
+  copy_folder("p", "backup")
+  run(folders, :put("x", [7; 1100]))
+  _ = repair(["a", "backup"])
+  expect read_all(["nowhere", "backup"]) == read_all(folders)
+}

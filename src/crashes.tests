@@ -418,3 +418,41 @@ test "a repair that's stopped never leaves a file less protected than it was" {
     steps += 1
   }
 }
+
+// Sets c aside, and has its replacement take part in 1,024 commands, of which the repair is one.
+fn leave_behind_to_the_limit() {
+  unmount("c")
+  _ = repair(folders)
+  pass_turns(1023)
+}
+
+test "a repair that's stopped doesn't shut out a folder that's as far behind as it may be" {
+  set_time_limit(300s)
+  _ = set_up()
+  leave_behind_to_the_limit()
+  mount("c")
+  files = read_all(folders)
+
+  var steps = 0
+  loop {
+    accident: Accident = if steps % 2 == 0 { :kill } else { :torn_power_cut }
+    Aftermath { disk, was_reached, has_succeeded: _ } = accident.strike(:repair, steps)
+    with Fs, Disk, FileInfo, FileControl = take disk {
+      _ = repair(folders)
+      expect_protected(folders, [files])
+    }
+
+    if not was_reached { break }
+    steps += 1
+  }
+}
+
+test "an interrupted update counts among those that a folder has missed" {
+  set_time_limit(300s)
+  _ = set_up()
+  leave_behind_to_the_limit()
+  with Fs, Disk, FileInfo, FileControl = killed_with_journals(:put("empty", []), 2) {
+    mount("c")
+    expect repair(folders) fails Refusal.too_far_behind("./c")
+  }
+}

@@ -20,24 +20,43 @@ pub data Layout {
 // The number of data folders, which is also the position of the parity folder.
 pub fn Layout.width(self) -> Size { @folder_count - 1 }
 
+// How many commands a folder may miss. Every update saves a list this long in each label.
+pub const past_limit = 1024
+
 // The last update that a command made.
 pub data Mark { generation: Size, id: u64 }
 
 // A point in a store's history. `generation` counts updates. `id` is random, because a folder that
 // was set aside may know of a different update with the same number. A command's updates share one,
 // so that a file of many batches takes just one place in `past`, which lists the earlier commands.
+// Those before the generation `horizon` have been dropped from it.
 //
 // Earlier releases kept no `past`. They listed each repair that took in a folder in `branches`.
-pub data Version { generation: Size, id: u64, branches: List<u64> = [], past: List<Mark> = [] }
+pub data Version {
+  generation: Size,
+  id: u64,
+  branches: List<u64> = [],
+  past: List<Mark> = [],
+  horizon: Size = 0,
+}
 
-pub fn Version.next(self, id: u64) -> Version {
+// `oldest` is the generation of the folder that's furthest behind. It isn't forgotten, or a crash
+// before it got its new label would shut it out.
+pub fn Version.next(self, id: u64, oldest: Size) -> Version {
   var next = Version { ..self, generation: @generation + 1, id }
   if id != @id { next.past.push(Mark { generation: @generation, id: @id }) }
+  while next.past.size > past_limit and next.past[0].generation < oldest {
+    next.horizon = next.past.remove(0).generation + 1
+  }
+
   next
 }
 
+pub fn Version.has_forgotten(self, older: Version) -> Bool { older.generation < @horizon }
+
 // Whether a folder at `older` may just have missed some updates, and has had none of its own.
 pub fn Version.may_follow(self, older: Version) -> Bool {
+  if @has_forgotten(older) { return false }
   if older.id == @id { return older.generation <= @generation }
   if @past.any(mark => mark.id == older.id and older.generation <= mark.generation) { return true }
 

@@ -20,9 +20,8 @@ fn tree_of(growths: [Growth]) -> List<Node> {
     may_go_on = parent.is_listed
       and not nodes.any(node => node.parent == at and node.version.id == parent.version.id)
     version = if is_listed {
-      parent.version.next(
-        if growth.writer is :same_command and may_go_on { parent.version.id } else { id }
-      )
+      goes_on = growth.writer is :same_command and may_go_on
+      parent.version.next(if goes_on { parent.version.id } else { id }, parent.version.generation)
     } else {
       var branches = copy parent.version.branches
       if growth.writer is :earlier_repair { branches.push(id) }
@@ -54,5 +53,21 @@ test "a version follows its ancestors, and no other that this release wrote" (
         expect not newer.may_follow(older)
       }
     }
+  }
+}
+
+test "a long history keeps just the last commands, however many batches each took" {
+  // The first two are an earlier release's.
+  var ends: List<Version> = [Version { generation: 0, id: 0 }, Version { generation: 1, id: 1 }]
+  for id in 2..1100 {
+    var version = copy ends[id - 1]
+    for _ in 0..=id % 3 { version = version.next(u64(id), ends[id - 1].generation) }
+    ends.push(version)
+  }
+
+  for missed, older in ends.reversed() {
+    expect older.past.size <= 1024
+    expect ends[1099].may_follow(older) == (missed <= 1024)
+    expect ends[1099].has_forgotten(older) == (missed > 1024)
   }
 }

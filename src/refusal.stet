@@ -1,5 +1,6 @@
 // The reasons, other than a failed system call, that a command isn't carried out.
 import io
+import ./label { past_limit }
 
 pub type Refusal =
   | overlapping_folders(Text, Text)
@@ -10,6 +11,7 @@ pub type Refusal =
   | wrong_folder_count(expected: Size)
   | wrong_position(folder: Text, position: Size)
   | different_histories(Text, Text)
+  | too_far_behind(folder: Text)
   | no_catalog
   | needs_repair(folder: Text)
   | unavailable(io.Error)
@@ -31,6 +33,8 @@ pub fn Refusal.message(self) -> Text {
     :wrong_folder_count(expected) => "this store has {expected} folders: name even a lost one"
     :wrong_position(folder, position) => "{folder} has to be folder number {position + 1}"
     :different_histories(one, other) => "{one} and {other} were updated apart: set one aside"
+    :too_far_behind(folder) => "{folder} is over {past_limit.with_commas()} updates behind, and may have been updated apart: "
+      + "to forget its list of files, remove its label or name an empty folder, and run repair"
     :no_catalog => "every copy of the catalog is lost"
     :needs_repair(folder) => "{folder} needs repair before the store can be updated"
     :unavailable(reason) => "{reason.unquoted()} (to replace a lost folder, make an empty one)"

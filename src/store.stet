@@ -146,6 +146,7 @@ fn newest_label(found: [Found]) -> Label {
     name = each.drive.name
     if label.layout != head.layout { fail Refusal.different_stores(newest.drive.name, name) }
     if label.position != position { fail Refusal.wrong_position(name, label.position) }
+    if head.version.has_forgotten(label.version) { fail Refusal.too_far_behind(name) }
     if not head.version.may_follow(label.version) {
       fail Refusal.different_histories(newest.drive.name, name)
     }
@@ -198,6 +199,12 @@ pub fn Store.open(paths: [Path], access: Access) -> Store {
   pending = journal.interrupted(journals, head.version)
   for position, labeled in versions {
     version = labeled else continue
+
+    // Finishing the update would shut this folder out, if a crash then came before its new label.
+    if pending is some(update) and update.version.has_forgotten(version) {
+      fail Refusal.too_far_behind(members[position].drive.name)
+    }
+
     is_current = pending?.applies_to(version) else (version == head.version)
     if not is_current { members[position].fault = :stale }
   }

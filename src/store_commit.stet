@@ -64,7 +64,8 @@ pub fn Store.commit(
     identical(@catalog, old @catalog) and identical(@usage, old @usage)
   }
 
-  version = @version.next(@command_id)
+  oldest = @members.filter_map(member => member.generation).min() else @version.generation
+  version = @version.next(@command_id, oldest)
   has_files = files is not none
   var catalog: Catalog? = none
   if take files is some(listed) {
