@@ -456,3 +456,41 @@ test "an interrupted update counts among those that a folder has missed" {
     expect repair(folders) fails Refusal.too_far_behind("./c")
   }
 }
+
+// The disks that a kill can leave during a repair of these folders, up to its first update's end.
+// It leaves out each that has the same labels and journals as the one before.
+fn killed_repairs(names: [Text]) -> List<FakeDisk> {
+  var disks = List<FakeDisk>(), last_records = List<List<u8>?>(), has_journaled = false
+  for steps in 0..1000 {
+    var disk = Disk.at_snapshot()
+    disk.snapshot_at = steps
+    with Fs, Disk, FileInfo, FileControl = edit disk { _ = repair(names) }
+    killed = disk.at_snapshot()
+    journals = names.map(name => copy killed.files.get("{name}/journal"))
+    records = journals + names.map(name => copy killed.files.get("{name}/label"))
+    has_journal = journals.any(journal => journal is not none)
+    if not disk.has_snapshot() or (has_journaled and not has_journal) { return disks }
+    has_journaled = has_journal
+    if records != last_records { disks.push(killed) }
+    last_records = records
+  }
+
+  panic("the repair never finished")
+}
+
+test "a drive's stand-in isn't refused after the drive came back with a journal of its own" {
+  _ = set_up()
+  pass_turns(3)
+  with Fs, Disk, FileInfo, FileControl = killed_with_journals(:remove("x"), 1) {
+    expect Fs.files.has("a/journal")
+    io.make_folders("new")
+    others = swapped(folders, 0, "new")
+    var disks = killed_repairs(others)
+    at = disks.find_where(disk => disk.files.has("new/label")) else panic("it's labeled")
+    expect disks[at].files["b/label"] == io.read("b/label")
+    with Fs, Disk, FileInfo, FileControl = disks.remove(at) {
+      _ = repair(folders)
+      expect read_all(others) == read_all(folders)
+    }
+  }
+}
