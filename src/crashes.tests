@@ -494,3 +494,58 @@ test "a drive's stand-in isn't refused after the drive came back with a journal 
     }
   }
 }
+
+// The disks that a kill can leave while a removal is journaled, or is taken back after a disk
+// error. There's one for each set of folders that can have the journal then.
+fn killed_removals() -> List<FakeDisk> {
+  var disks = Map<List<Text>, FakeDisk>()
+  for failing in 0..20 {
+    for steps in failing..failing + 12 {
+      var disk = Disk.at_snapshot()
+      (disk.failing_changes, disk.snapshot_at) = ([failing], steps)
+      with Fs, Disk, FileInfo, FileControl = edit disk { _ = Job.update(:remove("x")).succeeds() }
+      var killed = disk.at_snapshot()
+      killed.failing_changes = []
+      holders = folders.filter(folder => killed.files.has("{folder}/journal"))
+      if not disks.has(holders) { disks[holders] = killed }
+    }
+  }
+
+  expect disks.any((holders, _) => holders.size == 2)
+  var found = List<FakeDisk>()
+  for _, disk in take disks { found.push(disk) }
+  found
+}
+
+// Kills a repair of the first folders, and then one of the second, at each point in turn.
+fn expect_neither_refused(first: [Text], second: [Text], allowed: [Files]) {
+  for once in killed_repairs(first) {
+    with Fs, Disk, FileInfo, FileControl = once.at_snapshot() {
+      for twice in killed_repairs(second) {
+        for (one, other) in [(first, second), (second, first)] {
+          with Fs, Disk, FileInfo, FileControl = twice.at_snapshot() {
+            _ = repair(one)
+            expect allowed.has(read_all(one)) and read_all(other) == read_all(one)
+          }
+        }
+      }
+    }
+  }
+}
+
+test "however a drive and its stand-in take turns between kills, neither is refused" {
+  set_time_limit(300s)
+  _ = set_up()
+
+  // The journals go to the last folder and the first, or to the first two.
+  pass_turns(each(2, 3))
+  before = read_all(folders)
+  after = model(before, :remove("x")) else panic("the command is valid")
+  others = swapped(folders, each(0..4), "new")
+  io.make_folders("new")
+  for killed in killed_removals() {
+    with Fs, Disk, FileInfo, FileControl = killed.at_snapshot() {
+      expect_neither_refused(others, folders, [before, after])
+    }
+  }
+}
