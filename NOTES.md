@@ -69,4 +69,5 @@
 - Each file takes whole blocks, and each command reads the whole catalog, so the store suits large
   files better than millions of small ones.
 - An update that was killed between its two journals may appear or not, depending on which folders
-  are there, until the next update or repair settles it.
+  are there, until the next update or repair settles it. If two different drives go away
+  before then, a folder may be left with an update that the rest never see, and be refused.

@@ -549,3 +549,30 @@ test "however a drive and its stand-in take turns between kills, neither is refu
     }
   }
 }
+
+// The simulated drives finish in their order, but real ones needn't.
+test "a stand-in that was labeled before any other folder isn't refused" {
+  _ = set_up()
+  pass_turns(each(0..4))
+  others = swapped(folders, each(0..4), "new")
+  io.make_folders("new")
+  for killed in killed_removals() {
+    with Fs, Disk, FileInfo, FileControl = killed.at_snapshot() {
+      disks = killed_repairs(others)
+      labeled = disks.first_where(disk => disk.files.has("new/label")) else panic("it's labeled")
+      with Fs, Disk, FileInfo, FileControl = labeled.at_snapshot() {
+        // The other folders have only been given the journal.
+        for folder in folders {
+          for path, bytes in killed.files {
+            if path.starts_with("{folder}/") and not path.ends_with("journal") {
+              io.save("./{folder}/{path[2..]}", bytes)
+            }
+          }
+        }
+
+        _ = repair(folders)
+        expect read_all(others) == read_all(folders)
+      }
+    }
+  }
+}

@@ -52,7 +52,7 @@ pub fn Update.applies_to(self, version: Version) -> Bool {
 
 // Returns the update that a crash interrupted, given the journals that were found and the newest
 // label's version. Any other is from a folder that was set aside, and redoing it would undo
-// newer work.
+// newer work. Of two that are equally new, it returns the first.
 pub fn interrupted(journals: [Update], newest: Version) -> Update? {
   claim if result is some(update) { update.parent == newest or update.version == newest }
   claim every other in journals {

@@ -186,11 +186,16 @@ pub fn Store.open(paths: [Path], access: Access) -> Store {
   head = newest_label(found)
 
   var journals = List<Update>(), members = List<Member>(), versions = List<Version?>()
-  for each in take found {
+  for position, each in take found {
     Found { drive, label, label_fault, journal: record } = take each
     update = if record is some(saved) { Update.decode(head.layout.store_id, saved) } else { none }
     has_bad_journal = record is not none and update is none
-    if take update is some(valid) { journals.push(valid) }
+    if take update is some(valid) {
+      // Of two rival updates, only the one that reached its second holder can have been applied.
+      (_, second) = journal.holders(valid.version.generation, head.layout.folder_count)
+      journals.insert(if position == second { 0 } else { journals.size }, valid)
+    }
+
     generation = label?.version.generation
     members.push(Member { drive, generation, fault: label_fault, has_bad_journal })
     versions.push(label?.version)

@@ -178,6 +178,7 @@ fn Store.carry_out(edit self, take update: Update, attempt: Attempt) {
     // as a crash would leave it.
     if attempt is :new(_) {
       {
+        @members[second].drive.remove_journal()  // Alone, it could win over a later update's.
         @remove_journals()
         @trim()
       } catch _ {}
