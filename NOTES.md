@@ -1,12 +1,7 @@
 # Notes
 
 ## Open questions
-- **May a store be updated while a folder is lost?** The spec doesn't say. Such a file couldn't
-  survive the loss of one more folder, so updates are refused until `repair` has run. Reading works.
-- **Are the files meant to be readable on the drives without this program?** The spec speaks of
-  blocks and groups, so this assumes not. A file's blocks are spread over all the data folders.
-- **Should `repair` refuse an empty folder that's on the same drive as another?** An unmounted drive
-  leaves just such a folder, and `repair` fills it. Only `init` warns of a shared drive.
+None.
 
 ## Rules that must always hold
 1. After a kill or a power cut, and the loss of any one folder, every committed file comes back byte
@@ -30,6 +25,11 @@
   to be empty. If it's interrupted after the first label, `repair` finishes it.
 - `repair` never makes a folder, since its drive may just be unmounted. It refuses an unlabeled
   folder that has other files in it.
+- For each folder that has no intact label and shares a drive with another, `repair` first gives
+  `init`'s warning. It names that folder and the first other on its drive, in the order given, so
+  two such folders may give the same line twice. A missing folder is on no drive.
+- Updates are refused while a folder is lost, until `repair` has run. Reading works.
+- A file's blocks are spread over all the data folders, so it can't be read without this program.
 - `get`, `list` and `check` never change the store. They share a lock, and an update waits for them.
   `list` lets go before it prints, but a pipe from any other command mustn't wait on an update.
 - A name is any text that isn't empty and has no control characters. Input has to be a regular file,
