@@ -97,13 +97,17 @@ table Exit | code: u8 {
 
 fn warn(message: Str) { io.print_error("parity: {message}") }
 
+fn warn_of_shared_drive(paths: [Path], one: Size, other: Size) {
+  pair = "{paths[min(one, other)].display()} and {paths[max(one, other)].display()}"
+  warn("{pair} are on the same drive, so one failure could take both")
+}
+
 fn init(paths: [Path], options: Init) {
   Store.create(paths, options.block_size, options.batch_size)
   devices = paths.map(path => io.stat(path)?.device)
   for position, device in devices {
     if devices[..position].find(device) is some(earlier) {
-      pair = "{paths[earlier].display()} and {paths[position].display()}"
-      warn("{pair} are on the same drive, so one failure could take both")
+      warn_of_shared_drive(paths, earlier, position)
     }
   }
 }
@@ -212,8 +216,24 @@ fn check(paths: [Path]) -> Exit {
   if tally.lost > 0 { :lost } else if tally.mendable > 0 { :damaged } else { :done }
 }
 
+// A folder that has no label may be the mount point of a drive that isn't mounted.
+fn warn_of_unlabeled_folders(paths: [Path], store: Store) {
+  // A folder that can't be looked at is reported by the repair.
+  devices = paths.map(path => io.stat(path)?.device catch _ { none })
+  for position, member in store.members {
+    if member.generation is not none or devices[position] is none { continue }
+    for other, device in devices {
+      if other != position and device == devices[position] {
+        warn_of_shared_drive(paths, position, other)
+        break
+      }
+    }
+  }
+}
+
 fn repair(paths: [Path]) -> Exit {
   var store = Store.open(paths, :writing), tally = Tally {}
+  warn_of_unlabeled_folders(paths, store)
   was_interrupted = store.pending is not none
   repairs.run(edit store, finding => tally.print(finding))
   if was_interrupted { Console.print("finished an interrupted update") }

@@ -563,3 +563,89 @@ test "a folder that's borrowed from a copy doesn't wipe out committed files" {
     expect run_command("{original} list") == CommandResult { stdout: "4 base\n4 mine\n" }
   })
 }
+
+fn same_drive(one: Str, other: Str) -> Text {
+  "parity: {one} and {other} are on the same drive, so one failure could take both\n"
+}
+
+test "a folder is replaced by one on a shared drive, and is taken in when it comes back" {
+  scenarios.run(main, autostart: false, () => {
+    (original, replaced) = ("-f a -f b -f p", "-f a -f n -f p")
+    for (path, text) in [("f", "abcdefgh"), ("g", "12345678"), ("n/blocks", "")] {
+      write_file(path, text)
+    }
+
+    expect run_command("{original} init --block-size 4")
+      == CommandResult { stderr: same_drive("a", "b") + same_drive("a", "p") }
+    expect run_command("{original} put base f")
+      == CommandResult { stdout: "committed base (parity: 0 adjusted, 1 recalculated)\n" }
+    expect run_command("{replaced} repair") == CommandResult {
+      stdout: """
+        rebuilt bytes 4-7 of base (n: missing)
+        rebuilt checksums (n: missing)
+        rebuilt label (n: missing)
+        rebuilt catalog (n: missing)
+        4 rebuilt, 0 lost
+
+        """,
+      stderr: same_drive("a", "n"),
+    }
+
+    expect run_command("{replaced} put more g")
+      == CommandResult { stdout: "committed more (parity: 0 adjusted, 1 recalculated)\n" }
+    expect run_command("{original} put late f")
+      == refused("b needs repair before the store can be updated")
+    expect run_command("{original} list") == CommandResult {
+      stdout: "8 base\n8 more\n",
+      stderr: "parity: b needs repair (label: stale)\n",
+    }
+
+    expect run_command("{original} repair") == CommandResult {
+      stdout: """
+        rebuilt bytes 4-7 of more (b: missing)
+        rebuilt checksums (b: missing)
+        rebuilt label (b: stale)
+        rebuilt catalog (b: missing)
+        4 rebuilt, 0 lost
+
+        """,
+    }
+
+    expect run_command("-f gone -f b -f p get more") == CommandResult {
+      stdout: "12345678",
+      stderr: "parity: gone needs repair (label: missing)\nrebuilt bytes 0-3 of more (gone: missing)\n",
+    }
+  })
+}
+
+test "repair warns once for each unlabeled folder that shares a drive, and names the first other" {
+  scenarios.run(main, autostart: false, () => {
+    replace_with_empty("a")
+    main_host().edit_disk(disk => disk.mount("a"))
+    expect parity("init").exit_code == 0
+    expect parity("repair").stderr == ""
+
+    // Only a has a drive to itself.
+    for folder in ["a", "b"] { remove_file("{folder}/label") }
+    write_file("p/label", "junk")
+    run = parity("repair")
+    expect run.exit_code == 0 and run.stderr == same_drive("b", "c") + same_drive("b", "p")
+
+    for folder in ["b", "c"] { remove_file("{folder}/label") }
+    expect parity("repair").stderr == same_drive("b", "c").repeat(2)
+
+    for folder in ["b", "c"] { lose(folder) }
+    expect parity("repair")
+      == refused("b: no such file or folder (to replace a lost folder, make an empty one)")
+  })
+}
+
+test "repair warns of a shared drive even if it then can't write" {
+  scenarios.run(main, autostart: false, () => {
+    expect mirror("init").exit_code == 0
+    replace_with_empty("p")
+    main_host().edit_disk(disk => { disk.free_bytes = 0 })
+    run = mirror("repair")
+    expect run.exit_code == 2 and run.stderr.starts_with(same_drive("a", "p"))
+  })
+}
