@@ -43,6 +43,20 @@ pub data Version {
 // `oldest` is the generation of the folder that's furthest behind. It isn't forgotten, or a crash
 // before it got its new label would shut it out.
 pub fn Version.next(self, id: u64, oldest: Size) -> Version {
+  // An update shuts out no folder that's here.
+  claim every older: Version {
+    if @may_follow(older) and not @has_forgotten(older) and older.generation >= oldest {
+      result.may_follow(older) and not result.has_forgotten(older)
+    }
+  }
+
+  // Nor does it let in one that this release updated apart.
+  claim every older: Version {
+    if result.may_follow(older) and older.id != id and not older.past.is_empty() {
+      @may_follow(older)
+    }
+  }
+
   var next = Version { ..self, generation: @generation + 1, id }
   if id != @id { next.past.push(Mark { generation: @generation, id: @id }) }
   while next.past.size > past_limit and next.past[0].generation < oldest {
@@ -56,12 +70,12 @@ pub fn Version.has_forgotten(self, older: Version) -> Bool { older.generation < 
 
 // Whether a folder at `older` may just have missed some updates, and has had none of its own.
 pub fn Version.may_follow(self, older: Version) -> Bool {
-  if @has_forgotten(older) { return false }
-  if older.id == @id { return older.generation <= @generation }
+  if older.id == @id and older.generation <= @generation { return true }
   if @past.any(mark => mark.id == older.id and older.generation <= mark.generation) { return true }
 
   // If an earlier release wrote it, and it's from before this history's list, only repairs show.
   older.past.is_empty()
+    and @horizon == 0
     and older.generation < (@past.first()?.generation else @generation)
     and @branches.first_items(older.branches.size) == older.branches
 }

@@ -123,7 +123,13 @@ fn inspect(path: Path, holds_parity: Bool, access: Access) -> Found {
 
 // Returns the newest label, after checking that the folders make up one store, in the right order.
 fn newest_label(found: [Found]) -> Label {
-  claim if succeeds { result.layout.has_long_stamps }
+  claim if succeeds {
+    result.layout.has_long_stamps and every each in found {
+      if each.label is some(label) {
+        label.layout == result.layout and result.version.may_follow(label.version)
+      }
+    }
+  }
 
   for each in found {
     if each.label is some(label) and not label.layout.has_long_stamps {
