@@ -187,6 +187,8 @@ fn find_catalog(members: [Member], head: Label) -> Catalog {
 }
 
 pub fn Store.open(paths: [Path], access: Access) -> Store {
+  claim if succeeds { newest_label returned _ }
+
   check_apart(paths)
   found = open_each(paths, (path, holds_parity) => inspect(path, holds_parity, access))
   head = newest_label(found)
