@@ -19,6 +19,10 @@ None.
 10. Bringing folders together never drops a committed file without saying so. Folders that were
     updated apart are refused, and one that has only missed updates is taken in.
 11. A crash, or the loss of one folder, never gets a store's own folders refused.
+12. After a kill or a power cut, and the loss of any one folder, a tree is wholly as it was, or
+    wholly as it was put or removed. Every other file is untouched.
+13. No stored name makes `get-tree` write outside the folder that it's making, and that folder
+    appears complete or not at all.
 
 ## Other rules
 - A store has at least two folders, and none may be inside another. `init` makes them, and they have
@@ -30,11 +34,19 @@ None.
   two such folders may give the same line twice. A missing folder is on no drive.
 - Updates are refused while a folder is lost, until `repair` has run. Reading works.
 - A file's blocks are spread over all the data folders, so it can't be read without this program.
-- `get`, `list` and `check` never change the store. They share a lock, and an update waits for them.
-  `list` lets go before it prints, but a pipe from any other command mustn't wait on an update.
+- `get`, `get-tree`, `list` and `check` never change the store. They share a lock, and an update
+  waits for them. `list` lets go before it prints, but a pipe from any other command mustn't wait on
+  an update.
 - A name is any text that isn't empty and has no control characters. Input has to be a regular file,
   since a pipe whose writer died looks complete. An input that changes meanwhile fails the update,
   and so does one whose size isn't its length, as in /proc.
+- `put-tree` lists its folder once it has the store's lock. A file that changes or vanishes between
+  then and the end of its own reading fails the update, and one that's added later isn't stored.
+  Hard links are stored as separate files. A name that isn't UTF-8 is refused, as by `put`.
+- `put-tree` and `get-tree` name only the first path at fault.
+- `get-tree` fills a hidden folder beside its output, and then renames it. Any signal that ends it,
+  even Ctrl-C, is a kill and may leave that folder, which no later command removes. It exits with 2
+  and makes nothing if the output's drive can't take a name, as when a part is over 255 bytes.
 - Blocks that a killed repair had rebuilt, but not yet listed, may not be listed by the next one.
 - Ranges include both ends, and each block gets its own line. Groups are numbered from 0.
 - The output of `get` can't be inside one of the store's folders, or be a link that leads nowhere.
@@ -64,8 +76,8 @@ None.
   next recalculated. Its bytes aren't erased.
 - An update reads only the blocks that it needs, and warns if one is bad. Only `check` and `repair`
   read them all.
-- Replacing a file takes room for both versions. `put` and `write` leave about twice the batch size
-  free on each drive, so that a repair or a removal has room for its journal.
+- Replacing a file or a tree takes room for both versions. `put`, `put-tree` and `write` leave about
+  twice the batch size free on each drive, so that a repair or a removal has room for its journal.
 - Each file takes whole blocks, and each command reads the whole catalog, so the store suits large
   files better than millions of small ones.
 - An update that was killed between its two journals may appear or not, depending on which folders
