@@ -10,6 +10,7 @@ import ./repair as repairs
 import ./report { Finding }
 import ./scrub
 import ./store { Store }
+import ./tree { Name, Tree }
 import ./update { Summary }
 
 // Nothing is written in place except by the function that journals it first.
@@ -62,14 +63,10 @@ type Command =
   | write(name: Name, offset: Size, file: cli.File)
   | remove(name: Name)                    // remove a stored file
   | get(name: Name, out: cli.File?, Get)  // copy a file out, or print it
-  | list                                  // print each file's size and name
+  | remove_tree(name: Name)               // remove the files whose names begin with NAME/
+  | list(name: Name?)                     // print each file's size and name, or just a tree's
   | check                                 // read everything, and list what's damaged
   | repair                                // rebuild what's damaged, and list it
-
-// Reports have a line for each thing, so a name can't have a line break.
-type Name = Text
-  where not it.is_empty() and not it.chars.any(char => char.is_unsafe_to_print()),
-    "can't be empty or have control characters"
 
 data Get {
   salvage: Bool,  // write the file even if parts are lost, with zeros in their place
@@ -123,15 +120,16 @@ fn open_to_read(paths: [Path]) -> Store {
   store
 }
 
-fn listing(paths: [Path]) -> List<Text> {
+fn listing(paths: [Path], tree: Tree?) -> List<Text> {
   store = open_to_read(paths)
   files = store.catalog.files
-  files.keys().sorted().map(name => "{files[name].size} {name}")
+  names = if tree is some(chosen) { chosen.names_in(files) } else { files.keys().sorted() }
+  names.map(name => "{files[name].size} {name}")
 }
 
 // The store is unlocked by the time that this prints, since its reader may go on to update it.
-fn list(paths: [Path]) {
-  for line in listing(paths) { Console.print(line) }
+fn list(paths: [Path], tree: Tree?) {
+  for line in listing(paths, tree) { Console.print(line) }
 }
 
 fn announce(name: Str, summary: Summary) {
@@ -159,6 +157,11 @@ fn write(paths: [Path], name: Str, offset: Size, file: Path) {
 fn remove(paths: [Path], name: Str) {
   var store = Store.open_to_update(paths)
   update.remove(edit store, name)
+}
+
+fn remove_tree(paths: [Path], tree: Tree) {
+  var store = Store.open_to_update(paths)
+  update.remove_tree(edit store, tree)
 }
 
 fn check_outside(out: Path, folders: [Path]) {
@@ -251,7 +254,8 @@ fn run(paths: [Path], command: Command) -> Exit {
     :write(name, offset, file) => write(paths, name, offset, file.path())
     :remove(name) => remove(paths, name)
     :get(name, out, options) => return get(paths, name, out?.path(), options.salvage)
-    :list => list(paths)
+    :remove_tree(name) => remove_tree(paths, Tree(name))
+    :list(name) => list(paths, name.map(given => Tree(given)))
     :repair => return repair(paths)
     :check => return check(paths)
   }

@@ -649,3 +649,49 @@ test "repair warns of a shared drive even if it then can't write" {
     expect run.exit_code == 2 and run.stderr.starts_with(same_drive("a", "p"))
   })
 }
+
+test "a tree is listed and removed, and the names that only look like its own are left" {
+  with_store(() => {
+    for name in ["ds/b", "ds", "ds2/x", "ds/a/c", "ds/", "ds.txt", "x/ds/y"] {
+      _ = store_text(name, "12")
+    }
+
+    name = each("ds", "ds/", "ds///")
+    expect parity("list {name}") == CommandResult { stdout: "2 ds/\n2 ds/a/c\n2 ds/b\n" }
+    expect parity("list ds/a") == CommandResult { stdout: "2 ds/a/c\n" }
+    expect parity("remove-tree {name}") == CommandResult {}
+    expect parity("list").stdout == "2 ds\n2 ds.txt\n2 ds2/x\n2 x/ds/y\n"
+    expect parity("check") == sound
+
+    before = whole_disk()
+    for command in ["list", "remove-tree"] {
+      expect parity("{command} {name}") == refused("the store has no files in the tree ds")
+    }
+
+    expect whole_disk() == before
+  })
+}
+
+test "a tree's name can begin with a slash, but can't be empty or only slashes" {
+  with_store(() => {
+    _ = store_text("/x/y", "12")
+    for command in ["list", "remove-tree"] {
+      expect parity("{command} ''").exit_code == 2
+      for name in ["/", "//"] {
+        expect parity("{command} {name}")
+          == refused("{name} can't name a tree, since it has only slashes")
+      }
+    }
+
+    expect parity("list /x") == CommandResult { stdout: "2 /x/y\n" }
+  })
+}
+
+test "with a folder lost, a tree is listed but not removed" {
+  with_store(() => {
+    _ = store_text("ds/x", "12")
+    lose("b")
+    expect parity("remove-tree ds") == refused("b needs repair before the store can be updated")
+    expect parity("list ds").stdout == "2 ds/x\n"
+  })
+}

@@ -16,6 +16,8 @@ pub type Refusal =
   | needs_repair(folder: Text)
   | unavailable(io.Error)
   | no_such_file(name: Text)
+  | no_such_tree(name: Text)
+  | only_slashes(name: Text)
   | past_the_end(name: Text, size: Size)
   | wrong_size(file: Text)
   | partly_lost(offset: Size)
@@ -39,6 +41,8 @@ pub fn Refusal.message(self) -> Text {
     :needs_repair(folder) => "{folder} needs repair before the store can be updated"
     :unavailable(reason) => "{reason.unquoted()} (to replace a lost folder, make an empty one)"
     :no_such_file(name) => "the store has no file named {name}"
+    :no_such_tree(name) => "the store has no files in the tree {name}"
+    :only_slashes(name) => "{name} can't name a tree, since it has only slashes"
     :past_the_end(name, size) => "the offset is past the end of {name}, which is at {size}"
     :wrong_size(file) => "{file} is longer than its size says: store a copy of it"
     :partly_lost(offset) => "the block at offset {offset} is lost, so it has to be written whole"

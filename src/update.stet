@@ -10,6 +10,7 @@ import ./plan { Plan, Role }
 import ./refusal { Refusal }
 import ./report { Cause }
 import ./store { Store, new_stamp }
+import ./tree { Tree }
 
 // How many groups had their parity adjusted or recalculated, and the bad blocks met on the way.
 pub data Summary { adjusted: Size = 0, recalculated: Size = 0, damage: List<Damage> = [] }
@@ -216,5 +217,11 @@ pub fn write(edit store: Store, name: Str, at: Size, source: io.File) -> Summary
 pub fn remove(edit store: Store, name: Str) {
   var files = copy store.catalog.files
   if files.swap_remove(name) is none { fail Refusal.no_such_file(name) }
+  store.commit([], files)
+}
+
+pub fn remove_tree(edit store: Store, tree: Tree) {
+  files = tree.removed_from(store.catalog.files)
+  if files.size == store.catalog.files.size { fail Refusal.no_such_tree(tree.name()) }
   store.commit([], files)
 }

@@ -1,0 +1,35 @@
+// Stored names, and the trees that they make. A tree is all the files whose names begin with its
+// own and a slash, however they were stored.
+import ./catalog { Entry }
+import ./refusal { Refusal }
+
+// Reports have a line for each thing, so a name can't have a line break.
+pub type Name = Text
+  where not it.is_empty() and not it.chars.any(char => char.is_unsafe_to_print()),
+    "can't be empty or have control characters"
+
+// `prefix` is the tree's name and a slash.
+pub type Tree { pub readonly prefix: Text }
+
+// Slashes at the end of the name are dropped.
+pub fn Tree.new(name: Str) -> Tree {
+  last = name.bytes.find_last_where(byte => byte != '/') else fail Refusal.only_slashes(name)
+  Tree { prefix: "{name[..last + 1]}/" }
+}
+
+pub fn Tree.name(self) -> Str { @prefix.trim_suffix("/") }
+
+pub fn Tree.has(self, name: Str) -> Bool { name.starts_with(@prefix) }
+
+// Returns the names of the tree's files in order, and fails if it has none.
+pub fn Tree.names_in(self, files: Map<Text, Entry>) -> List<Text> {
+  names = files.keys().filter(name => @has(name)).sorted()
+  if names.is_empty() { fail Refusal.no_such_tree(@name()) }
+  names
+}
+
+// Returns the files that aren't in the tree.
+pub fn Tree.removed_from(self, take files: Map<Text, Entry>) -> Map<Text, Entry> {
+  files.retain((name, _) => not @has(name))
+  files
+}
