@@ -110,29 +110,31 @@ spec fn takes_only_unused(entry: Entry, usage: Usage, end: Int) -> Bool {
   }
 }
 
-// Puts the patch's blocks into unused slots, and returns the patched file. It commits each batch
-// that fills up, and leaves the last in `batch`.
-fn place(edit store: Store, patch: Patch, edit batch: Batch, edit summary: Summary) -> Entry {
+// Puts `count` blocks into unused slots, and returns those slots as a file with no size. It asks
+// for the blocks in order, commits each batch that fills up, and leaves the last in `batch`.
+fn place<E>(
+  edit store: Store,
+  count: Size,
+  edit batch: Batch,
+  edit summary: Summary,
+  block_at: fn(Store, Size, edit Summary) -> Block fails E,
+) -> Entry {
   proved require store.is_spared_by(batch.changes)
   claim store.is_spared_by(batch.changes)
   claim identical(store.catalog, old store.catalog)
 
-  // Beside its old slots, the file gets only unused ones, and none twice.
+  // It takes only unused slots, and none twice.
   claim if succeeds {
     every slot: Int {
-      blocks_in(result.extents, slot) + load(store.catalog.files, slot)
-        <= blocks_in(patch.base.extents, slot) + 1
+      blocks_in(result.extents, slot) + load(store.catalog.files, slot) <= 1
     }
   }
 
   layout = store.layout
   width = layout.width()
   stamp = new_stamp()
-  first = patch.at / layout.block_size
-  end = if patch.size == 0 { first } else { patch.end().ceil_div(layout.block_size) }
-
-  var placed = Entry {}, index = first, next_group: Size = 0
-  while index < end {
+  var placed = Entry {}, index: Size = 0, next_group: Size = 0
+  while index < count {
     invariant identical(store.catalog, old store.catalog) and store.layout == layout
     invariant store.is_spared_by(batch.changes)
     invariant takes_only_unused(placed, store.usage, next_group * width)
@@ -142,7 +144,7 @@ fn place(edit store: Store, patch: Patch, edit batch: Batch, edit summary: Summa
     prove group >= next_group
     prove group * width >= next_group * width
     next_group = group + 1
-    roles = roles_in(store.usage, group, width, end - index)
+    roles = roles_in(store.usage, group, width, count - index)
     (chosen, old_blocks) = prepare(store, group, roles, edit summary) else continue
 
     var added = List<Block>()
@@ -150,7 +152,7 @@ fn place(edit store: Store, patch: Patch, edit batch: Batch, edit summary: Summa
       invariant takes_only_unused(placed, store.usage, group * width + position)
 
       if role is not :written { continue }
-      added.push(patch.block(store, index, edit summary))
+      added.push(block_at(store, index, edit summary))
       placed.extend(Extent { first: group * width + position, count: 1, stamp })
       index += 1
     }
@@ -169,6 +171,29 @@ fn place(edit store: Store, patch: Patch, edit batch: Batch, edit summary: Summa
     }
   }
 
+  placed
+}
+
+// Places the patch's blocks, and returns the patched file.
+fn place_patch(edit store: Store, patch: Patch, edit batch: Batch, edit summary: Summary) -> Entry {
+  proved require store.is_spared_by(batch.changes)
+  claim store.is_spared_by(batch.changes)
+  claim identical(store.catalog, old store.catalog)
+
+  // Beside its old slots, the file gets only unused ones, and none twice.
+  claim if succeeds {
+    every slot: Int {
+      blocks_in(result.extents, slot) + load(store.catalog.files, slot)
+        <= blocks_in(patch.base.extents, slot) + 1
+    }
+  }
+
+  first = patch.at / store.layout.block_size
+  end = if patch.size == 0 { first } else { patch.end().ceil_div(store.layout.block_size) }
+  placed = place(edit store, end - first, edit batch, edit summary, (current, index, edit met) => {
+    patch.block(current, first + index, edit met)
+  })
+
   patch.base.spliced(first, placed, max(patch.base.size, patch.end()))
 }
 
@@ -184,7 +209,7 @@ fn commit_patched(edit store: Store, name: Str, base: Entry, at: Size, source: i
   entry = source.fail_if_changed(() => {
     size = source.size()
     if source.read_exact(size, 1) is not none { fail Refusal.wrong_size(source.name) }
-    place(edit store, Patch { base, at, source, size }, edit batch, edit summary)
+    place_patch(edit store, Patch { base, at, source, size }, edit batch, edit summary)
   })
 
   spec patched = entry
