@@ -117,6 +117,21 @@ pub fn Entry.spliced(self, at: Size, patch: Entry, size: Size) -> Entry {
   entry
 }
 
+// Moves the last blocks to a new file of this size. Its time doesn't grow with the blocks that
+// stay.
+pub fn Entry.split_off(edit self, size: Size, block_size: Size) -> Entry {
+  var taken = List<Extent>(), left = size.ceil_div(block_size)
+  while left > 0 {
+    last = @extents.pop() else panic("there are enough blocks")
+    count = min(left, last.count)
+    if count < last.count { @extents.push(Extent { ..last, count: last.count - count }) }
+    taken.push(Extent { ..last, first: last.first + last.count - count, count })
+    left -= count
+  }
+
+  Entry { size, extents: taken.reversed() }
+}
+
 // Which block of which file a slot holds.
 pub data Owner { name: Text, index: Size }
 

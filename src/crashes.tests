@@ -9,6 +9,7 @@ import ./fixture {
 import ./refusal { Refusal }
 import ./repair as repairs
 import ./store { Store }
+import ./tree { Tree }
 import ./update
 
 with Fs, Disk, FileInfo, FileControl = FakeDisk.new()
@@ -295,6 +296,47 @@ test "an input that changes while it's stored fails the update" {
   }
 
   expect_protected(folders, [before])
+}
+
+type Mishap = rewritten | lengthened | shortened | removed
+
+// Waits until the first batch of d/a is committed.
+fn Mishap.befall(self, path: Path) {
+  label = io.read("a/label")
+  while io.read("a/label") == label { _ = tasks.sleep(0s) }
+  file = io.open_to_write(path)
+  match self {
+    :rewritten => file.write_at(0, [2])
+    :lengthened => file.add([2])
+    :shortened => file.resize(1)
+    :removed => io.remove(path)
+  }
+}
+
+fn put_tree_from_d() {
+  var store = Store.open_to_update(paths_of(folders))
+  _ = update.put_tree(edit store, Tree("ds"), io.Folder.open_to_read("d"))
+}
+
+test "a file that changes or vanishes before it has been read fails the whole tree" {
+  _ = set_up()
+  run(folders, :put("ds/old", [1]))
+  before = read_all(folders)
+  io.make_folders("d")
+  for (name, size) in [("a", 60), ("b", 0), ("c", 3), ("e", 0)] {
+    io.save("d/{name}", List.filled(size, u8(1)))
+  }
+
+  name = each("a", "b", "c", "e")
+  mishap = each(Mishap.all)
+  if name == "a" and mishap is :removed { return }  // It's already open, so it's read whole.
+  tasks.all(() => put_tree_from_d(), () => mishap.befall("d/{name}")) catch io.Error(error) {
+    expect error.path == "d/{name}"
+    expect error.reason == if mishap is :removed { :missing } else { :changed }
+    return expect_protected(folders, [before])
+  }
+
+  panic("the tree was stored")
 }
 
 // An empty file takes no slot, so this only changes whose turn it is to hold the journals.

@@ -9,9 +9,9 @@ import ./refusal { Refusal }
 import ./repair as repairs
 import ./report { Finding }
 import ./scrub
-import ./store { Store }
+import ./store { Store, check_not_within }
 import ./tree { Name, Tree }
-import ./update { Summary }
+import ./update { Damage, Summary }
 
 // Nothing is written in place except by the function that journals it first.
 claim never uses io.File.write_at except [Store.carry_out]
@@ -63,10 +63,12 @@ type Command =
   | write(name: Name, offset: Size, file: cli.File)
   | remove(name: Name)                    // remove a stored file
   | get(name: Name, out: cli.File?, Get)  // copy a file out, or print it
-  | remove_tree(name: Name)               // remove the files whose names begin with NAME/
-  | list(name: Name?)                     // print each file's size and name, or just a tree's
-  | check                                 // read everything, and list what's damaged
-  | repair                                // rebuild what's damaged, and list it
+  // store a folder's files under NAME/, in place of any that are there
+  | put_tree(name: Name, folder: cli.File)
+  | remove_tree(name: Name)  // remove the files whose names begin with NAME/
+  | list(name: Name?)        // print each file's size and name, or just a tree's
+  | check                    // read everything, and list what's damaged
+  | repair                   // rebuild what's damaged, and list it
 
 data Get {
   salvage: Bool,  // write the file even if parts are lost, with zeros in their place
@@ -132,11 +134,14 @@ fn list(paths: [Path], tree: Tree?) {
   for line in listing(paths, tree) { Console.print(line) }
 }
 
-fn announce(name: Str, summary: Summary) {
-  for damage in summary.damage {
+fn warn_of_damage(met: [Damage]) {
+  for damage in met {
     warn("group {damage.group} had a bad block ({report.describe([damage.cause])}): run repair")
   }
+}
 
+fn announce(name: Str, summary: Summary) {
+  warn_of_damage(summary.damage)
   Console.print(
     "committed {name} (parity: {summary.adjusted} adjusted, {summary.recalculated} recalculated)"
   )
@@ -157,6 +162,20 @@ fn write(paths: [Path], name: Str, offset: Size, file: Path) {
 fn remove(paths: [Path], name: Str) {
   var store = Store.open_to_update(paths)
   update.remove(edit store, name)
+}
+
+fn put_tree(paths: [Path], tree: Tree, path: Path) {
+  folder = io.Folder.open_to_read(path)
+  for own in paths {
+    check_not_within(path, own)
+    check_not_within(own, path)
+  }
+
+  var store = Store.open_to_update(paths)
+  summary = update.put_tree(edit store, tree, folder)
+  warn_of_damage(summary.damage)
+  counts = "files: {summary.files}, bytes: {summary.bytes}, removed: {summary.removed}"
+  Console.print("committed {tree.name()} ({counts})")
 }
 
 fn remove_tree(paths: [Path], tree: Tree) {
@@ -254,6 +273,7 @@ fn run(paths: [Path], command: Command) -> Exit {
     :write(name, offset, file) => write(paths, name, offset, file.path())
     :remove(name) => remove(paths, name)
     :get(name, out, options) => return get(paths, name, out?.path(), options.salvage)
+    :put_tree(name, folder) => put_tree(paths, Tree(name), folder.path())
     :remove_tree(name) => remove_tree(paths, Tree(name))
     :list(name) => list(paths, name.map(given => Tree(given)))
     :repair => return repair(paths)

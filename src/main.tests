@@ -695,3 +695,159 @@ test "with a folder lost, a tree is listed but not removed" {
     expect parity("list ds").stdout == "2 ds/x\n"
   })
 }
+
+fn write_files(files: [(Text, Text)]) {
+  for (path, text) in files { write_file(path, text) }
+}
+
+fn committed(name: Str, files: Int, bytes: Int, removed: Int) -> CommandResult {
+  CommandResult {
+    stdout: "committed {name} (files: {files}, bytes: {bytes}, removed: {removed})\n",
+  }
+}
+
+test "put-tree stores a folder's files, and removes the tree's others" {
+  with_store(() => {
+    for name in ["ds", "ds2/x", "ds/gone", "ds/z"] { _ = store_text(name, "old") }
+    write_files([("d/.keep", ""), ("d/a/b/c", "12345"), ("d/a.txt", "6"), ("d/z", alphabet)])
+    main_host().run_function(() => io.make_folders("d/empty/a\tb"))
+    link("linked", "d")
+    expect parity("put-tree ds/ {each("d", "d/", "linked")}") == committed("ds", 4, 32, 1)
+    expect parity("list").stdout == "3 ds\n0 ds/.keep\n1 ds/a.txt\n5 ds/a/b/c\n26 ds/z\n3 ds2/x\n"
+    expect parity("check") == sound
+
+    lose(each("a", "b", "c"))
+    for (name, text) in [
+      ("ds/a/b/c", "12345"),
+      ("ds/a.txt", "6"),
+      ("ds/z", alphabet),
+      ("ds", "old"),
+    ] {
+      expect parity("get {name}").stdout == text
+    }
+  })
+}
+
+test "a tree's small files share groups, and a tree can have only empty files" {
+  with_store(() => {
+    write_files([("d/1", "1"), ("d/2", "2"), ("d/3", "3"), ("e/1", "")])
+    expect parity("put-tree ds d") == committed("ds", 3, 3, 0)
+    expect contents("p/parity").size == 4
+    expect parity("put-tree ds e") == committed("ds", 1, 0, 2)
+    expect contents("p/parity").is_empty()
+  })
+}
+
+// The tree ds has a file to lose, and the folder d has some to store.
+fn with_tree_to_replace(scene: fn()) {
+  with_store(() => {
+    _ = store_text("ds/old", "old")
+    write_files([("d/a", alphabet), ("d/sub/b", "")])
+    scene()
+  })
+}
+
+fn expect_unchanged_by(command: Str, refusal: CommandResult) {
+  before = whole_disk()
+  expect parity(command) == refusal
+  expect whole_disk() == before
+}
+
+test "put-tree refuses a folder with anything in it that can't be stored" {
+  with_tree_to_replace(() => {
+    special = "d/sub/x is neither a regular file nor a folder"
+    message = match each(0..8) {
+      0 => {
+        link("d/sub/x", "b")
+        special
+      }
+      1 => {
+        link("d/sub/x", "nowhere")
+        special
+      }
+      2 => {
+        link("d/sub/x", ".")
+        special
+      }
+      3 => {
+        main_host().run_function(() => file_details.make_pipe("d/sub/x", 0o600))
+        special
+      }
+      4 => {
+        main_host().edit_disk(disk => { disk.denied = ["d/sub"] })
+        "d/sub: access is denied"
+      }
+      5 => {
+        main_host().run_function(() => file_details.chmod("d/sub/b", 0o200))
+        "d/sub/b: access is denied"
+      }
+      6 => {
+        write_file("d/sub/x\ry", "")
+        `d/sub/x\x0dy has a name with control characters, or that isn't UTF-8`
+      }
+      else => {
+        write_file("d/x\ny/z", "")
+        `d/x\x0ay/z has a name with control characters, or that isn't UTF-8`
+      }
+    }
+
+    expect_unchanged_by("put-tree ds d", refused(message))
+  })
+}
+
+test "put-tree refuses what isn't a folder of files, or overlaps the store" {
+  with_tree_to_replace(() => {
+    main_host().run_function(() => io.make_folders("unmounted/empty"))
+    write_file("a/inner/x", "1")
+    link("linked", "b")
+    for (folder, message) in [
+      ("nothing", "nothing: no such file or folder"),
+      ("in", "in: it isn't a folder"),
+      ("unmounted", "unmounted has no files below it"),
+      ("p", "p is the same folder as p, or is inside it"),
+      ("linked", "linked is the same folder as b, or is inside it"),
+      ("a/inner", "a/inner is the same folder as a, or is inside it"),
+      (".", "a is the same folder as ., or is inside it"),
+    ] {
+      expect_unchanged_by("put-tree ds {folder}", refused(message))
+    }
+
+    expect_unchanged_by("put-tree / d", refused("/ can't name a tree, since it has only slashes"))
+    lose("b")
+    expect_unchanged_by("put-tree ds d", refused("b needs repair before the store can be updated"))
+  })
+}
+
+test "put-tree warns once of a bad block, and puts no file beside it" {
+  with_store(() => {
+    _ = store_text("x", "1234")
+    flip_byte("a/blocks", 0)
+    if each(false, true) {
+      flip_byte("p/parity", 0)
+      expect parity("repair").exit_code == 3
+    }
+
+    write_files([("d/1", "1"), ("d/2", "2")])
+    expect parity("put-tree ds d") == CommandResult {
+      ..committed("ds", 2, 2, 0),
+      stderr: "parity: group 0 had a bad block (a: corrupt): run repair\n",
+    }
+
+    lose("b")
+    for name in ["1", "2"] { expect parity("get ds/{name}").stdout == name }
+  })
+}
+
+test "full drives refuse a tree, and get back the space that it had taken" {
+  scenarios.run(main, autostart: false, () => {
+    expect parity("init --block-size 4096 --batch-size 20000").exit_code == 0
+    write_file("d/0", "old")
+    expect parity("put-tree ds d").exit_code == 0
+    for number in 0..20 { write_file("d/{number}", "x".repeat(20_000)) }
+    main_host().edit_disk(disk => { disk.free_bytes = 400_000 })
+    run = parity("put-tree ds d")
+    expect run.exit_code == 2 and run.stderr.contains("full")
+    expect parity("list").stdout == "3 ds/0\n" and contents("p/parity").size == 4096
+    expect parity("remove-tree ds") == CommandResult {}
+  })
+}

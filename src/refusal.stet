@@ -1,5 +1,6 @@
 // The reasons, other than a failed system call, that a command isn't carried out.
 import io
+import system
 import ./label { past_limit }
 
 pub type Refusal =
@@ -20,6 +21,9 @@ pub type Refusal =
   | only_slashes(name: Text)
   | past_the_end(name: Text, size: Size)
   | wrong_size(file: Text)
+  | bad_name(file: Text)
+  | special_file(file: Text)
+  | no_files(folder: Text)
   | partly_lost(offset: Size)
   | output_in_store(folder: Text)
   | dangling_link(name: Text)
@@ -45,6 +49,10 @@ pub fn Refusal.message(self) -> Text {
     :only_slashes(name) => "{name} can't name a tree, since it has only slashes"
     :past_the_end(name, size) => "the offset is past the end of {name}, which is at {size}"
     :wrong_size(file) => "{file} is longer than its size says: store a copy of it"
+    :bad_name(file) =>
+      "{system.unquoted_line(file)} has a name with control characters, or that isn't UTF-8"
+    :special_file(file) => "{file} is neither a regular file nor a folder"
+    :no_files(folder) => "{folder} has no files below it"
     :partly_lost(offset) => "the block at offset {offset} is lost, so it has to be written whole"
     :output_in_store(folder) => "the output can't be inside {folder}"
     :dangling_link(name) => "{name} is a link that leads nowhere"

@@ -39,17 +39,19 @@ pub type Store {
 
 fn random_id() -> u64 { Random.bytes(8).le64(0) else panic("asked for eight bytes") }
 
+pub fn check_not_within(inner: Path, outer: Path) {
+  // A folder that can't be looked at is reported when it's opened.
+  overlaps = (io.is_same_file(inner, outer) or io.is_within(inner, outer)) catch _ { false }
+  if overlaps {
+    fail Refusal.overlapping_folders(inner.display(), outer.display())
+  }
+}
+
 // One loss would take both of two folders that overlap, and a lock taken twice would wait forever.
 fn check_apart(paths: [Path]) {
   for at, inner in paths {
     for other, outer in paths {
-      if at == other { continue }
-
-      // A folder that can't be looked at is reported when it's opened.
-      overlaps = (io.is_same_file(inner, outer) or io.is_within(inner, outer)) catch _ { false }
-      if overlaps {
-        fail Refusal.overlapping_folders(inner.display(), outer.display())
-      }
+      if at != other { check_not_within(inner, outer) }
     }
   }
 }

@@ -3,6 +3,7 @@
 import io
 import ./batch { Batch, headroom }
 import ./catalog { Entry, Extent, Usage, blocks_in, load }
+import ./dataset
 import ./fetch { Fetched }
 import ./group { Row }
 import ./parity { Block }
@@ -208,7 +209,7 @@ fn commit_patched(edit store: Store, name: Str, base: Entry, at: Size, source: i
   var batch = Batch(), summary = Summary {}
   entry = source.fail_if_changed(() => {
     size = source.size()
-    if source.read_exact(size, 1) is not none { fail Refusal.wrong_size(source.name) }
+    dataset.check_size(source, size)
     place_patch(edit store, Patch { base, at, source, size }, edit batch, edit summary)
   })
 
@@ -236,6 +237,33 @@ pub fn write(edit store: Store, name: Str, at: Size, source: io.File) -> Summary
   base = copy store.catalog.files.get(name) else fail Refusal.no_such_file(name)
   if at > base.size { fail Refusal.past_the_end(name, base.size) }
   commit_patched(edit store, name, base, at, source)
+}
+
+// The files and bytes that are now in a tree, and the number of names that left it.
+pub data TreeSummary { files: Size, bytes: Size, removed: Size, damage: List<Damage> }
+
+// Makes the files below `folder` the whole of the tree. They're placed as if they were one file, so
+// they share groups and batches, and one catalog names them all.
+pub fn put_tree(edit store: Store, tree: Tree, folder: io.Folder) -> TreeSummary {
+  listed = dataset.list(folder)
+  block_size = store.layout.block_size
+  count = listed.sum(file => file.size.ceil_div(block_size))
+  var reader = dataset.Reader(folder, listed), batch = Batch(), summary = Summary {}
+  var placed = place(edit store, count, edit batch, edit summary, (_, _, _) => {
+    reader.next_block(block_size)
+  })
+
+  reader.finish()
+
+  var files = tree.removed_from(store.catalog.files)
+  for file in reverse listed {
+    files[tree.prefix + file.path] = placed.split_off(file.size, block_size)
+  }
+
+  removed = store.catalog.files.count((name, _) => not files.has(name))
+  store.commit(batch.drain(), files, headroom(store.layout))
+  bytes = listed.sum(file => file.size)
+  TreeSummary { files: listed.size, bytes, removed, damage: summary.damage }
 }
 
 // The file's blocks stay in their groups' parity until that's next recalculated.
