@@ -5,6 +5,7 @@ import io
 import ./drive { Drive }
 import ./fetch
 import ./label { BatchSize, BlockSize }
+import ./output
 import ./refusal { Refusal }
 import ./repair as repairs
 import ./report { Finding }
@@ -16,12 +17,14 @@ import ./update { Damage, Summary }
 // Nothing is written in place except by the function that journals it first.
 claim never uses io.File.write_at except [Store.carry_out]
 
-// These are the only ways to change a file, apart from the output of `get`. So a file of blocks is
-// cut short only by `trim`, or by a sync that failed.
+// These are the only ways to change a file, apart from the output of `get` and `get-tree`. So a
+// file of blocks is cut short only by `trim`, or by a sync that failed.
 claim never uses files except [
   files.read,
   io.make_folders,
   io.save_or_print,
+  output.make_folder,
+  output.add_file,
   Drive.open,
   Drive.allow_writes,
   Drive.reserve,
@@ -65,13 +68,15 @@ type Command =
   | get(name: Name, out: cli.File?, Get)  // copy a file out, or print it
   // store a folder's files under NAME/, in place of any that are there
   | put_tree(name: Name, folder: cli.File)
+  // make the folder OUT, with the files whose names begin with NAME/
+  | get_tree(name: Name, out: cli.File, Get)
   | remove_tree(name: Name)  // remove the files whose names begin with NAME/
   | list(name: Name?)        // print each file's size and name, or just a tree's
   | check                    // read everything, and list what's damaged
   | repair                   // rebuild what's damaged, and list it
 
 data Get {
-  salvage: Bool,  // write the file even if parts are lost, with zeros in their place
+  salvage: Bool,  // write the output even if parts are lost, with zeros in their place
 }
 
 data Init {
@@ -198,6 +203,8 @@ fn check_outside(out: Path, folders: [Path]) {
 
 type Incomplete {}
 
+fn warn_of_loss(name: Str, lost: Size) { warn("{name} has lost {lost.with_noun("byte", "bytes")}") }
+
 // Without `salvage`, a file that's partly lost isn't saved, and printing stops where the loss is.
 fn get(paths: [Path], name: Str, out: Path?, salvage: Bool) -> Exit {
   store = open_to_read(paths)
@@ -215,8 +222,40 @@ fn get(paths: [Path], name: Str, out: Path?, salvage: Bool) -> Exit {
   }) catch Incomplete(_) {}
 
   if lost == 0 { return :done }
-  warn("{name} has lost {lost.with_noun("byte", "bytes")}")
+  warn_of_loss(name, lost)
   :lost
+}
+
+// Without `salvage`, a loss means that nothing is made, and the rest is read just to report on it.
+fn get_tree(paths: [Path], tree: Tree, out: Path, salvage: Bool) -> Exit {
+  store = open_to_read(paths)
+  names = tree.names_in(store.catalog.files)
+  tree.check_paths(names)
+  check_outside(out, paths)
+
+  var has_losses = false
+  output.make_folder(out, folder => {
+    for name in names {
+      output.add_file(folder, tree.path_of(name), add => {
+        lost = fetch.file(
+          store,
+          name,
+          finding => io.print_error(finding.line()),
+          (piece, is_whole_so_far) => if (is_whole_so_far and not has_losses) or salvage {
+            add(piece)
+          },
+        )
+        if lost > 0 {
+          warn_of_loss(name, lost)
+          has_losses = true
+        }
+      })
+    }
+
+    if has_losses and not salvage { fail Incomplete {} }
+  }) catch Incomplete(_) {}
+
+  if has_losses { :lost } else { :done }
 }
 
 data Tally { mendable: Size = 0, lost: Size = 0 }
@@ -274,6 +313,8 @@ fn run(paths: [Path], command: Command) -> Exit {
     :remove(name) => remove(paths, name)
     :get(name, out, options) => return get(paths, name, out?.path(), options.salvage)
     :put_tree(name, folder) => put_tree(paths, Tree(name), folder.path())
+    :get_tree(name, out, options) =>
+      return get_tree(paths, Tree(name), output.path_of(out.setting()), options.salvage)
     :remove_tree(name) => remove_tree(paths, Tree(name))
     :list(name) => list(paths, name.map(given => Tree(given)))
     :repair => return repair(paths)

@@ -19,6 +19,8 @@ pub type Refusal =
   | no_such_file(name: Text)
   | no_such_tree(name: Text)
   | only_slashes(name: Text)
+  | bad_path(name: Text)
+  | also_a_folder(name: Text, inner: Text)
   | past_the_end(name: Text, size: Size)
   | wrong_size(file: Text)
   | bad_name(file: Text)
@@ -47,6 +49,9 @@ pub fn Refusal.message(self) -> Text {
     :no_such_file(name) => "the store has no file named {name}"
     :no_such_tree(name) => "the store has no files in the tree {name}"
     :only_slashes(name) => "{name} can't name a tree, since it has only slashes"
+    :bad_path(name) =>
+      "{name} can't be made in a folder, since a part of its path is empty, . or .."
+    :also_a_folder(name, inner) => "{name} is both a file and the folder of {inner}"
     :past_the_end(name, size) => "the offset is past the end of {name}, which is at {size}"
     :wrong_size(file) => "{file} is longer than its size says: store a copy of it"
     :bad_name(file) =>

@@ -33,3 +33,18 @@ pub fn Tree.removed_from(self, take files: Map<Text, Entry>) -> Map<Text, Entry>
   files.retain((name, _) => not @has(name))
   files
 }
+
+// Returns the path within the tree of one of its files.
+pub fn Tree.path_of(self, name: Str) -> Str { name[@prefix.size..] }
+
+// Fails unless these files of the tree can all be made in one folder.
+pub fn Tree.check_paths(self, names: [Text]) {
+  taken = Set.of(names)
+  for name in names {
+    path = @path_of(name)
+    if path.split('/').any(piece => piece is "" | "." | "..") { fail Refusal.bad_path(name) }
+    for at in @prefix.size..name.size {
+      if name[at] == '/' and taken.has(name[..at]) { fail Refusal.also_a_folder(name[..at], name) }
+    }
+  }
+}
