@@ -58,3 +58,11 @@ test "a splice keeps each block's stamp" {
   expect before.spliced(0, patch, 3).extents
     == patch.extents + [Extent { first: 2, count: 1, stamp: 7 }]
 }
+
+test "a split agrees with a plain list" (slots: List<Slot>, choice: u8) {
+  size = Int(choice) % (2 * slots.size + 1)
+  var entry = entry_of(slots)
+  taken = entry.split_off(size, 2)
+  expect taken.size == size and taken.block_count() == (size + 1) / 2
+  expect slots_of(entry) + slots_of(taken) == slots.map(slot => Int(slot))
+}

@@ -110,12 +110,7 @@ fn Accident.strike(self, job: Job, steps: Int) -> Aftermath {
   Aftermath { disk, was_reached, has_succeeded }
 }
 
-test "an accident at any point of an update, and the loss of any folder" {
-  set_time_limit(300s)
-  command = commands[each(0..3)]
-  accident = each(Accident.all)
-  lost = each(0..4)
-  before = set_up()
+fn expect_recovery_at_each_step(before: Files, command: Command, accident: Accident, lost: Int) {
   after = model(before, command) else panic("the command is valid")
 
   var steps = 0
@@ -130,6 +125,25 @@ test "an accident at any point of an update, and the loss of any folder" {
   }
 
   expect steps > 30
+}
+
+test "an accident at any point of an update, and the loss of any folder" {
+  set_time_limit(300s)
+  expect_recovery_at_each_step(set_up(), commands[each(0..3)], each(Accident.all), each(0..4))
+}
+
+// The new tree takes two batches. It replaces a file, adds two and drops one.
+const tree_commands: List<Command> = [
+  :put_tree("ds", [("a", [30; 5]), ("empty", []), ("new", [31, 32, 33, 34, 35, 36, 37])]),
+  :remove_tree("ds"),
+]
+
+test "an accident at any point of a tree's update, and the loss of any folder" {
+  set_time_limit(300s)
+  _ = set_up()
+  run(folders, :put_tree("ds", [("a", [22, 23, 24]), ("dropped", [25])]))
+  command = tree_commands[each(0..2)]
+  expect_recovery_at_each_step(read_all(folders), command, each(Accident.all), each(0..4))
 }
 
 test "an update that a disk error stopped survives the loss of any folder, with no repair first" {

@@ -5,6 +5,7 @@ import ./repair as repairs
 import ./report { Finding }
 import ./scrub
 import ./store { Store }
+import ./tree { Tree }
 import ./update
 
 pub type Files = Map<Text, List<u8>>
@@ -13,6 +14,8 @@ pub type Command =
   | put(name: Text, List<u8>)
   | write(name: Text, at: Size, List<u8>)
   | remove(name: Text)
+  | put_tree(name: Text, List<(Text, List<u8>)>)
+  | remove_tree(name: Text)
 
 pub fn paths_of(folders: [Text]) -> List<Path> {
   var paths = List<Path>()
@@ -32,12 +35,21 @@ fn source(bytes: [u8]) -> io.File {
   io.open("in")
 }
 
+fn source_folder(files: [(Text, List<u8>)]) -> io.Folder {
+  io.remove_tree("dataset", durable: false)
+  folder = io.Folder.open_or_create("dataset")
+  for (path, bytes) in files { folder.create_new(path, replacing: none).add(bytes) }
+  folder
+}
+
 pub fn run(folders: [Text], command: Command) {
   var store = Store.open_to_update(paths_of(folders))
   match command {
     :put(name, bytes) => _ = update.put(edit store, name, source(bytes))
     :write(name, at, bytes) => _ = update.write(edit store, name, at, source(bytes))
     :remove(name) => update.remove(edit store, name)
+    :put_tree(name, files) => _ = update.put_tree(edit store, Tree(name), source_folder(files))
+    :remove_tree(name) => update.remove_tree(edit store, Tree(name))
   }
 }
 
@@ -46,6 +58,15 @@ pub fn model(take files: Files, command: Command) -> Files? {
   match command {
     :put(name, bytes) => files[name] = bytes
     :remove(name) => _ = try files.swap_remove(name)
+    :put_tree(name, stored) => {
+      if stored.is_empty() { return none }
+      files.retain((other, _) => not other.starts_with("{name}/"))
+      for (path, bytes) in stored { files["{name}/{path}"] = bytes }
+    }
+    :remove_tree(name) => {
+      if not files.any((other, _) => other.starts_with("{name}/")) { return none }
+      files.retain((other, _) => not other.starts_with("{name}/"))
+    }
     :write(name, at, bytes) => {
       edit file = try files.get(name)
       if at > file.size { return none }

@@ -11,7 +11,14 @@ with Fs, Disk, FileInfo, FileControl = FakeDisk.new()
 
 type FolderCount = Int where 2 <= it <= 5
 type SmallBlock = Int where 1 <= it <= 4
-type Name = x | y | z
+
+// The last two are in the tree t.
+table Name | text: Str {
+  x        | "t"
+  y        | "t/y"
+  z        | "t/z"
+}
+
 type Length = Int where 0 <= it <= 24
 
 // `crash` is the number of changes to the disk after which the power fails.
@@ -19,6 +26,8 @@ type Step =
   | put(Name, Length, crash: u8?)
   | write(Name, at: Length, Length, crash: u8?)
   | remove(Name, crash: u8?)
+  | put_tree([Length?; 3], crash: u8?)
+  | remove_tree(crash: u8?)
   | lose_folder(which: u8, crash: u8?)
   | go_away(which: u8, crash_while_away: u8?, crash_once_back: u8?)
   | flip_byte(which_file: u8, at: u8)
@@ -97,15 +106,24 @@ test "any history keeps every file through the loss of any folder" (
     var is_damaged = false
     match step {
       :put(name, length, crash) =>
-        try_command(folders, edit possible, :put(name.name, sample(seed, length)), crash, seed)
+        try_command(folders, edit possible, :put(name.text, sample(seed, length)), crash, seed)
       :write(name, at, length, crash) => try_command(
         folders,
         edit possible,
-        :write(name.name, at, sample(seed, length)),
+        :write(name.text, at, sample(seed, length)),
         crash,
         seed,
       )
-      :remove(name, crash) => try_command(folders, edit possible, :remove(name.name), crash, seed)
+      :remove(name, crash) => try_command(folders, edit possible, :remove(name.text), crash, seed)
+      :put_tree(lengths, crash) => {
+        var files = List<(Text, List<u8>)>()
+        for at, path in ["w", "y", "z"] {
+          if lengths[at] is some(length) { files.push((path, sample(seed + at, length))) }
+        }
+
+        try_command(folders, edit possible, :put_tree("t", files), crash, seed)
+      }
+      :remove_tree(crash) => try_command(folders, edit possible, :remove_tree("t"), crash, seed)
       :lose_folder(which, crash) => {
         refill(folders[Int(which) % count], [])
         try_repair(folders, crash, seed)

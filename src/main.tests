@@ -1005,3 +1005,15 @@ test "get-tree leaves nothing behind on a drive that fills up" {
     expect run.exit_code == 2 and run.stderr.contains("full") and whole_disk() == before
   })
 }
+
+test "a tree's update and another command at once act as if one ran after the other" {
+  set_time_limit(120s)
+  other = each("put-tree ds e", "remove-tree ds", "put ds/x in", "list ds")
+  with_store(() => {
+    _ = store_text("ds/old", "abcdef")
+    write_files([("d/x", "12345"), ("d/y", "6"), ("e/y", "78")])
+    store = "-f a -f b -f c -f p"
+    reads = ["list", "get ds/x", "get ds/y"].map(command => "{store} {command}")
+    check_concurrent("{store} put-tree ds d", "{store} {other}", reads)
+  })
+}
