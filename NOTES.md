@@ -78,6 +78,7 @@ None.
   read them all.
 - Replacing a file or a tree takes room for both versions. `put`, `put-tree` and `write` leave about
   twice the batch size free on each drive, so that a repair or a removal has room for its journal.
+  `put-tree` also leaves as much as it adds to the catalog.
 - Each file takes whole blocks, and each command reads the whole catalog, so the store suits large
   files better than millions of small ones.
 - An update that was killed between its two journals may appear or not, depending on which folders

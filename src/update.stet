@@ -2,7 +2,7 @@
 // of a file stays whole until the catalog names the new one.
 import io
 import ./batch { Batch, headroom }
-import ./catalog { Entry, Extent, Usage, blocks_in, load }
+import ./catalog { Catalog, Entry, Extent, Usage, blocks_in, load }
 import ./dataset
 import ./fetch { Fetched }
 import ./group { Row }
@@ -239,6 +239,13 @@ pub fn write(edit store: Store, name: Str, at: Size, source: io.File) -> Summary
   commit_patched(edit store, name, base, at, source)
 }
 
+// A later removal or repair needs room for two more copies of the catalog. This update's journal
+// and the old catalog make way for them, but one tree can make the catalog many times longer.
+fn catalog_growth(store: Store, files: Map<Text, Entry>) -> Size {
+  id = store.layout.store_id
+  max(Catalog { files }.encode(id).size - store.catalog.encode(id).size, 0)
+}
+
 // The files and bytes that are now in a tree, and the number of names that left it.
 pub data TreeSummary { files: Size, bytes: Size, removed: Size, damage: List<Damage> }
 
@@ -261,7 +268,8 @@ pub fn put_tree(edit store: Store, tree: Tree, folder: io.Folder) -> TreeSummary
   }
 
   removed = store.catalog.files.count((name, _) => not files.has(name))
-  store.commit(batch.drain(), files, headroom(store.layout))
+  room = headroom(store.layout) + catalog_growth(store, files)
+  store.commit(batch.drain(), files, room)
   bytes = listed.sum(file => file.size)
   TreeSummary { files: listed.size, bytes, removed, damage: summary.damage }
 }
