@@ -11,7 +11,13 @@ update 1
 cp -r p beyond
 update 1
 cp -r p within
-update 1024
+update 1022
+
+# A tree of several batches counts as one update, and so does its removal.
+mkdir tree
+for name in 1 2 3; do head -c 20000000 /dev/zero > tree/$name; done
+parity put-tree ds tree > out
+parity remove-tree ds
 
 # The labels have stopped growing.
 [ "$(wc -c < a/label)" -lt 20000 ]

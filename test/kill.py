@@ -9,6 +9,7 @@ import time
 FOLDERS = ["a", "b", "c", "p"]
 STORE = [os.environ["PROGRAM"]] + [word for folder in FOLDERS for word in ("-f", folder)]
 ROUNDS = 100
+TREE_ROUNDS = 40
 
 
 def parity(*words):
@@ -26,24 +27,40 @@ def has_journal():
     return any(os.path.exists(f"{folder}/journal") for folder in FOLDERS)
 
 
+def write_input(path):
+    data = rng.randbytes(rng.choice([100, 10_000, 150_000]))
+    with open(path, "wb") as source:
+        source.write(data)
+    return data
+
+
+# Each of these returns a command, and the files that it should leave.
+def file_update(files):
+    name = rng.choice("wxyz")
+    data = write_input("in")
+    if name in files and rng.random() < 0.5:
+        at = rng.randrange(len(files[name]) + 1)
+        patched = files[name][:at] + data + files[name][at + len(data):]
+        return ["write", name, str(at), "in"], {**files, name: patched}
+    return ["put", name, "in"], {**files, name: data}
+
+
+def tree_update(files):
+    others = {name: data for name, data in files.items() if not name.startswith("ds/")}
+    if others != files and rng.random() < 0.3:
+        return ["remove-tree", "ds"], others
+    shutil.rmtree("ds", ignore_errors=True)
+    os.mkdir("ds")
+    tree = {f"ds/{name}": write_input(f"ds/{name}") for name in rng.sample("wxyz", 3)}
+    return ["put-tree", "ds", "ds"], {**others, **tree}
+
+
 rng = random.Random(1)
 parity("init", "--block-size", "4096", "--batch-size", "100000")
 files = {}
 interrupted = 0
-for _ in range(ROUNDS):
-    name = rng.choice("wxyz")
-    data = rng.randbytes(rng.choice([100, 10_000, 150_000]))
-    with open("in", "wb") as source:
-        source.write(data)
-
-    if name in files and rng.random() < 0.5:
-        at = rng.randrange(len(files[name]) + 1)
-        words = ["write", name, str(at), "in"]
-        updated = {**files, name: files[name][:at] + data + files[name][at + len(data):]}
-    else:
-        words = ["put", name, "in"]
-        updated = {**files, name: data}
-
+for choose in [file_update] * ROUNDS + [tree_update] * TREE_ROUNDS:
+    words, updated = choose(files)
     process = subprocess.Popen(STORE + words, stdout=subprocess.DEVNULL)
     while process.poll() is None and not has_journal():
         pass
@@ -65,4 +82,4 @@ for _ in range(ROUNDS):
     files = seen
 
 assert interrupted > 0, "no kill came during an update"
-print(f"{interrupted} of {ROUNDS} kills left a journal")
+print(f"{interrupted} of {ROUNDS + TREE_ROUNDS} kills left a journal")
