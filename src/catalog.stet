@@ -120,8 +120,17 @@ pub fn Entry.spliced(self, at: Size, patch: Entry, size: Size) -> Entry {
 // Moves the last blocks to a new file of this size. Its time doesn't grow with the blocks that
 // stay.
 pub fn Entry.split_off(edit self, size: Size, block_size: Size) -> Entry {
+  claim result.size == size
+  claim every slot: Int {
+    blocks_in(@extents, slot) + blocks_in(result.extents, slot) == blocks_in(old @extents, slot)
+  }
+
   var taken = List<Extent>(), left = size.ceil_div(block_size)
   while left > 0 {
+    invariant every slot: Int {
+      blocks_in(@extents, slot) + blocks_in(taken, slot) == blocks_in(old @extents, slot)
+    }
+
     last = @extents.pop() else panic("there are enough blocks")
     count = min(left, last.count)
     if count < last.count { @extents.push(Extent { ..last, count: last.count - count }) }

@@ -228,6 +228,11 @@ fn get(paths: [Path], name: Str, out: Path?, salvage: Bool) -> Exit {
 
 // Without `salvage`, a loss means that nothing is made, and the rest is read just to report on it.
 fn get_tree(paths: [Path], tree: Tree, out: Path, salvage: Bool) -> Exit {
+  claim never uses files except [files.read, Drive.open, output.make_folder, output.add_file]
+  claim before output.make_folder(made, _) {
+    Tree.check_paths returned _ and check_outside(made) returned _
+  }
+
   store = open_to_read(paths)
   names = tree.names_in(store.catalog.files)
   tree.check_paths(names)

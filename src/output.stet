@@ -25,6 +25,10 @@ pub fn path_of(out: Setting) -> Path {
 
 // Makes the folder `out`, with what `fill` puts in it. It appears complete or not at all.
 pub fn make_folder<E>(out: Path, fill: fn(io.Folder) fails E) {
+  // It gets its name only once it has been synced.
+  claim before io.Folder.rename_new(_, _, _, _, _) { io.Folder.sync_tree returned _ }
+  claim if succeeds { io.Folder.rename_new returned _ }
+
   if io.exists(out) { fail io.error(out, :exists) }
   file_details.with_parent(out, (parent, name) => {
     temporary = temporary_name(name)
@@ -44,6 +48,16 @@ pub fn make_folder<E>(out: Path, fill: fn(io.Folder) fails E) {
 // Makes a new file below the folder, with the pieces that `fill` adds. A Folder refuses any path
 // that would lead out of it.
 pub fn add_file<E>(folder: io.Folder, path: Str, fill: fn(fn([u8]) fails io.Error) fails E) {
+  claim never uses files except [
+    io.Folder.make_folders,
+    io.Folder.create_new,
+    io.File.add,
+    io.File.close,
+    fill,
+  ]
+  claim before io.Folder.make_folders(top, _, _, _) { identical(top, folder) }
+  claim before io.Folder.create_new(top, _, _, _, _) { identical(top, folder) }
+
   if path.cut_last('/') is (above, some(_)) { folder.make_folders(above, durable: false) }
   file = folder.create_new(path, replacing: none)
   fill(piece => file.add(piece))

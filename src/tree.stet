@@ -1,6 +1,6 @@
 // Stored names, and the trees that they make. A tree is all the files whose names begin with its
 // own and a slash, however they were stored.
-import ./catalog { Entry }
+import ./catalog { Entry, load }
 import ./refusal { Refusal }
 
 // Reports have a line for each thing, so a name can't have a line break.
@@ -10,6 +10,7 @@ pub type Name = Text
 
 // `prefix` is the tree's name and a slash.
 pub type Tree { pub readonly prefix: Text }
+  claim @prefix.ends_with("/")
 
 // Slashes at the end of the name are dropped.
 pub fn Tree.new(name: Str) -> Tree {
@@ -30,6 +31,12 @@ pub fn Tree.names_in(self, files: Map<Text, Entry>) -> List<Text> {
 
 // Returns the files that aren't in the tree.
 pub fn Tree.removed_from(self, take files: Map<Text, Entry>) -> Map<Text, Entry> {
+  claim every name: Text {
+    result.get(name) == if name.starts_with(@prefix) { none } else { (old files).get(name) }
+  }
+
+  claim every slot: Int { load(result, slot) <= load(old files, slot) }
+
   files.retain((name, _) => not @has(name))
   files
 }

@@ -252,6 +252,28 @@ pub data TreeSummary { files: Size, bytes: Size, removed: Size, damage: List<Dam
 // Makes the files below `folder` the whole of the tree. They're placed as if they were one file, so
 // they share groups and batches, and one catalog names them all.
 pub fn put_tree(edit store: Store, tree: Tree, folder: io.Folder) -> TreeSummary {
+  // Every other file is untouched.
+  claim if succeeds {
+    every other: Text {
+      other.starts_with(tree.prefix)
+        or store.catalog.files.get(other) == (old store).catalog.files.get(other)
+    }
+  }
+
+  // The tree has each file that was listed, and no other.
+  claim if succeeds {
+    any dataset.list returned found {
+      every name: Text {
+        if name.starts_with(tree.prefix) {
+          store.catalog.files.has(name) == any file in found { name == tree.prefix + file.path }
+        }
+      }
+    }
+  }
+
+  // No batch changes the list of files until the last file has been read and checked.
+  claim before Store.commit(_, _, named, _) { named is none or dataset.Reader.finish returned _ }
+
   listed = dataset.list(folder)
   block_size = store.layout.block_size
   count = listed.sum(file => file.size.ceil_div(block_size))
@@ -263,7 +285,16 @@ pub fn put_tree(edit store: Store, tree: Tree, folder: io.Folder) -> TreeSummary
   reader.finish()
 
   var files = tree.removed_from(store.catalog.files)
-  for file in reverse listed {
+  for at, file in reverse listed {
+    invariant every slot: Int { load(files, slot) + blocks_in(placed.extents, slot) <= 1 }
+    invariant every name: Text {
+      if name.starts_with(tree.prefix) {
+        files.has(name) == any done in listed[at..] { name == tree.prefix + done.path }
+      } else {
+        files.get(name) == store.catalog.files.get(name)
+      }
+    }
+
     files[tree.prefix + file.path] = placed.split_off(file.size, block_size)
   }
 
@@ -282,6 +313,15 @@ pub fn remove(edit store: Store, name: Str) {
 }
 
 pub fn remove_tree(edit store: Store, tree: Tree) {
+  // The whole tree goes in one update, and every other file is untouched.
+  claim Store.commit.calls.size <= 1
+  claim if succeeds {
+    every name: Text {
+      store.catalog.files.get(name)
+        == if name.starts_with(tree.prefix) { none } else { (old store).catalog.files.get(name) }
+    }
+  }
+
   files = tree.removed_from(store.catalog.files)
   if files.size == store.catalog.files.size { fail Refusal.no_such_tree(tree.name()) }
   store.commit([], files)
