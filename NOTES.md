@@ -1,7 +1,10 @@
 # Notes
 
 ## Open questions
-None.
+- Should `put-tree` store a file again if a block of its stored copy is bad, but can be rebuilt? For
+  now it's unchanged, since the store still has its bytes. `put-tree` warns, and `repair` mends it.
+- Is a full drive among the refusals that hold "even if nothing has changed"? For now it isn't: a
+  `put-tree` that has nothing to write needs no room, and succeeds.
 
 ## Rules that must always hold
 1. After a kill or a power cut, and the loss of any one folder, every committed file comes back byte
@@ -23,6 +26,10 @@ None.
     wholly as it was put or removed. Every other file is untouched.
 13. No stored name makes `get-tree` write outside the folder that it's making, and that folder
     appears complete or not at all.
+14. `put-tree` never takes a file for unchanged if it differs in its size or in any byte, even if its
+    times and its checksums are the same.
+15. `put-tree`'s time grows in step with the files and bytes, and its memory doesn't grow with the
+    bytes.
 
 ## Other rules
 - A store has at least two folders, and none may be inside another. `init` makes them, and they have
@@ -41,8 +48,14 @@ None.
   since a pipe whose writer died looks complete. An input that changes meanwhile fails the update,
   and so does one whose size isn't its length, as in /proc.
 - `put-tree` lists its folder once it has the store's lock. A file that changes or vanishes between
-  then and the end of its own reading fails the update, and one that's added later isn't stored.
-  Hard links are stored as separate files. A name that isn't UTF-8 is refused, as by `put`.
+  then and the end of its turn to be stored fails the update, even if it had been found unchanged.
+  One that's added later isn't stored. Hard links are stored as separate files. A name that isn't
+  UTF-8 is refused, as by `put`.
+- A file whose stored copy is partly lost isn't unchanged, so `put-tree` stores it again. It puts no
+  new block in a group where its comparing met a bad one.
+- Even a `put-tree` that changes nothing first finishes an interrupted update, as rule 1 needs: what
+  it found stored may be in just one journal. Like any update, it also makes an empty file in place
+  of a folder's missing checksums or blocks. It doesn't give back the room that a killed update took.
 - `put-tree` and `get-tree` name only the first path at fault.
 - `get-tree` fills a hidden folder beside its output, and then renames it. Any signal that ends it,
   even Ctrl-C, is a kill and may leave that folder, which no later command removes. It exits with 2
@@ -75,10 +88,10 @@ None.
 - A removed file's block counts in its group, and so as one of two bad blocks, until the parity is
   next recalculated. Its bytes aren't erased.
 - An update reads only the blocks that it needs, and warns if one is bad. Only `check` and `repair`
-  read them all.
-- Replacing a file or a tree takes room for both versions. `put`, `put-tree` and `write` leave about
-  twice the batch size free on each drive, so that a repair or a removal has room for its journal.
-  `put-tree` also leaves as much as it adds to the catalog.
+  read them all. So `put-tree` doesn't notice, or mend, bad parity beside an unchanged file.
+- Replacing a file, or a tree's changed files, takes room for both versions. `put`, `put-tree` and
+  `write` leave about twice the batch size free on each drive, so that a repair or a removal has
+  room for its journal. `put-tree` also leaves as much as it adds to the catalog.
 - Each file takes whole blocks, and each command reads the whole catalog, so the store suits large
   files better than millions of small ones.
 - An update that was killed between its two journals may appear or not, depending on which folders
