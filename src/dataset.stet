@@ -42,19 +42,21 @@ pub fn list(folder: io.Folder) -> List<Listed> {
   files
 }
 
-// Gives the blocks of each file in turn. `source` is `files[index]`, which is read up to `at`.
+// Gives the blocks of each file in turn. It gives none for the paths that are `skipped`, but checks
+// those files like the rest. `source` is `files[index]`, which is read up to `at`.
 pub type Reader {
   folder: read io.Folder,
   files: [Listed],
+  skipped: read Set<Text>,
   source: io.File,
   index: Size = 0,
   at: Size = 0,
 }
 
-pub fn Reader.new(folder: io.Folder, files: [Listed]) -> Reader {
+pub fn Reader.new(folder: io.Folder, files: [Listed], skipped: Set<Text>) -> Reader {
   require not files.is_empty()
 
-  Reader { folder, files, source: folder.open(files[0].path) }
+  Reader { folder, files, skipped, source: folder.open(files[0].path) }
 }
 
 fn Reader.check_unchanged(self) {
@@ -72,7 +74,7 @@ fn Reader.next_file(edit self) {
 
 // Each file's last block is padded with zeros.
 pub fn Reader.next_block(edit self, block_size: Size) -> Block {
-  while @at == @files[@index].size { @next_file() }
+  while @at == @files[@index].size or @skipped.has(@files[@index].path) { @next_file() }
   size = min(block_size, @files[@index].size - @at)
   var block = @source.read_exact(@at, size) else fail @source.error(:changed)
   @at += size
@@ -80,7 +82,7 @@ pub fn Reader.next_block(edit self, block_size: Size) -> Block {
   block
 }
 
-// Checks the file that gave the last block, and the empty ones after it.
+// Checks the file that gave the last block, and the empty or skipped ones after it.
 pub fn Reader.finish(edit self) {
   while @index + 1 < @files.size { @next_file() }
   @check_unchanged()

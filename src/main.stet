@@ -180,7 +180,7 @@ fn put_tree(paths: [Path], tree: Tree, path: Path) {
   summary = update.put_tree(edit store, tree, folder)
   warn_of_damage(summary.damage)
   counts = "files: {summary.files}, bytes: {summary.bytes}, removed: {summary.removed}"
-  Console.print("committed {tree.name()} ({counts})")
+  Console.print("committed {tree.name()} ({counts}, unchanged: {summary.unchanged})")
 }
 
 fn remove_tree(paths: [Path], tree: Tree) {

@@ -1,6 +1,7 @@
 // These tests run the real main on a simulated machine.
 import file_details
 import io
+import ./group { checksum }
 import server/scenarios {
   CommandResult, check_all_or_nothing, check_concurrent, main_host, read_file_bytes, remove_file,
   run_command, write_file,
@@ -701,10 +702,9 @@ fn write_files(files: [(Text, Text)]) {
   for (path, text) in files { write_file(path, text) }
 }
 
-fn committed(name: Str, files: Int, bytes: Int, removed: Int) -> CommandResult {
-  CommandResult {
-    stdout: "committed {name} (files: {files}, bytes: {bytes}, removed: {removed})\n",
-  }
+fn committed(name: Str, files: Int, bytes: Int, removed: Int, unchanged: Int = 0) -> CommandResult {
+  counts = "files: {files}, bytes: {bytes}, removed: {removed}, unchanged: {unchanged}"
+  CommandResult { stdout: "committed {name} ({counts})\n" }
 }
 
 test "put-tree stores a folder's files, and removes the tree's others" {
@@ -1015,5 +1015,83 @@ test "a tree's update and another command at once act as if one ran after the ot
     store = "-f a -f b -f c -f p"
     reads = ["list", "get ds/x", "get ds/y"].map(command => "{store} {command}")
     check_concurrent("{store} put-tree ds d", "{store} {other}", reads)
+  })
+}
+
+test "put-tree counts the files that the store already has under the same names" {
+  scenarios.run(main, autostart: false, () => {
+    write_files([
+      ("d/a", "abcdefgh"),
+      ("d/sub/b", "12345"),
+      ("d/empty", ""),
+      ("d/old", "xyz"),
+      ("d/cut", "uvwxyz"),
+      ("e/a", "abcdefgX"),
+      ("e/sub/b", "12345"),
+      ("e/empty", ""),
+      ("e/moved", "xyz"),
+      ("e/cut", "uvwx"),
+      ("f/sub/b", "12345"),
+    ])
+
+    store = "-f a -f b -f p"
+    expect run_command("{store} init --block-size 4").exit_code == 0
+    expect run_command("{store} put ds/a d/a")
+      == CommandResult { stdout: "committed ds/a (parity: 0 adjusted, 1 recalculated)\n" }
+    expect run_command("{store} put-tree ds d") == committed("ds", 5, 22, 0, unchanged: 1)
+    expect run_command("{store} put-tree ds/ d") == committed("ds", 5, 22, 0, unchanged: 5)
+    expect run_command("-f a -f b -f gone put-tree ds d")
+      == refused("gone needs repair before the store can be updated")
+    expect run_command("{store} put-tree ds e") == committed("ds", 5, 20, 1, unchanged: 2)
+
+    run = run_command("-f gone -f b -f p get ds/a")
+    expect run.exit_code == 0 and run.stdout == "abcdefgX" and run.stderr.contains("rebuilt")
+    expect run_command("{store} get-tree ds out") == CommandResult {}
+    expect files_below("out") == files_below("e")
+    expect run_command("{store} put-tree ds f") == committed("ds", 1, 5, 4, unchanged: 1)
+    expect run_command("{store} list") == CommandResult { stdout: "5 ds/sub/b\n" }
+  })
+}
+
+test "an unchanged file stays where it is and takes no room, even if it was stored in pieces" {
+  with_store(() => {
+    _ = store_text("ds/a", "abcdefgh????mnop")
+    write_files([("middle", "ijkl"), ("end", "qrstuvwxyz"), ("d/a", alphabet), ("d/b", "1234")])
+    for patch in ["8 middle", "16 end"] { expect parity("write ds/a {patch}").exit_code == 0 }
+    before = ["a", "b", "c"].map(folder => contents("{folder}/blocks"))
+
+    // The new file goes in the last group's free slot.
+    expect parity("put-tree ds d") == committed("ds", 2, 30, 0, unchanged: 1)
+    expect contents("a/blocks") == before[0] and contents("c/blocks") == before[2]
+    expect contents("b/blocks") == concat([before[1][..8], "1234"])
+    lose(each("a", "b", "c"))
+    expect parity("get ds/a").stdout == alphabet
+  })
+}
+
+test "a file that differs in any byte, or only in its size, is stored again" {
+  original = "abcdefghi\0"
+  var texts: List<Text> = ["", "abcdefgh", "abcdefghi", "abcdefghi\0\0", "abcdefghi\0\0\0\0"]
+  for at in 0..original.size { texts.push("{original[..at]}?{original[at + 1..]}") }
+  with_store(() => {
+    for text in texts {
+      _ = store_text("ds/x", original)
+      write_file("d/x", text)
+      expect parity("put-tree ds d") == committed("ds", 1, text.size, 0)
+      expect parity("get ds/x").stdout == text
+    }
+  })
+}
+
+test "a file that differs is stored again even if its checksum is the same" {
+  (one, other) = ("abcdefghijklmnop", "00029688TmNVf1GF")
+  expect checksum(one) == checksum(other)
+  scenarios.run(main, autostart: false, () => {
+    expect parity("init --block-size 16").exit_code == 0
+    for text in [one, other] {
+      write_file("d/x", text)
+      expect parity("put-tree ds d") == committed("ds", 1, 16, 0)
+      expect parity("get ds/x").stdout == text
+    }
   })
 }

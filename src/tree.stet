@@ -29,15 +29,20 @@ pub fn Tree.names_in(self, files: Map<Text, Entry>) -> List<Text> {
   names
 }
 
-// Returns the files that aren't in the tree.
-pub fn Tree.removed_from(self, take files: Map<Text, Entry>) -> Map<Text, Entry> {
+// Returns the files that aren't in the tree, and those whose paths within it are `spared`.
+pub fn Tree.removed_from(
+  self,
+  take files: Map<Text, Entry>,
+  spared: Set<Text>,
+) -> Map<Text, Entry> {
   claim every name: Text {
-    result.get(name) == if name.starts_with(@prefix) { none } else { (old files).get(name) }
+    is_removed = name.starts_with(@prefix) and not spared.has(@path_of(name))
+    result.get(name) == if is_removed { none } else { (old files).get(name) }
   }
 
   claim every slot: Int { load(result, slot) <= load(old files, slot) }
 
-  files.retain((name, _) => not @has(name))
+  files.retain((name, _) => not @has(name) or spared.has(@path_of(name)))
   files
 }
 

@@ -3,6 +3,7 @@
 import io
 import ./batch { Batch, headroom }
 import ./catalog { Catalog, Entry, Extent, Usage, blocks_in, load }
+import ./compare
 import ./dataset
 import ./fetch { Fetched }
 import ./group { Row }
@@ -246,11 +247,18 @@ fn catalog_growth(store: Store, files: Map<Text, Entry>) -> Size {
   max(Catalog { files }.encode(id).size - store.catalog.encode(id).size, 0)
 }
 
-// The files and bytes that are now in a tree, and the number of names that left it.
-pub data TreeSummary { files: Size, bytes: Size, removed: Size, damage: List<Damage> }
+// The files and bytes that are now in a tree, the number of names that left it, and the number of
+// files that were left alone.
+pub data TreeSummary {
+  files: Size,
+  bytes: Size,
+  removed: Size,
+  unchanged: Size,
+  damage: List<Damage>,
+}
 
-// Makes the files below `folder` the whole of the tree. They're placed as if they were one file, so
-// they share groups and batches, and one catalog names them all.
+// Makes the files below `folder` the whole of the tree. Those that it doesn't have yet are placed
+// as if they were one file, so they share groups and batches, and one catalog names them all.
 pub fn put_tree(edit store: Store, tree: Tree, folder: io.Folder) -> TreeSummary {
   // Every other file is untouched.
   claim if succeeds {
@@ -275,21 +283,25 @@ pub fn put_tree(edit store: Store, tree: Tree, folder: io.Folder) -> TreeSummary
   claim before Store.commit(_, _, named, _) { named is none or dataset.Reader.finish returned _ }
 
   listed = dataset.list(folder)
+  unchanged = compare.unchanged_paths(store, tree, folder, listed)
+  changed = listed.filter(file => not unchanged.has(file.path))
   block_size = store.layout.block_size
-  count = listed.sum(file => file.size.ceil_div(block_size))
-  var reader = dataset.Reader(folder, listed), batch = Batch(), summary = Summary {}
+  count = changed.sum(file => file.size.ceil_div(block_size))
+  var reader = dataset.Reader(folder, listed, unchanged), batch = Batch(), summary = Summary {}
   var placed = place(edit store, count, edit batch, edit summary, (_, _, _) => {
     reader.next_block(block_size)
   })
 
   reader.finish()
 
-  var files = tree.removed_from(store.catalog.files)
-  for at, file in reverse listed {
+  var files = tree.removed_from(store.catalog.files, spared: unchanged)
+  for at, file in reverse changed {
     invariant every slot: Int { load(files, slot) + blocks_in(placed.extents, slot) <= 1 }
     invariant every name: Text {
       if name.starts_with(tree.prefix) {
-        files.has(name) == any done in listed[at..] { name == tree.prefix + done.path }
+        files.has(name)
+          == (unchanged.has(tree.path_of(name))
+            or any done in changed[at..] { name == tree.prefix + done.path })
       } else {
         files.get(name) == store.catalog.files.get(name)
       }
@@ -302,7 +314,13 @@ pub fn put_tree(edit store: Store, tree: Tree, folder: io.Folder) -> TreeSummary
   room = headroom(store.layout) + catalog_growth(store, files)
   store.commit(batch.drain(), files, room)
   bytes = listed.sum(file => file.size)
-  TreeSummary { files: listed.size, bytes, removed, damage: summary.damage }
+  TreeSummary {
+    files: listed.size,
+    bytes,
+    removed,
+    unchanged: unchanged.size,
+    damage: summary.damage,
+  }
 }
 
 // The file's blocks stay in their groups' parity until that's next recalculated.
@@ -322,7 +340,7 @@ pub fn remove_tree(edit store: Store, tree: Tree) {
     }
   }
 
-  files = tree.removed_from(store.catalog.files)
+  files = tree.removed_from(store.catalog.files, spared: Set())
   if files.size == store.catalog.files.size { fail Refusal.no_such_tree(tree.name()) }
   store.commit([], files)
 }

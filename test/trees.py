@@ -38,7 +38,7 @@ parity("init", "--block-size", "256", "--batch-size", "4000000")
 files = {f"{n % 2000}/{n}": str(n).encode() * (n % 100) for n in range(50_000)}
 write("many", files)
 size = sum(map(len, files.values()))
-line = f"committed ds (files: 50000, bytes: {size}, removed: 0)\n"
+line = f"committed ds (files: 50000, bytes: {size}, removed: 0, unchanged: 0)\n"
 assert parity("put-tree", "ds", "many").stdout == line
 assert parity("list", "ds").stdout.count("\n") == 50_000
 
@@ -49,7 +49,8 @@ os.rename("away", "b")
 
 few = {"sub/x": b"1"}
 write("few", few)
-assert parity("put-tree", "ds", "few").stdout == "committed ds (files: 1, bytes: 1, removed: 50000)\n"
+line = "committed ds (files: 1, bytes: 1, removed: 50000, unchanged: 0)\n"
+assert parity("put-tree", "ds", "few").stdout == line
 
 # The limits in package.stet have to allow the temporary folder beside each of these.
 for out in ["slash/", os.path.abspath("whole"), "o" * 255, "x" + "€" * 84, os.fsdecode(b"\xff")]:
