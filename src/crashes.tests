@@ -132,18 +132,47 @@ test "an accident at any point of an update, and the loss of any folder" {
   expect_recovery_at_each_step(set_up(), commands[each(0..3)], each(Accident.all), each(0..4))
 }
 
-// The new tree takes two batches. It replaces a file, adds two and drops one.
+// The new tree takes two batches. It replaces a file, adds two, drops one and leaves one alone.
 const tree_commands: List<Command> = [
-  :put_tree("ds", [("a", [30; 5]), ("empty", []), ("new", [31, 32, 33, 34, 35, 36, 37])]),
+  :put_tree("ds", [
+    ("a", [30; 5]),
+    ("empty", []),
+    ("new", [31, 32, 33, 34, 35, 36, 37]),
+    ("same", [26]),
+  ]),
   :remove_tree("ds"),
 ]
 
+fn set_up_tree() -> Files {
+  _ = set_up()
+  run(folders, :put_tree("ds", [("a", [22, 23, 24]), ("dropped", [25]), ("same", [26])]))
+  read_all(folders)
+}
+
 test "an accident at any point of a tree's update, and the loss of any folder" {
   set_time_limit(300s)
-  _ = set_up()
-  run(folders, :put_tree("ds", [("a", [22, 23, 24]), ("dropped", [25])]))
   command = tree_commands[each(0..2)]
-  expect_recovery_at_each_step(read_all(folders), command, each(Accident.all), each(0..4))
+  expect_recovery_at_each_step(set_up_tree(), command, each(Accident.all), each(0..4))
+}
+
+// The second run may find every file unchanged, when just one journal says so.
+test "a tree that's put again after an accident survives a power cut and the loss of any folder" {
+  set_time_limit(300s)
+  accident = each(Accident.all)
+  command = tree_commands[0]
+  after = model(set_up_tree(), command) else panic("the command is valid")
+  for steps in 0..1000 {
+    Aftermath { disk, was_reached, .. } = accident.strike(:update(command), steps)
+    with Fs, Disk, FileInfo, FileControl = take disk {
+      run(folders, command)
+      Disk.restart(0)
+      expect_protected(folders, [after])
+    }
+
+    if not was_reached { return }
+  }
+
+  panic("the update never finished")
 }
 
 test "an update that a disk error stopped survives the loss of any folder, with no repair first" {
@@ -335,12 +364,15 @@ fn put_tree_from_d() {
 test "a file that changes or vanishes before it has been read fails the whole tree" {
   _ = set_up()
   run(folders, :put("ds/old", [1]))
-  before = read_all(folders)
   io.make_folders("d")
+  are_others_unchanged = each(false, true)
   for (name, size) in [("a", 60), ("b", 0), ("c", 3), ("e", 0)] {
-    io.save("d/{name}", List.filled(size, u8(1)))
+    bytes = List.filled(size, u8(1))
+    io.save("d/{name}", bytes)
+    if are_others_unchanged and name != "a" { run(folders, :put("ds/{name}", bytes)) }
   }
 
+  before = read_all(folders)
   name = each("a", "b", "c", "e")
   mishap = each(Mishap.all)
   if name == "a" and mishap is :removed { return }  // It's already open, so it's read whole.

@@ -739,18 +739,19 @@ test "a tree's small files share groups, and a tree can have only empty files" {
   })
 }
 
-// The tree ds has a file to lose, and the folder d has some to store.
+// Either the tree ds has a file to lose and the folder d has some to store, or they're the same.
 fn with_tree_to_replace(scene: fn()) {
   with_store(() => {
     _ = store_text("ds/old", "old")
     write_files([("d/a", alphabet), ("d/sub/b", "")])
+    if each(false, true) { expect parity("put-tree ds d") == committed("ds", 2, 26, 1) }
     scene()
   })
 }
 
-fn expect_unchanged_by(command: Str, refusal: CommandResult) {
+fn expect_unchanged_by(command: Str, outcome: CommandResult) {
   before = whole_disk()
-  expect parity(command) == refusal
+  expect parity(command) == outcome
   expect whole_disk() == before
 }
 
@@ -1093,5 +1094,34 @@ test "a file that differs is stored again even if its checksum is the same" {
       expect parity("put-tree ds d") == committed("ds", 1, 16, 0)
       expect parity("get ds/x").stdout == text
     }
+  })
+}
+
+test "put-tree writes nothing if nothing has changed, whatever the times, and needs no room" {
+  with_store(() => {
+    files: List<(Text, Text)> = [("d/a", alphabet), ("d/empty", "")]
+    _ = store_text("ds2/other", "1")
+    write_files(files)
+    expect parity("put-tree ds d") == committed("ds", 2, 26, 0)
+    lose("d")
+    write_files(files)
+    if each(false, true) {
+      main_host().edit_disk(disk => { disk.free_bytes = 0 })
+    }
+
+    expect_unchanged_by("put-tree ds d", committed("ds", 2, 26, 0, unchanged: 2))
+  })
+}
+
+test "put-tree commits a change that takes no block" {
+  with_store(() => {
+    write_file("d/a", "1")
+    expect parity("put-tree ds d") == committed("ds", 1, 1, 0)
+    write_file("d/empty", "")
+    expect parity("put-tree ds d") == committed("ds", 2, 1, 0, unchanged: 1)
+    expect parity("list").stdout == "1 ds/a\n0 ds/empty\n"
+    remove_file("d/empty")
+    expect parity("put-tree ds d") == committed("ds", 1, 1, 1, unchanged: 1)
+    expect parity("list").stdout == "1 ds/a\n"
   })
 }

@@ -311,8 +311,11 @@ pub fn put_tree(edit store: Store, tree: Tree, folder: io.Folder) -> TreeSummary
   }
 
   removed = store.catalog.files.count((name, _) => not files.has(name))
-  room = headroom(store.layout) + catalog_growth(store, files)
-  store.commit(batch.drain(), files, room)
+  if not changed.is_empty() or removed > 0 {
+    room = headroom(store.layout) + catalog_growth(store, files)
+    store.commit(batch.drain(), files, room)
+  }
+
   bytes = listed.sum(file => file.size)
   TreeSummary {
     files: listed.size,

@@ -13,9 +13,11 @@ update 1
 cp -r p within
 update 1022
 
-# A tree of several batches counts as one update, and so does its removal.
+# A tree of several batches counts as one update, and so does its removal. Putting it again
+# counts as none.
 mkdir tree
 for name in 1 2 3; do head -c 20000000 /dev/zero > tree/$name; done
+parity put-tree ds tree > out
 parity put-tree ds tree > out
 parity remove-tree ds
 
