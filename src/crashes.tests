@@ -358,7 +358,7 @@ fn Mishap.befall(self, path: Path) {
 
 fn put_tree_from_d() {
   var store = Store.open_to_update(paths_of(folders))
-  _ = update.put_tree(edit store, Tree("ds"), io.Folder.open_to_read("d"))
+  _ = update.put_tree(edit store, Tree("ds"), io.Folder.open_to_read("d"), _ => {})
 }
 
 test "a file that changes or vanishes before it has been read fails the whole tree" {

@@ -48,7 +48,8 @@ pub fn run(folders: [Text], command: Command) {
     :put(name, bytes) => _ = update.put(edit store, name, source(bytes))
     :write(name, at, bytes) => _ = update.write(edit store, name, at, source(bytes))
     :remove(name) => update.remove(edit store, name)
-    :put_tree(name, files) => _ = update.put_tree(edit store, Tree(name), source_folder(files))
+    :put_tree(name, files) =>
+      _ = update.put_tree(edit store, Tree(name), source_folder(files), _ => {})
     :remove_tree(name) => update.remove_tree(edit store, Tree(name))
   }
 }

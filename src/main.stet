@@ -177,8 +177,7 @@ fn put_tree(paths: [Path], tree: Tree, path: Path) {
   }
 
   var store = Store.open_to_update(paths)
-  summary = update.put_tree(edit store, tree, folder)
-  warn_of_damage(summary.damage)
+  summary = update.put_tree(edit store, tree, folder, damage => warn_of_damage([damage]))
   counts = "files: {summary.files}, bytes: {summary.bytes}, removed: {summary.removed}"
   Console.print("committed {tree.name()} ({counts}, unchanged: {summary.unchanged})")
 }

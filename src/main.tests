@@ -1125,3 +1125,60 @@ test "put-tree commits a change that takes no block" {
     expect parity("list").stdout == "1 ds/a\n"
   })
 }
+
+fn bad_block_warning(group: Int, cause: Str) -> Text {
+  "parity: group {group} had a bad block ({cause}): run repair\n"
+}
+
+test "a file that can be rebuilt is unchanged, and put-tree warns of it and puts none beside it" {
+  with_store(() => {
+    write_file("d/x", "abcdefghijklmnopqrst")
+    expect parity("put-tree ds d") == committed("ds", 1, 20, 0)
+    for at in [0, 4] { flip_byte("a/blocks", at) }
+    stderr = bad_block_warning(0, "a: corrupt") + bad_block_warning(1, "a: corrupt")
+    expect_unchanged_by("put-tree ds d", CommandResult {
+      ..committed("ds", 1, 20, 0, unchanged: 1),
+      stderr,
+    })
+
+    // Group 1 has a free slot, and adjusting its parity wouldn't meet the bad block.
+    write_file("d/y", "1")
+    expect parity("put-tree ds d")
+      == CommandResult { ..committed("ds", 2, 21, 0, unchanged: 1), stderr }
+    lose(each("a", "b", "c"))
+    expect parity("get ds/y").stdout == "1"
+  })
+}
+
+test "put-tree stores again the files that are partly lost, and warns once of each bad block" {
+  with_store(() => {
+    write_files([("d/1", "abcd"), ("d/2", "efgh"), ("d/3", "ijkl")])
+    expect parity("put-tree ds d") == committed("ds", 3, 12, 0)
+    for folder in ["a", "b"] { flip_byte("{folder}/blocks", 0) }
+    if each(false, true) { expect parity("repair").exit_code == 3 }
+
+    expect parity("put-tree ds d") == CommandResult {
+      ..committed("ds", 3, 12, 0, unchanged: 1),
+      stderr: bad_block_warning(0, "a: corrupt") + bad_block_warning(0, "b: corrupt"),
+    }
+
+    expect parity("repair").exit_code == 0
+    lose(each("a", "b", "c"))
+    expect parity("get-tree ds out").exit_code == 0 and files_below("out") == files_below("d")
+  })
+}
+
+test "a file isn't taken for unchanged because it matches what damage has left" {
+  with_store(() => {
+    _ = store_text("ds/x", "1234")
+    flip_byte("a/blocks", 0)
+    is_lost = each(false, true)
+    if is_lost { flip_byte("p/parity", 0) }
+
+    // A lost block reads as zeros when it's salvaged.
+    text = each("0234", "\0\0\0\0")
+    write_file("d/x", text)
+    expect parity("put-tree ds d").stdout == committed("ds", 1, 4, 0).stdout
+    expect parity("get ds/x") == CommandResult { stdout: text }
+  })
+}

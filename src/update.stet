@@ -113,10 +113,12 @@ spec fn takes_only_unused(entry: Entry, usage: Usage, end: Int) -> Bool {
 }
 
 // Puts `count` blocks into unused slots, and returns those slots as a file with no size. It asks
-// for the blocks in order, commits each batch that fills up, and leaves the last in `batch`.
+// for the blocks in order, commits each batch that fills up, and leaves the last in `batch`. It
+// passes over `bad_groups`, where new blocks would have no protection.
 fn place<E>(
   edit store: Store,
   count: Size,
+  bad_groups: Set<Size>,
   edit batch: Batch,
   edit summary: Summary,
   block_at: fn(Store, Size, edit Summary) -> Block fails E,
@@ -146,6 +148,7 @@ fn place<E>(
     prove group >= next_group
     prove group * width >= next_group * width
     next_group = group + 1
+    if bad_groups.has(group) { continue }
     roles = roles_in(store.usage, group, width, count - index)
     (chosen, old_blocks) = prepare(store, group, roles, edit summary) else continue
 
@@ -192,9 +195,14 @@ fn place_patch(edit store: Store, patch: Patch, edit batch: Batch, edit summary:
 
   first = patch.at / store.layout.block_size
   end = if patch.size == 0 { first } else { patch.end().ceil_div(store.layout.block_size) }
-  placed = place(edit store, end - first, edit batch, edit summary, (current, index, edit met) => {
-    patch.block(current, first + index, edit met)
-  })
+  placed = place(
+    edit store,
+    end - first,
+    Set(),
+    edit batch,
+    edit summary,
+    (current, index, edit met) => { patch.block(current, first + index, edit met) },
+  )
 
   patch.base.spliced(first, placed, max(patch.base.size, patch.end()))
 }
@@ -249,17 +257,29 @@ fn catalog_growth(store: Store, files: Map<Text, Entry>) -> Size {
 
 // The files and bytes that are now in a tree, the number of names that left it, and the number of
 // files that were left alone.
-pub data TreeSummary {
-  files: Size,
-  bytes: Size,
-  removed: Size,
-  unchanged: Size,
-  damage: List<Damage>,
+pub data TreeSummary { files: Size, bytes: Size, removed: Size, unchanged: Size }
+
+// Tells of a group's bad blocks, unless it's already among `bad_groups`.
+fn note_damage(
+  store: Store,
+  slot: Size,
+  fetched: Fetched,
+  edit bad_groups: Set<Size>,
+  tell: fn(Damage),
+) {
+  width = store.layout.width()
+  group = slot / width
+  if bad_groups.has(group) { return }
+  for cause in fetched.causes { tell(Damage { group, cause }) }
+
+  // A full group with just one bad block won't be met again, and a failing drive has millions.
+  has_room = store.usage.next_free(group * width) < (group + 1) * width
+  if has_room or fetched.block is none { _ = bad_groups.add(group) }
 }
 
 // Makes the files below `folder` the whole of the tree. Those that it doesn't have yet are placed
 // as if they were one file, so they share groups and batches, and one catalog names them all.
-pub fn put_tree(edit store: Store, tree: Tree, folder: io.Folder) -> TreeSummary {
+pub fn put_tree(edit store: Store, tree: Tree, folder: io.Folder, tell: fn(Damage)) -> TreeSummary {
   // Every other file is untouched.
   claim if succeeds {
     every other: Text {
@@ -283,12 +303,16 @@ pub fn put_tree(edit store: Store, tree: Tree, folder: io.Folder) -> TreeSummary
   claim before Store.commit(_, _, named, _) { named is none or dataset.Reader.finish returned _ }
 
   listed = dataset.list(folder)
-  unchanged = compare.unchanged_paths(store, tree, folder, listed)
+  var bad_groups = Set<Size>()
+  unchanged = compare.unchanged_paths(store, tree, folder, listed, (slot, fetched) => {
+    note_damage(store, slot, fetched, edit bad_groups, tell)
+  })
+
   changed = listed.filter(file => not unchanged.has(file.path))
   block_size = store.layout.block_size
   count = changed.sum(file => file.size.ceil_div(block_size))
   var reader = dataset.Reader(folder, listed, unchanged), batch = Batch(), summary = Summary {}
-  var placed = place(edit store, count, edit batch, edit summary, (_, _, _) => {
+  var placed = place(edit store, count, bad_groups, edit batch, edit summary, (_, _, _) => {
     reader.next_block(block_size)
   })
 
@@ -316,14 +340,9 @@ pub fn put_tree(edit store: Store, tree: Tree, folder: io.Folder) -> TreeSummary
     store.commit(batch.drain(), files, room)
   }
 
+  for damage in summary.damage { tell(damage) }
   bytes = listed.sum(file => file.size)
-  TreeSummary {
-    files: listed.size,
-    bytes,
-    removed,
-    unchanged: unchanged.size,
-    damage: summary.damage,
-  }
+  TreeSummary { files: listed.size, bytes, removed, unchanged: unchanged.size }
 }
 
 // The file's blocks stay in their groups' parity until that's next recalculated.
