@@ -6,6 +6,8 @@ import ./fixture { Command, Files, check, expect_protected, model, paths_of, rea
 import ./refusal { Refusal }
 import ./repair as repairs
 import ./store { Store }
+import ./tree { Tree }
+import ./update { TreeSummary }
 
 with Fs, Disk, FileInfo, FileControl = FakeDisk.new()
 
@@ -21,12 +23,16 @@ table Name | text: Str {
 
 type Length = Int where 0 <= it <= 24
 
+// What a day does to one of a dataset's files.
+type Edit = keep | drop | flip(at: u8) | resize(Length)
+
 // `crash` is the number of changes to the disk after which the power fails.
 type Step =
   | put(Name, Length, crash: u8?)
   | write(Name, at: Length, Length, crash: u8?)
   | remove(Name, crash: u8?)
   | put_tree([Length?; 3], crash: u8?)
+  | put_edited_tree([Edit; 3], crash: u8?)
   | remove_tree(crash: u8?)
   | lose_folder(which: u8, crash: u8?)
   | go_away(which: u8, crash_while_away: u8?, crash_once_back: u8?)
@@ -41,6 +47,24 @@ fn folder_names(count: Size) -> List<Text> { List.filled_by(count, position => "
 // Different seeds give different bytes. Seed 0 gives no zeros, and seed 3 nothing else.
 fn sample(seed: Size, length: Size) -> List<u8> {
   List.filled_by(length, at => if seed == 3 { 0 } else { u8((seed * 31 + at * 7) % 255 + 1) })
+}
+
+// The files of the tree t after these edits, by their paths.
+fn edited_tree(stored: Files, edits: [Edit; 3]) -> List<(Text, List<u8>)> {
+  var files = List<(Text, List<u8>)>()
+  for index, path in ["w", "y", "z"] {
+    var bytes = copy (stored.get("t/{path}") else sample(index, 5 * index))
+    match edits[index] {
+      :keep => {}
+      :drop => continue
+      :flip(at) => if not bytes.is_empty() { bytes[Int(at) % bytes.size] ^= 1 }
+      :resize(length) => bytes = List.filled_by(length, at => bytes.get(at) else 0)
+    }
+
+    files.push((path, bytes))
+  }
+
+  files
 }
 
 fn files_in(folder: Str) -> List<(Text, List<u8>)> {
@@ -123,6 +147,10 @@ test "any history keeps every file through the loss of any folder" (
 
         try_command(folders, edit possible, :put_tree("t", files), crash, seed)
       }
+      :put_edited_tree(edits, crash) => {
+        files = edited_tree(read_all(folders), edits)
+        try_command(folders, edit possible, :put_tree("t", files), crash, seed)
+      }
       :remove_tree(crash) => try_command(folders, edit possible, :remove_tree("t"), crash, seed)
       :lose_folder(which, crash) => {
         refill(folders[Int(which) % count], [])
@@ -173,6 +201,41 @@ test "any history keeps every file through the loss of any folder" (
 
     expect check(folders).is_empty()
     expect_protected(folders, possible)
+  }
+}
+
+type Days = List<[Edit; 3]> where it.size <= 6
+
+test "put-tree leaves alone just the files that are the same, and writes only for a change" (
+  count: FolderCount,
+  block_size: SmallBlock,
+  days: Days,
+) {
+  folders = folder_names(count)
+  Store.create(paths_of(folders), block_size, 120)
+  for edits in days {
+    before = read_all(folders)
+    files = edited_tree(before, edits)
+    after = model(before, :put_tree("t", files)) else continue
+    same = after.keys().filter(name => before.get(name) == after.get(name))
+    refill("d", files)
+    saved = folders.map(folder => files_in(folder))
+    {
+      var store = Store.open_to_update(paths_of(folders))
+      entries = copy store.catalog.files
+      expect update.put_tree(edit store, Tree("t"), io.Folder.open_to_read("d"), _ => {})
+        == TreeSummary {
+          files: after.size,
+          bytes: after.values().sum(bytes => bytes.size),
+          removed: before.count((name, _) => not after.has(name)),
+          unchanged: same.size,
+        }
+
+      for name in same { expect store.catalog.files[name] == entries[name] }
+    }
+
+    expect (folders.map(folder => files_in(folder)) == saved) == (after == before)
+    expect_protected(folders, [after])
   }
 }
 

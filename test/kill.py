@@ -27,8 +27,9 @@ def has_journal():
     return any(os.path.exists(f"{folder}/journal") for folder in FOLDERS)
 
 
-def write_input(path):
-    data = rng.randbytes(rng.choice([100, 10_000, 150_000]))
+def write_input(path, stored=None):
+    is_unchanged = stored is not None and rng.random() < 0.5
+    data = stored if is_unchanged else rng.randbytes(rng.choice([100, 10_000, 150_000]))
     with open(path, "wb") as source:
         source.write(data)
     return data
@@ -51,7 +52,8 @@ def tree_update(files):
         return ["remove-tree", "ds"], others
     shutil.rmtree("ds", ignore_errors=True)
     os.mkdir("ds")
-    tree = {f"ds/{name}": write_input(f"ds/{name}") for name in rng.sample("wxyz", 3)}
+    paths = [f"ds/{name}" for name in rng.sample("wxyz", 3)]
+    tree = {path: write_input(path, files.get(path)) for path in paths}
     return ["put-tree", "ds", "ds"], {**others, **tree}
 
 

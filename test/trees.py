@@ -1,5 +1,5 @@
 #!/usr/bin/env python3
-"""Stores and fetches a tree of 50,000 files with the built program, and tries real odd files."""
+"""Stores, updates and fetches a tree of 50,000 files with the built program, and tries odd files."""
 import os
 import resource
 import shutil
@@ -41,6 +41,22 @@ size = sum(map(len, files.values()))
 line = f"committed ds (files: 50000, bytes: {size}, removed: 0, unchanged: 0)\n"
 assert parity("put-tree", "ds", "many").stdout == line
 assert parity("list", "ds").stdout.count("\n") == 50_000
+
+stored = [read(folder) for folder in "abp"]
+line = f"committed ds (files: 50000, bytes: {size}, removed: 0, unchanged: 50000)\n"
+assert parity("put-tree", "ds", "many").stdout == line
+assert [read(folder) for folder in "abp"] == stored
+
+# These differ only in their last bytes, and keep their sizes and times.
+changed = {path: data[:-1] + b"x" for path, data in list(files.items())[1::100]}
+for path, data in changed.items():
+    stat = os.stat(f"many/{path}")
+    write("many", {path: data})
+    os.utime(f"many/{path}", ns=(stat.st_atime_ns, stat.st_mtime_ns))
+files.update(changed)
+line = f"committed ds (files: 50000, bytes: {size}, removed: 0, unchanged: 49500)\n"
+assert parity("put-tree", "ds", "many").stdout == line
+assert os.path.getsize("p/parity") <= len(stored[2]["parity"]) + len(changed) // 2 * 256
 
 os.rename("b", "away")
 assert parity("get-tree", "ds", "out").stdout == ""
