@@ -126,6 +126,7 @@ fn place<E>(
   proved require store.is_spared_by(batch.changes)
   claim store.is_spared_by(batch.changes)
   claim identical(store.catalog, old store.catalog)
+  claim if count == 0 { Store.commit never called }
 
   // It takes only unused slots, and none twice.
   claim if succeeds {
@@ -299,6 +300,26 @@ pub fn put_tree(edit store: Store, tree: Tree, folder: io.Folder, tell: fn(Damag
     }
   }
 
+  // A file that was found unchanged keeps its slots. If all were, and none left the tree, nothing
+  // is written.
+  claim if succeeds {
+    any compare.unchanged_paths returned same {
+      every path in same {
+        store.catalog.files.get(tree.prefix + path)
+          == (old store).catalog.files.get(tree.prefix + path)
+      }
+    }
+  }
+
+  claim never uses files except [files.read, Store.commit, tell]
+  claim if succeeds and result.removed == 0 {
+    any dataset.list returned found {
+      any compare.unchanged_paths returned same {
+        if every file in found { same.has(file.path) } { not Store.commit called }
+      }
+    }
+  }
+
   // No batch changes the list of files until the last file has been read and checked.
   claim before Store.commit(_, _, named, _) { named is none or dataset.Reader.finish returned _ }
 
@@ -322,10 +343,8 @@ pub fn put_tree(edit store: Store, tree: Tree, folder: io.Folder, tell: fn(Damag
   for at, file in reverse changed {
     invariant every slot: Int { load(files, slot) + blocks_in(placed.extents, slot) <= 1 }
     invariant every name: Text {
-      if name.starts_with(tree.prefix) {
-        files.has(name)
-          == (unchanged.has(tree.path_of(name))
-            or any done in changed[at..] { name == tree.prefix + done.path })
+      if name.starts_with(tree.prefix) and not unchanged.has(tree.path_of(name)) {
+        files.has(name) == any done in changed[at..] { name == tree.prefix + done.path }
       } else {
         files.get(name) == store.catalog.files.get(name)
       }
