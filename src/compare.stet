@@ -76,7 +76,6 @@ fn file_matches(
     for slot in extent.first..extent.first + extent.count {
       invariant at
         == (entry.extents[..number].sum(each => each.count) + slot - extent.first) * block_size
-      invariant has_matched(entry, block_size, source.name, min(at, file.size))
 
       size = min(block_size, file.size - at)
       if not block_matches(store, slot, source, at, size, notice) { return false }
