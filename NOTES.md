@@ -26,8 +26,8 @@
     wholly as it was put or removed. Every other file is untouched.
 13. No stored name makes `get-tree` write outside the folder that it's making, and that folder
     appears complete or not at all.
-14. `put-tree` never takes a file for unchanged if it differs in its size or in any byte, even if its
-    times and its checksums are the same.
+14. `put-tree` never takes a file for unchanged if it differs in its size or in any byte, even if
+    its times and its checksums are the same.
 15. `put-tree`'s time grows in step with the files and bytes, and its memory doesn't grow with the
     bytes.
 
@@ -55,7 +55,7 @@
   new block in a group where its comparing met a bad one.
 - Even a `put-tree` that changes nothing first finishes an interrupted update, as rule 1 needs: what
   it found stored may be in just one journal. Like any update, it also makes an empty file in place
-  of a folder's missing checksums or blocks. It doesn't give back the room that a killed update took.
+  of a folder's missing checksums or blocks. It doesn't give back a killed update's room.
 - `put-tree` and `get-tree` name only the first path at fault.
 - `get-tree` fills a hidden folder beside its output, and then renames it. Any signal that ends it,
   even Ctrl-C, is a kill and may leave that folder, which no later command removes. It exits with 2

@@ -1,5 +1,5 @@
 #!/usr/bin/env python3
-"""Stores, updates and fetches a tree of 50,000 files with the built program, and tries odd files."""
+"""Stores, updates and fetches a tree of 50,000 files with the built program. Tries odd files."""
 import os
 import resource
 import shutil
