@@ -274,7 +274,7 @@ fn note_damage(
   for cause in fetched.causes { tell(Damage { group, cause }) }
 
   // A full group with just one bad block won't be met again, and a failing drive has millions.
-  has_room = store.usage.next_free(group * width) < (group + 1) * width
+  has_room = roles_in(store.usage, group, width, 0).has(:unused)
   if has_room or fetched.block is none { _ = bad_groups.add(group) }
 }
 
