@@ -1182,3 +1182,58 @@ test "a file isn't taken for unchanged because it matches what damage has left" 
     expect parity("get ds/x") == CommandResult { stdout: text }
   })
 }
+
+test "put-tree stores a file again if its parity is bad" {
+  scenarios.run(main, autostart: false, () => {
+    store = "-f a -f b -f p"
+    write_file("d/x", "abcdefgh")
+    expect run_command("{store} init --block-size 4").exit_code == 0
+    expect run_command("{store} put-tree ds d") == committed("ds", 1, 8, 0)
+    write_file("p/parity", "XXXX")
+    expect run_command("{store} put-tree ds d")
+      == CommandResult { ..committed("ds", 1, 8, 0), stderr: bad_block_warning(0, "p: corrupt") }
+
+    run = run_command("-f a -f gone -f p get ds/x")
+    expect run.exit_code == 0 and run.stdout == "abcdefgh" and run.stderr.contains("rebuilt")
+  })
+}
+
+test "put-tree leaves no file beside another's bad block, even a removed one's" {
+  with_store(() => {
+    _ = store_text("other", "12345678")
+    write_file("d/x", "abcd")
+    if each(false, true) { expect parity("put ds/x d/x").exit_code == 0 }
+    if each(false, true) { expect parity("remove other").exit_code == 0 }
+    flip_byte("a/blocks", 0)
+    expect parity("put-tree ds d").stdout == committed("ds", 1, 4, 0).stdout
+    lose(each("a", "b", "c", "p"))
+    expect parity("get ds/x").stdout == "abcd"
+  })
+}
+
+test "put-tree saves the catalog again if only one folder has it, though no file has changed" {
+  with_store(() => {
+    write_file("d/x", alphabet)
+    expect parity("put-tree ds d") == committed("ds", 1, 26, 0)
+    for folder in ["b", "c", "p"] { remove_file("{folder}/catalog.1") }
+    expect parity("put-tree ds d") == committed("ds", 1, 26, 0, unchanged: 1)
+    expect parity("check") == sound
+    lose("a")
+    expect parity("get ds/x").stdout == alphabet
+  })
+}
+
+test "put-tree asks for a repair if only one folder has a stored file's checksums" {
+  with_store(() => {
+    write_file("d/x", alphabet)
+    expect parity("put-tree ds d") == committed("ds", 1, 26, 0)
+    for folder in ["b", "c", "p"] { write_file("{folder}/checksums", "") }
+    write_file("d/a new one", "1")
+    expect_unchanged_by("put-tree ds d", refused("b has a bad copy of the checksums: run repair"))
+
+    expect parity("repair").exit_code == 0
+    expect parity("put-tree ds d") == committed("ds", 2, 27, 0, unchanged: 1)
+    lose("a")
+    expect parity("get ds/x").stdout == alphabet
+  })
+}
