@@ -1,10 +1,7 @@
 # Notes
 
 ## Open questions
-- Should `put-tree` store a file again if a block of its stored copy is bad, but can be rebuilt? For
-  now it's unchanged, since the store still has its bytes. `put-tree` warns, and `repair` mends it.
-- Is a full drive among the refusals that hold "even if nothing has changed"? For now it isn't: a
-  `put-tree` that has nothing to write needs no room, and succeeds.
+None.
 
 ## Rules that must always hold
 1. After a kill or a power cut, and the loss of any one folder, every committed file comes back byte
@@ -28,8 +25,10 @@
     appears complete or not at all.
 14. `put-tree` never takes a file for unchanged if it differs in its size or in any byte, even if
     its times and its checksums are the same.
-15. `put-tree`'s time grows in step with the files and bytes, and its memory doesn't grow with the
-    bytes.
+15. `put-tree`'s time grows in step with the files and bytes, even on a damaged store, and its
+    memory doesn't grow with the bytes.
+16. When `put-tree` exits with 0, its whole tree survives the loss of any one folder, whatever
+    damage the store had before.
 
 ## Other rules
 - A store has at least two folders, and none may be inside another. `init` makes them, and they have
@@ -51,8 +50,8 @@
   then and the end of its turn to be stored fails the update, even if it had been found unchanged.
   One that's added later isn't stored. Hard links are stored as separate files. A name that isn't
   UTF-8 is refused, as by `put`.
-- A file whose stored copy is partly lost isn't unchanged, so `put-tree` stores it again. It puts no
-  new block in a group where its comparing met a bad one.
+- `put-tree` stops comparing a file at its first group with a bad block, so it may not warn of the
+  rest. It puts no new block in a group where its comparing met a bad one.
 - Even a `put-tree` that changes nothing first finishes an interrupted update, as rule 1 needs: what
   it found stored may be in just one journal. Like any update, it also makes an empty file in place
   of a folder's missing checksums or blocks. It doesn't give back a killed update's room.
@@ -88,7 +87,8 @@
 - A removed file's block counts in its group, and so as one of two bad blocks, until the parity is
   next recalculated. Its bytes aren't erased.
 - An update reads only the blocks that it needs, and warns if one is bad. Only `check` and `repair`
-  read them all. So `put-tree` doesn't notice, or mend, bad parity beside an unchanged file.
+  read them all. So `put` and `write` may put a new block beside a bad one, where it has no
+  protection until a repair.
 - Replacing a file, or a tree's changed files, takes room for both versions. `put`, `put-tree` and
   `write` leave about twice the batch size free on each drive, so that a repair or a removal has
   room for its journal. `put-tree` also leaves as much as it adds to the catalog.

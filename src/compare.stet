@@ -1,37 +1,37 @@
 // Finding the files of a folder that the store already has. Their bytes are compared, since two
 // different blocks can have the same checksum.
 import io
+import ./audit { Audit }
 import ./catalog { Entry }
 import ./dataset { Listed }
-import ./fetch { Fetched }
+import ./report { Damage }
 import ./store { Store }
 import ./tree { Tree }
 
 // Whether the block in this slot begins with the `size` bytes that `source` has from `at` on. A
-// block that's lost matches nothing.
+// block whose group has any bad block matches nothing.
 fn block_matches(
-  store: Store,
+  edit audit: Audit,
   slot: Size,
   source: io.File,
   at: Size,
   size: Size,
-  notice: fn(Size, Fetched),
+  tell: fn(Damage),
 ) -> Bool {
   claim if succeeds {
-    any fetch.block(_, asked) returned fetched {
+    any Audit.block(_, asked, _) returned found {
       asked == slot and any io.File.read_exact(file, from, count) returned some(fresh) {
         file.name == source.name
           and from == at
           and count == size
-          and result == (fetched.block is some(stored) and stored.starts_with(fresh))
+          and result == (found is some(stored) and stored.starts_with(fresh))
       }
     }
   }
 
-  fetched = fetch.block(store, slot)
-  if not fetched.causes.is_empty() { notice(slot, fetched) }
+  found = audit.block(slot, tell)
   fresh = source.read_exact(at, size) else fail source.error(:changed)
-  fetched.block is some(stored) and stored.starts_with(fresh)
+  found is some(stored) and stored.starts_with(fresh)
 }
 
 // Whether this slot holds the file's block that begins at offset `at`.
@@ -53,10 +53,11 @@ spec fn has_matched(entry: Entry, block_size: Int, path: Str, end: Int) -> Bool 
 
 fn file_matches(
   store: Store,
+  edit audit: Audit,
   entry: Entry,
   folder: io.Folder,
   file: Listed,
-  notice: fn(Size, Fetched),
+  tell: fn(Damage),
 ) -> Bool {
   // A file that differs in its size or in any byte is never taken for unchanged.
   claim if succeeds and result {
@@ -78,7 +79,7 @@ fn file_matches(
         == (entry.extents[..number].sum(each => each.count) + slot - extent.first) * block_size
 
       size = min(block_size, file.size - at)
-      if not block_matches(store, slot, source, at, size, notice) { return false }
+      if not block_matches(edit audit, slot, source, at, size, tell) { return false }
       at += block_size
     }
   }
@@ -86,16 +87,21 @@ fn file_matches(
   at >= file.size
 }
 
-// Returns the paths of the listed files that the tree has with the same bytes. Each slot that's
-// found to be bad is passed to `notice`.
+fn first_slot(store: Store, name: Str) -> Size {
+  store.catalog.files.get(name)?.extents.first()?.first else 0
+}
+
+// Returns the paths of the listed files that the tree has with the same bytes, and in groups that
+// have no bad block.
 pub fn unchanged_paths(
   store: Store,
+  edit audit: Audit,
   tree: Tree,
   folder: io.Folder,
   listed: [Listed],
-  notice: fn(Size, Fetched),
+  tell: fn(Damage),
 ) -> Set<Text> {
-  claim never uses files except [files.read, notice]
+  claim never uses files except [files.read, tell]
   claim if succeeds {
     every path in result {
       store.catalog.files.has(tree.prefix + path) and any file in listed { file.path == path }
@@ -104,7 +110,7 @@ pub fn unchanged_paths(
 
   claim if succeeds {
     every path in result {
-      any file_matches(_, entry, _, file, _) returned true {
+      any file_matches(_, _, entry, _, file, _) returned true {
         file.path == path
           and listed.has(file)
           and store.catalog.files.get(tree.prefix + path) == entry
@@ -112,10 +118,12 @@ pub fn unchanged_paths(
     }
   }
 
+  // In the order of their slots, the small files that share a group need just one reading of it.
+  in_order = listed.sorted_by(file => first_slot(store, tree.prefix + file.path))
   var paths = Set<Text>()
-  for file in listed {
+  for file in in_order {
     entry = store.catalog.files.get(tree.prefix + file.path) else continue
-    if file_matches(store, entry, folder, file, notice) { _ = paths.add(file.path) }
+    if file_matches(store, edit audit, entry, folder, file, tell) { _ = paths.add(file.path) }
   }
 
   paths

@@ -7,6 +7,13 @@ import ./store { Store }
 
 // Reads a group's parity, the blocks that count in it, and any others that `is_used` names.
 pub fn survey(store: Store, group: Size, row: Row, is_used: fn(Size) -> Bool) -> List<Reading> {
+  claim result.size == row.sums.size
+  claim every position, reading in result {
+    if position == row.parity_position() or row.sums[position] is not none {
+      reading is not :vacant
+    }
+  }
+
   claim every position, reading in result {
     if reading is :intact(block) { row.vouches_for(position, block) }
   }

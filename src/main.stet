@@ -8,11 +8,11 @@ import ./label { BatchSize, BlockSize }
 import ./output
 import ./refusal { Refusal }
 import ./repair as repairs
-import ./report { Finding }
+import ./report { Damage, Finding }
 import ./scrub
 import ./store { Store, check_not_within }
 import ./tree { Name, Tree }
-import ./update { Damage, Summary }
+import ./update { Summary }
 
 // Nothing is written in place except by the function that journals it first.
 claim never uses io.File.write_at except [Store.carry_out]

@@ -1130,35 +1130,31 @@ fn bad_block_warning(group: Int, cause: Str) -> Text {
   "parity: group {group} had a bad block ({cause}): run repair\n"
 }
 
-test "a file that can be rebuilt is unchanged, and put-tree warns of it and puts none beside it" {
+test "a file that can be rebuilt is stored again, and put-tree warns and puts none beside it" {
   with_store(() => {
     write_file("d/x", "abcdefghijklmnopqrst")
     expect parity("put-tree ds d") == committed("ds", 1, 20, 0)
     for at in [0, 4] { flip_byte("a/blocks", at) }
     stderr = bad_block_warning(0, "a: corrupt") + bad_block_warning(1, "a: corrupt")
-    expect_unchanged_by("put-tree ds d", CommandResult {
-      ..committed("ds", 1, 20, 0, unchanged: 1),
-      stderr,
-    })
 
     // Group 1 has a free slot, and adjusting its parity wouldn't meet the bad block.
     write_file("d/y", "1")
-    expect parity("put-tree ds d")
-      == CommandResult { ..committed("ds", 2, 21, 0, unchanged: 1), stderr }
+    expect parity("put-tree ds d") == CommandResult { ..committed("ds", 2, 21, 0), stderr }
+    expect_unchanged_by("put-tree ds d", committed("ds", 2, 21, 0, unchanged: 2))
     lose(each("a", "b", "c"))
-    expect parity("get ds/y").stdout == "1"
+    expect parity("get-tree ds out").exit_code == 0 and files_below("out") == files_below("d")
   })
 }
 
-test "put-tree stores again the files that are partly lost, and warns once of each bad block" {
+test "put-tree stores again just the files of a group with losses, and warns once of each" {
   with_store(() => {
-    write_files([("d/1", "abcd"), ("d/2", "efgh"), ("d/3", "ijkl")])
-    expect parity("put-tree ds d") == committed("ds", 3, 12, 0)
+    write_files([("d/1", "abcd"), ("d/2", "efgh"), ("d/3", "ijkl"), ("d/4", "mnop")])
+    expect parity("put-tree ds d") == committed("ds", 4, 16, 0)
     for folder in ["a", "b"] { flip_byte("{folder}/blocks", 0) }
     if each(false, true) { expect parity("repair").exit_code == 3 }
 
     expect parity("put-tree ds d") == CommandResult {
-      ..committed("ds", 3, 12, 0, unchanged: 1),
+      ..committed("ds", 4, 16, 0, unchanged: 1),
       stderr: bad_block_warning(0, "a: corrupt") + bad_block_warning(0, "b: corrupt"),
     }
 
@@ -1200,7 +1196,7 @@ test "put-tree stores a file again if its parity is bad" {
 
 test "put-tree leaves no file beside another's bad block, even a removed one's" {
   with_store(() => {
-    _ = store_text("other", "12345678")
+    for name in ["other", "stays"] { _ = store_text(name, "1234") }
     write_file("d/x", "abcd")
     if each(false, true) { expect parity("put ds/x d/x").exit_code == 0 }
     if each(false, true) { expect parity("remove other").exit_code == 0 }

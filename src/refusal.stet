@@ -15,6 +15,7 @@ pub type Refusal =
   | too_far_behind(folder: Text)
   | no_catalog
   | needs_repair(folder: Text)
+  | bad_checksums(folder: Text)
   | unavailable(io.Error)
   | no_such_file(name: Text)
   | no_such_tree(name: Text)
@@ -45,6 +46,7 @@ pub fn Refusal.message(self) -> Text {
       + "to forget its list of files, remove its label or name an empty folder, and run repair"
     :no_catalog => "every copy of the catalog is lost"
     :needs_repair(folder) => "{folder} needs repair before the store can be updated"
+    :bad_checksums(folder) => "{folder} has a bad copy of the checksums: run repair"
     :unavailable(reason) => "{reason.unquoted()} (to replace a lost folder, make an empty one)"
     :no_such_file(name) => "the store has no file named {name}"
     :no_such_tree(name) => "the store has no files in the tree {name}"

@@ -13,6 +13,7 @@ pub type Subject =
   | length
 
 pub data Cause { folder: Text, fault: Fault }
+pub data Damage { group: Size, cause: Cause }
 pub data Finding { outcome: Outcome, subject: Subject, causes: List<Cause> }
 
 // The bytes of a file that its block number `index` holds.

@@ -177,6 +177,15 @@ pub fn Store.catalog_copy(self, position: Size) -> CatalogCopy {
   read_catalog(@members[position].drive, @layout, @catalog.generation)
 }
 
+pub fn Store.has_catalog_everywhere(self) -> Bool {
+  for position in 0..@members.size {
+    :intact(saved) = @catalog_copy(position) else return false
+    if saved != @catalog { return false }
+  }
+
+  true
+}
+
 fn find_catalog(members: [Member], head: Label) -> Catalog {
   for member in members {
     if member.fault is some(fault) and fault is not :unfinished { continue }

@@ -65,6 +65,7 @@ pub fn Store.may_have_better_row(self, group: Size, found: Row?) -> Bool {
 
 // Reads a block from its folder, even if a pending update has a newer one.
 pub fn Store.block_copy(self, group: Size, row: Row, position: Size) -> Reading {
+  claim result is not :vacant
   claim if result is :intact(block) { row.vouches_for(position, block) }
 
   member = @members[position]
@@ -80,6 +81,7 @@ pub fn Store.block_copy(self, group: Size, row: Row, position: Size) -> Reading 
 }
 
 pub fn Store.read_block(self, group: Size, row: Row, position: Size) -> Reading {
+  claim result is not :vacant
   claim if result is :intact(block) { row.vouches_for(position, block) }
 
   if @pending?.change_to(group)?.block_at(position) is some(block) {

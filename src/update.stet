@@ -1,6 +1,7 @@
 // Storing, changing and removing files. New blocks always go into unused slots, so the old version
 // of a file stays whole until the catalog names the new one.
 import io
+import ./audit { Audit }
 import ./batch { Batch, headroom }
 import ./catalog { Catalog, Entry, Extent, Usage, blocks_in, load }
 import ./compare
@@ -10,13 +11,12 @@ import ./group { Row }
 import ./parity { Block }
 import ./plan { Plan, Role }
 import ./refusal { Refusal }
-import ./report { Cause }
+import ./report { Damage }
 import ./store { Store, new_stamp }
 import ./tree { Tree }
 
 // How many groups had their parity adjusted or recalculated, and the bad blocks met on the way.
 pub data Summary { adjusted: Size = 0, recalculated: Size = 0, damage: List<Damage> = [] }
-pub data Damage { group: Size, cause: Cause }
 
 // Returns the old blocks that the plan needs, or none if one of them is bad.
 fn read_for(store: Store, group: Size, chosen: Plan, edit summary: Summary) -> List<Block>? {
@@ -38,19 +38,22 @@ fn read_for(store: Store, group: Size, chosen: Plan, edit summary: Summary) -> L
 }
 
 // Returns a plan and the old blocks that it needs, or none if a block that has to stay is bad. New
-// blocks would have no protection beside that one.
+// blocks would have no protection beside that one. Adjusting doesn't read the blocks that stay, so
+// only a plan that may not adjust is sure to notice.
 fn prepare(
   store: Store,
   group: Size,
   roles: [Role],
+  may_adjust: Bool,
   edit summary: Summary,
 ) -> (Plan, List<Block>)? {
   claim if result is some((chosen, blocks)) { chosen.roles == roles and chosen.vouches_for(blocks) }
 
   saved = if roles.has(:kept) { store.row(group) } else { none }
   cheaper = plan.choose(saved else Row.vacant(store.layout.folder_count), roles)
-  if read_for(store, group, cheaper, edit summary) is some(blocks) { return (cheaper, blocks) }
-  if cheaper.method is :recalculate { return none }
+  if may_adjust and cheaper.method is :adjust {
+    if read_for(store, group, cheaper, edit summary) is some(blocks) { return (cheaper, blocks) }
+  }
 
   // Recalculating needs neither the parity nor the replaced blocks, so it also mends them.
   safer = Plan { ..cheaper, method: :recalculate }
@@ -114,11 +117,12 @@ spec fn takes_only_unused(entry: Entry, usage: Usage, end: Int) -> Bool {
 
 // Puts `count` blocks into unused slots, and returns those slots as a file with no size. It asks
 // for the blocks in order, commits each batch that fills up, and leaves the last in `batch`. It
-// passes over `bad_groups`, where new blocks would have no protection.
+// passes over `bad_groups`, which are already known to be damaged.
 fn place<E>(
   edit store: Store,
   count: Size,
   bad_groups: Set<Size>,
+  may_adjust: Bool,
   edit batch: Batch,
   edit summary: Summary,
   block_at: fn(Store, Size, edit Summary) -> Block fails E,
@@ -151,7 +155,7 @@ fn place<E>(
     next_group = group + 1
     if bad_groups.has(group) { continue }
     roles = roles_in(store.usage, group, width, count - index)
-    (chosen, old_blocks) = prepare(store, group, roles, edit summary) else continue
+    (chosen, old_blocks) = prepare(store, group, roles, may_adjust, edit summary) else continue
 
     var added = List<Block>()
     for position, role in roles {
@@ -199,7 +203,8 @@ fn place_patch(edit store: Store, patch: Patch, edit batch: Batch, edit summary:
   placed = place(
     edit store,
     end - first,
-    Set(),
+    bad_groups: Set(),
+    may_adjust: true,
     edit batch,
     edit summary,
     (current, index, edit met) => { patch.block(current, first + index, edit met) },
@@ -260,24 +265,6 @@ fn catalog_growth(store: Store, files: Map<Text, Entry>) -> Size {
 // files that were left alone.
 pub data TreeSummary { files: Size, bytes: Size, removed: Size, unchanged: Size }
 
-// Tells of a group's bad blocks, unless it's already among `bad_groups`.
-fn note_damage(
-  store: Store,
-  slot: Size,
-  fetched: Fetched,
-  edit bad_groups: Set<Size>,
-  tell: fn(Damage),
-) {
-  width = store.layout.width()
-  group = slot / width
-  if bad_groups.has(group) { return }
-  for cause in fetched.causes { tell(Damage { group, cause }) }
-
-  // A full group with just one bad block won't be met again, and a failing drive has millions.
-  has_room = roles_in(store.usage, group, width, 0).has(:unused)
-  if has_room or fetched.block is none { _ = bad_groups.add(group) }
-}
-
 // Makes the files below `folder` the whole of the tree. Those that it doesn't have yet are placed
 // as if they were one file, so they share groups and batches, and one catalog names them all.
 pub fn put_tree(edit store: Store, tree: Tree, folder: io.Folder, tell: fn(Damage)) -> TreeSummary {
@@ -300,8 +287,8 @@ pub fn put_tree(edit store: Store, tree: Tree, folder: io.Folder, tell: fn(Damag
     }
   }
 
-  // A file that was found unchanged keeps its slots. If all were, and none left the tree, nothing
-  // is written.
+  // A file that was found unchanged keeps its slots. If all were, none left the tree and every
+  // folder has the catalog, nothing is written.
   claim if succeeds {
     any compare.unchanged_paths returned same {
       every path in same {
@@ -315,27 +302,43 @@ pub fn put_tree(edit store: Store, tree: Tree, folder: io.Folder, tell: fn(Damag
   claim if succeeds and result.removed == 0 {
     any dataset.list returned found {
       any compare.unchanged_paths returned same {
-        if every file in found { same.has(file.path) } { not Store.commit called }
+        if every file in found { same.has(file.path) } {
+          not Store.commit called or Store.has_catalog_everywhere returned false
+        }
       }
     }
   }
+
+  // It ends with a new catalog, or has found the old one in every folder.
+  claim if succeeds {
+    Store.has_catalog_everywhere returned true
+      or any Store.commit(_, _, named, _) returned _ { named is not none }
+  }
+
+  // New blocks go only where every block that stays has matched its checksum, under new parity.
+  claim before Plan.change(chosen) { chosen.method is :recalculate }
 
   // No batch changes the list of files until the last file has been read and checked.
   claim before Store.commit(_, _, named, _) { named is none or dataset.Reader.finish returned _ }
 
   listed = dataset.list(folder)
-  var bad_groups = Set<Size>()
-  unchanged = compare.unchanged_paths(store, tree, folder, listed, (slot, fetched) => {
-    note_damage(store, slot, fetched, edit bad_groups, tell)
-  })
+  var audit = Audit(store)
+  unchanged = compare.unchanged_paths(store, edit audit, tree, folder, listed, tell)
+  bad_groups = copy audit.bad_groups
 
   changed = listed.filter(file => not unchanged.has(file.path))
   block_size = store.layout.block_size
   count = changed.sum(file => file.size.ceil_div(block_size))
   var reader = dataset.Reader(folder, listed, unchanged), batch = Batch(), summary = Summary {}
-  var placed = place(edit store, count, bad_groups, edit batch, edit summary, (_, _, _) => {
-    reader.next_block(block_size)
-  })
+  var placed = place(
+    edit store,
+    count,
+    bad_groups,
+    may_adjust: false,
+    edit batch,
+    edit summary,
+    (_, _, _) => reader.next_block(block_size),
+  )
 
   reader.finish()
 
@@ -354,7 +357,7 @@ pub fn put_tree(edit store: Store, tree: Tree, folder: io.Folder, tell: fn(Damag
   }
 
   removed = store.catalog.files.count((name, _) => not files.has(name))
-  if not changed.is_empty() or removed > 0 {
+  if not changed.is_empty() or removed > 0 or not store.has_catalog_everywhere() {
     room = headroom(store.layout) + catalog_growth(store, files)
     store.commit(batch.drain(), files, room)
   }
