@@ -1233,3 +1233,55 @@ test "put-tree asks for a repair if only one folder has a stored file's checksum
     expect parity("get ds/x").stdout == alphabet
   })
 }
+
+fn refused_as_later(folder: Str) -> CommandResult {
+  refused(
+    "{folder} has a damaged label, and a later list of files than the other folders: "
+      + "removing its label gives up that list"
+  )
+}
+
+// Leaves a mirror in which only a has the file `two`.
+fn with_restored_half(scene: fn()) {
+  scenarios.run(main, autostart: false, () => {
+    replace_with_empty("a")
+    main_host().edit_disk(disk => disk.mount("a"))
+    expect mirror("init --block-size 4").exit_code == 0
+    mirror_text("one", "1111")
+    backup = files_in("p")
+    mirror_text("two", "2222")
+    restore("p", backup)
+    scene()
+  })
+}
+
+test "repair doesn't erase the later files of a folder whose label is damaged, until it's removed" {
+  with_restored_half(() => {
+    flip_byte("a/label", 3)
+    before = whole_disk()
+    expect mirror("repair") == refused_as_later("a") and whole_disk() == before
+
+    remove_file("a/label")
+    expect mirror("repair").exit_code == 0
+    expect mirror("list") == CommandResult { stdout: "4 one\n" }
+  })
+}
+
+test "a folder with a damaged label is refused beside one that has missed every update" {
+  scenarios.run(main, autostart: false, () => {
+    write_files([("two", "2222"), ("r/parity", "")])
+    expect run_command("-f m -f q init --block-size 4").exit_code == 0
+    expect run_command("-f m -f r repair").stdout
+      == "rebuilt label (r: missing)\n1 rebuilt, 0 lost\n"
+    expect run_command("-f m -f r put two two")
+      == CommandResult { stdout: "committed two (parity: 0 adjusted, 1 recalculated)\n" }
+    write_file("m/label", "damaged")
+    refusal = refused_as_later("m")
+    expect run_command("-f m -f q repair")
+      == CommandResult { ..refusal, stderr: same_drive("m", "q") + refusal.stderr }
+
+    // An up-to-date folder keeps the file.
+    expect run_command("-f m -f r repair").exit_code == 0
+    expect run_command("-f m -f gone get two").stdout == "2222"
+  })
+}
