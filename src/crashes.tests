@@ -679,3 +679,23 @@ test "a stand-in that was labeled before any other folder isn't refused" {
     }
   }
 }
+
+// A folder's catalog can be ahead of the other folders' labels, but not of their journals.
+test "a kill doesn't get a folder refused for its damaged label" {
+  set_time_limit(120s)
+  before = set_up()
+  after = model(before, commands[1]) else panic("the command is valid")
+  damaged = folders[each(0..4)]
+  for steps in 0..1000 {
+    Aftermath { disk, was_reached, .. } = Accident.kill.strike(:update(commands[1]), steps)
+    with Fs, Disk, FileInfo, FileControl = take disk {
+      io.save("./{damaged}/label", "junk")
+      _ = repair(folders)
+      expect [before, after].has(read_all(folders))
+    }
+
+    if not was_reached { return }
+  }
+
+  panic("the update never finished")
+}

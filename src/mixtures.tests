@@ -270,3 +270,27 @@ test "no call that fails once makes a repair lose what it could have rebuilt" {
 
   expect_recovery_from_any_failed_call(folders, backups[now].files, _ => {})
 }
+
+// `age` is the number of a backup.
+data Restored { age: Size, has_damaged_label: Bool }
+
+test "a repair keeps the latest list of files that any folder has, or changes nothing" {
+  set_time_limit(120s)
+  choices = folders.map(_ => Restored { age: each(0, 1, 5), has_damaged_label: each(false, true) })
+  create()
+  backups = make_backups(forks: false)
+  restore(backups, (position, _) => choices[position].age)
+  for position, folder in folders {
+    if choices[position].has_damaged_label { io.save("./{folder}/label", "junk") }
+  }
+
+  latest = choices.map(choice => choice.age).max() else panic("there are three")
+  is_vouched_for = choices.any(choice => choice.age == latest and not choice.has_damaged_label)
+  before = copy Fs.files
+  _ = repair(folders) catch Refusal(_) {
+    expect not is_vouched_for and Fs.files == before
+    return
+  }
+
+  expect current_catalog().files == backups[latest].catalog.files
+}
