@@ -1,7 +1,9 @@
 # Notes
 
 ## Open questions
-None.
+- How should a user save the files of a folder that `repair` refuses for its damaged label and later
+  list of files? For now they come back only beside a folder that's as up to date. With none, the
+  folder is kept as it is, but no command reads that list.
 
 ## Rules that must always hold
 1. After a kill or a power cut, and the loss of any one folder, every committed file comes back byte
@@ -17,7 +19,9 @@ None.
 8. Wherever a repair is stopped, a folder that had a label and a catalog still has both.
 9. A folder whose label says that the first release made it is refused, and never changed.
 10. Bringing folders together never drops a committed file without saying so. Folders that were
-    updated apart are refused, and one that has only missed updates is taken in.
+    updated apart are refused, and one that has only missed updates is taken in. `repair` refuses a
+    folder whose label is damaged and whose catalog is later than the others'. README.md gives what
+    that can't detect.
 11. A crash, or the loss of one folder, never gets a store's own folders refused.
 12. After a kill or a power cut, and the loss of any one folder, a tree is wholly as it was, or
     wholly as it was put or removed. Every other file is untouched.
@@ -77,7 +81,9 @@ None.
 - A repair that writes anything counts as an update, so a mirror's halves or two copies that were
   just repaired apart are refused together too. To keep one side, name an empty folder in place of
   each of the other's. Or remove their labels, and a repair will use their blocks where they're
-  right, and forget their list of files. It does the same with a folder whose label is damaged.
+  right, and forget their list of files. It does the same with a folder whose label is damaged,
+  unless rule 10 stops it. A later catalog that can't be read stops it too. `check` doesn't foresee
+  that refusal, and lists the label as rebuildable.
 - Copies that only an earlier release updated apart may still be merged, and the longer history
   wins. They're told apart once this release has updated the shorter one.
 - Only its label says which store a folder is from, and which release made it. So a first-release

@@ -113,9 +113,16 @@ pub fn Drive.read_label(self) -> List<u8>? { @read_if_present(label_name) }
 
 pub fn Drive.save_label(self, label: Label) { @opened().folder.save(label_name, label.encode()) }
 
-fn is_catalog_name(name: Str) -> Bool { name.strip_prefix(catalog_prefix)?.to_u64() is not none }
+fn catalog_number(name: Str) -> u64? { name.strip_prefix(catalog_prefix)?.to_u64() }
+
+fn is_catalog_name(name: Str) -> Bool { catalog_number(name) is not none }
 
 fn catalog_name(generation: Size) -> Text { "{catalog_prefix}{generation}" }
+
+// The generations that the names of this folder's catalogs give.
+pub fn Drive.catalog_generations(self) -> List<Size> {
+  @visible_names().filter_map(name => Size.of(try catalog_number(name)))
+}
 
 pub fn Drive.read_catalog(self, generation: Size) -> List<u8>? {
   @read_if_present(catalog_name(generation))

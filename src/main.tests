@@ -1285,3 +1285,15 @@ test "a folder with a damaged label is refused beside one that has missed every 
     expect run_command("-f m -f gone get two").stdout == "2222"
   })
 }
+
+test "a later catalog stops a repair if it can't be read, but not if it's damaged" {
+  with_restored_half(() => {
+    flip_byte("a/label", 3)
+    main_host().edit_disk(disk => { disk.denied = ["a/catalog.2"] })
+    expect mirror("repair") == refused_as_later("a")
+
+    main_host().edit_disk(disk => { disk.denied = [] })
+    flip_byte("a/catalog.2", 3)
+    expect mirror("repair").exit_code == 0
+  })
+}

@@ -13,6 +13,7 @@ pub type Refusal =
   | wrong_position(folder: Text, position: Size)
   | different_histories(Text, Text)
   | too_far_behind(folder: Text)
+  | later_catalog(folder: Text)
   | no_catalog
   | needs_repair(folder: Text)
   | bad_checksums(folder: Text)
@@ -44,6 +45,9 @@ pub fn Refusal.message(self) -> Text {
     :different_histories(one, other) => "{one} and {other} were updated apart: set one aside"
     :too_far_behind(folder) => "{folder} is over {past_limit.with_commas()} updates behind, and may have been updated apart: "
       + "to forget its list of files, remove its label or name an empty folder, and run repair"
+    :later_catalog(folder) =>
+      "{folder} has a damaged label, and a later list of files than the other folders: "
+        + "removing its label gives up that list"
     :no_catalog => "every copy of the catalog is lost"
     :needs_repair(folder) => "{folder} needs repair before the store can be updated"
     :bad_checksums(folder) => "{folder} has a bad copy of the checksums: run repair"

@@ -291,8 +291,22 @@ fn save_records(drive: Drive, label: Label, new_catalog: List<u8>?) {
   drive.remove_catalogs_except(label.catalog_generation)
 }
 
-// Takes in the folders that aren't up to date, which stay untrusted until `end_repair`.
-pub fn Store.begin_repair(edit self) {
+// Whether a folder has a later catalog than the store's. One that can't be read just now may be.
+fn Store.is_behind(self, drive: Drive) -> Bool {
+  drive.catalog_generations().any(
+    generation => generation > @catalog.generation
+      and read_catalog(drive, @layout, generation) is :intact(_) | :bad(:unreadable)
+  )
+}
+
+fn Store.check_repairable(self) {
+  // A damaged label can't say that its folder is ahead. Removing it is how a user gives that up.
+  for member in @members {
+    if member.fault is some(:corrupt) and @is_behind(member.drive) {
+      fail Refusal.later_catalog(member.drive.name)
+    }
+  }
+
   for member in @members {
     // A missing folder isn't made here, since its drive may just not be mounted.
     if member.drive.unavailability() is some(reason) { fail Refusal.unavailable(reason) }
@@ -300,6 +314,11 @@ pub fn Store.begin_repair(edit self) {
       fail Refusal.already_in_use(member.drive.name)
     }
   }
+}
+
+// Takes in the folders that aren't up to date, which stay untrusted until `end_repair`.
+pub fn Store.begin_repair(edit self) {
+  @check_repairable()
 
   // The first update labels these folders, so that they can outlive those that are up to date.
   catalog_record = @catalog.encode(@layout.store_id)
