@@ -1289,11 +1289,62 @@ test "a folder with a damaged label is refused beside one that has missed every 
 test "a later catalog stops a repair if it can't be read, but not if it's damaged" {
   with_restored_half(() => {
     flip_byte("a/label", 3)
-    main_host().edit_disk(disk => { disk.denied = ["a/catalog.2"] })
+    deny(["a/catalog.2"])
     expect mirror("repair") == refused_as_later("a")
 
-    main_host().edit_disk(disk => { disk.denied = [] })
+    deny([])
     flip_byte("a/catalog.2", 3)
     expect mirror("repair").exit_code == 0
+  })
+}
+
+fn deny(paths: List<Text>) {
+  main_host().edit_disk(disk => { disk.denied = paths })
+}
+
+fn refused_as_unreadable(file: Str) -> CommandResult {
+  refused("{file}: access is denied (if it can't be made readable, remove {file} and run repair)")
+}
+
+test "a label that can't be read loses no bytes, and repair says to remove it" {
+  with_store(() => {
+    _ = store_text("z", alphabet)
+    lose("b")
+    deny(["c/label"])
+    run = parity("get z")
+    expect run.exit_code == 0 and run.stdout == alphabet
+    expect run.stderr.contains("parity: c needs repair (label: unreadable)\n")
+    expect parity("check").exit_code == 1
+    expect_unchanged_by("repair", refused_as_unreadable("c/label"))
+
+    deny([])
+    remove_file("c/label")
+    replace_with_empty("b")
+    expect parity("repair").exit_code == 0 and parity("check") == sound
+  })
+}
+
+test "a journal that can't be read loses no bytes, and stops updates until it's removed" {
+  with_store(() => {
+    _ = store_text("z", alphabet)
+    write_file("c/journal", "")
+    deny(["c/journal"])
+    expect parity("check") == CommandResult {
+      exit_code: 1,
+      stdout: "discardable journal (c: unreadable)\n1 rebuildable, 0 lost\n",
+    }
+
+    expect_unchanged_by("remove z", refused("c/journal: access is denied"))
+    expect_unchanged_by("repair", refused_as_unreadable("c/journal"))
+    lose("a")
+    expect parity("get z").stdout == alphabet
+  })
+}
+
+test "repair doesn't advise removing an unreadable label without saying what that gives up" {
+  with_restored_half(() => {
+    deny(["a/label"])
+    before = whole_disk()
+    expect mirror("repair") == refused_as_later("a") and whole_disk() == before
   })
 }
