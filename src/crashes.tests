@@ -699,3 +699,28 @@ test "a kill doesn't get a folder refused for its damaged label" {
 
   panic("the update never finished")
 }
+
+test "after a kill and a loss, a file that can't be read costs just what a damaged one does" {
+  set_time_limit(300s)
+  _ = set_up()
+  lost = each(0..4)
+  for steps in 0..1000 by 5 {
+    Aftermath { disk, was_reached, .. } = Accident.kill.strike(:update(commands[1]), steps)
+    with Fs, Disk, FileInfo, FileControl = take disk {
+      for path in Fs.files.keys() {
+        if path == "in" or path.starts_with("{folders[lost]}/") { continue }
+        Fs.denied = [path]
+        if_unreadable = whole_files_without(lost)
+        Fs.denied = []
+
+        saved = replace(edit Fs.files[path], copy "junk".bytes)
+        expect if_unreadable == whole_files_without(lost)
+        Fs.files[path] = saved
+      }
+    }
+
+    if not was_reached { return }
+  }
+
+  panic("the update never finished")
+}
