@@ -33,6 +33,7 @@
     memory doesn't grow with the bytes.
 16. When `put-tree` exits with 0, its whole tree survives the loss of any one folder, whatever
     damage the store had before.
+17. A label or journal that can't be read costs no more bytes than a damaged one.
 
 ## Other rules
 - A store has at least two folders, and none may be inside another. `init` makes them, and they have
@@ -43,6 +44,9 @@
   `init`'s warning. It names that folder and the first other on its drive, in the order given, so
   two such folders may give the same line twice. A missing folder is on no drive.
 - Updates are refused while a folder is lost, until `repair` has run. Reading works.
+- A label or journal that can't be read counts as damaged when reading. Updates fail on it, and
+  `repair` refuses and says to remove it, one file at a time. A file of blocks or checksums that
+  can't be opened stops them too, and reading uses the rest of its folder.
 - A file's blocks are spread over all the data folders, so it can't be read without this program.
 - `get`, `get-tree`, `list` and `check` never change the store. They share a lock, and an update
   waits for them. `list` lets go before it prints, but a pipe from any other command mustn't wait on

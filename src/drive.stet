@@ -18,14 +18,12 @@ const journal_name = "journal"
 pub type Access = reading | writing
 pub type Part = blocks | checksums
 
-// `first_sizes` has the size of each part when the folder was opened.
-type Opened {
-  folder: io.Folder,
-  lock: io.Lock,
-  blocks: io.File?,
-  checksums: io.File?,
-  first_sizes: [Size; 2],
-}
+// `first_size` is the size that the file had when the folder was opened. One that's missing, or
+// couldn't be opened, fails each call on it and leaves the rest of the folder in use.
+data PartFile { file: Handle, first_size: Size = 0 }
+
+type Handle = open(io.File) | failed(io.Error)
+type Opened { folder: io.Folder, lock: io.Lock, parts: [PartFile; 2] }
 
 type State = opened(Opened) | unavailable(io.Error)
 
@@ -38,8 +36,13 @@ table file_name(part: Part, holds_parity: Bool) -> Str {
   :checksums | _     => "checksums"
 }
 
-fn open_if_present(folder: io.Folder, name: Str) -> io.File? {
-  some(folder.open(name)) catch io.Error { reason: :missing, .. } { none }
+fn open_part(folder: io.Folder, name: Str) -> PartFile {
+  {
+    file = folder.open(name)
+    PartFile { first_size: file.size(), file: :open(file) }
+  } catch e {
+    PartFile { file: :failed(e) }
+  }
 }
 
 // Opens and locks the folder. Readers share the lock, and a writer waits to have it alone.
@@ -50,10 +53,9 @@ pub fn Drive.open(path: Path, holds_parity: Bool, access: Access) -> Drive {
   }
 
   lock = folder.lock(shared: access is :reading)
-  blocks = open_if_present(folder, file_name(:blocks, holds_parity))
-  checksums = open_if_present(folder, file_name(:checksums, holds_parity))
-  first_sizes = [blocks?.size() else 0, checksums?.size() else 0]
-  state = State.opened(Opened { folder, lock, blocks, checksums, first_sizes })
+  blocks = open_part(folder, file_name(:blocks, holds_parity))
+  checksums = open_part(folder, file_name(:checksums, holds_parity))
+  state = State.opened(Opened { folder, lock, parts: [blocks, checksums] })
   Drive { name: path.display(), holds_parity, state }
 }
 
@@ -73,19 +75,25 @@ pub fn Drive.allow_writes(edit self) {
   blocks = @opened().folder.open_to_write(file_name(:blocks, @holds_parity))
   checksums = @opened().folder.open_to_write(file_name(:checksums, @holds_parity))
   if edit @state is :opened(opened) {
-    opened.blocks = blocks
-    opened.checksums = checksums
+    opened.parts[Int(Part.blocks)].file = :open(blocks)
+    opened.parts[Int(Part.checksums)].file = :open(checksums)
   }
 }
 
+// Why the folder couldn't be opened, or else a part that it has.
 pub fn Drive.unavailability(self) -> io.Error? {
-  if @state is :unavailable(reason) { reason } else { none }
+  opened = @opened() catch e { return e }
+  for each in opened.parts {
+    if each.file is :failed(error) and error.reason is not :missing { return error }
+  }
+
+  none
 }
 
 // Fails if the folder is there and can't be used, which may be for want of a permission and not
 // because anything is lost.
 pub fn Drive.fail_if_unreadable(self) {
-  if @state is :unavailable(reason) and reason.reason is not :missing { fail reason }
+  if @unavailability() is some(reason) and reason.reason is not :missing { fail reason }
 }
 
 // The top folder of an ext4 drive always has lost+found, and a killed save leaves a hidden file.
@@ -161,13 +169,10 @@ pub fn Drive.save_journal(self, record: [u8]) {
 pub fn Drive.remove_journal(self) { @opened().folder.remove(journal_name) }
 
 fn Drive.file(self, part: Part) -> read io.File {
-  opened = @opened()
-  file = match part {
-    :blocks => opened.blocks
-    :checksums => opened.checksums
+  match @opened().parts[Int(part)].file {
+    :open(file) => file
+    :failed(error) => fail error
   }
-
-  file else fail opened.folder.error(file_name(part, @holds_parity), :missing)
 }
 
 // Fails with `missing` if the file ends first.
@@ -178,7 +183,7 @@ pub fn Drive.read(self, part: Part, at: Size, size: Size) -> List<u8> {
 
 // Whether the file ended before `end` when it was opened, however it has grown since.
 pub fn Drive.lacked(self, part: Part, end: Size) -> Bool {
-  @state is :opened(opened) and opened.first_sizes[Int(part)] < end
+  @state is :opened(opened) and opened.parts[Int(part)].first_size < end
 }
 
 pub fn Drive.size(self, part: Part) -> Size {

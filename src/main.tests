@@ -1343,7 +1343,7 @@ test "a journal that can't be read loses no bytes, and stops updates until it's 
 
 test "repair doesn't advise removing an unreadable label without saying what that gives up" {
   with_restored_half(() => {
-    deny(["a/label"])
+    deny(each(["a/label"], ["a/label", "a/blocks"]))
     before = whole_disk()
     expect mirror("repair") == refused_as_later("a") and whole_disk() == before
   })

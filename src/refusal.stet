@@ -18,6 +18,7 @@ pub type Refusal =
   | needs_repair(folder: Text)
   | bad_checksums(folder: Text)
   | unavailable(io.Error)
+  | unreadable(io.Error)
   | no_such_file(name: Text)
   | no_such_tree(name: Text)
   | only_slashes(name: Text)
@@ -52,6 +53,8 @@ pub fn Refusal.message(self) -> Text {
     :needs_repair(folder) => "{folder} needs repair before the store can be updated"
     :bad_checksums(folder) => "{folder} has a bad copy of the checksums: run repair"
     :unavailable(reason) => "{reason.unquoted()} (to replace a lost folder, make an empty one)"
+    :unreadable(error) =>
+      "{error.unquoted()} (if it can't be made readable, remove {error.path} and run repair)"
     :no_such_file(name) => "the store has no file named {name}"
     :no_such_tree(name) => "the store has no files in the tree {name}"
     :only_slashes(name) => "{name} can't name a tree, since it has only slashes"

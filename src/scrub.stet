@@ -175,7 +175,9 @@ pub fn bad_records(store: Store) -> List<Finding> {
   var findings = List<Finding>()
   for position, member in store.members {
     if member.fault is some(fault) { findings.push(finding(store, :label, position, fault)) }
-    if member.has_bad_journal { findings.push(finding(store, :journal, position, :corrupt)) }
+    if member.journal_fault is some(fault) {
+      findings.push(finding(store, :journal, position, fault))
+    }
 
     is_catching_up = member.fault is none and store.pending?.catalog is not none
     if not is_catching_up and store.catalog_copy(position) is :bad(fault) {

@@ -15,7 +15,14 @@ import ./stamp { Stamp }
 
 // `generation` is that of the folder's label. `fault` says why the folder isn't up to date, and
 // then nothing in it is trusted but what matches the catalog's stamps, or a checksum that does.
-pub data Member { drive: Drive, generation: Size?, fault: Fault?, has_bad_journal: Bool }
+// `read_error` is why its label or its journal couldn't be read.
+pub data Member {
+  drive: Drive,
+  generation: Size?,
+  fault: Fault?,
+  journal_fault: Fault?,
+  read_error: io.Error?,
+}
 
 // A `pending` update is in the journal, but may not have reached every folder. The store is read as
 // if it had, so reading needs no writes, and `version` and `catalog` are those that follow it.
@@ -96,31 +103,42 @@ pub fn Store.create(paths: [Path], block_size: BlockSize, batch_size: BatchSize)
 }
 
 // What a folder says, before it's compared with the others.
-data Found { drive: Drive, label: Label?, label_fault: Fault?, journal: List<u8>? }
+data Found {
+  drive: Drive,
+  label: Label? = none,
+  label_fault: Fault? = none,
+  journal: List<u8>? = none,
+  journal_fault: Fault? = none,
+  read_error: io.Error? = none,
+}
 
+// A label or a journal that can't be read leaves the rest of its folder in use.
 fn inspect(path: Path, holds_parity: Bool, access: Access) -> Found {
-  {
-    drive = Drive.open(path, holds_parity, access)
-    record = drive.read_label()
-    label = if record is some(saved) { Label.decode(saved) } else { none }
-    label_fault: Fault? = if label is some(intact) {
-      if intact.is_under_repair { :unfinished } else { none }
-    } else if record is none {
-      :missing
-    } else {
-      :corrupt
-    }
-
-    Found { journal: drive.read_journal(), drive, label, label_fault }
-  } catch e {
-    label_fault = Fault.of(e)
-    Found {
-      drive: Drive.unavailable(path, holds_parity, e),
-      label: none,
-      label_fault,
-      journal: none,
-    }
+  drive = Drive.open(path, holds_parity, access) catch e {
+    return Found { label_fault: Fault.of(e), drive: Drive.unavailable(path, holds_parity, e) }
   }
+
+  var found = Found { drive }
+  found.journal = found.drive.read_journal() catch e {
+    (found.journal_fault, found.read_error) = (:unreadable, e)
+    none
+  }
+
+  record = found.drive.read_label() catch e {
+    (found.label_fault, found.read_error) = (:unreadable, e)
+    return found
+  }
+
+  found.label = if record is some(saved) { Label.decode(saved) } else { none }
+  found.label_fault = if found.label is some(intact) {
+    if intact.is_under_repair { :unfinished } else { none }
+  } else if record is none {
+    :missing
+  } else {
+    :corrupt
+  }
+
+  found
 }
 
 // Returns the newest label, after checking that the folders make up one store, in the right order.
@@ -141,7 +159,11 @@ fn newest_label(found: [Found]) -> Label {
 
   newest = found.max_by(each => each.label?.version.generation else -1) else fail Refusal.no_store
   head = newest.label else {
-    for each in found { each.drive.fail_if_unreadable() }
+    for each in found {
+      each.drive.fail_if_unreadable()
+      if each.read_error is some(error) { fail error }
+    }
+
     fail Refusal.no_store
   }
 
@@ -206,9 +228,10 @@ pub fn Store.open(paths: [Path], access: Access) -> Store {
 
   var journals = List<Update>(), members = List<Member>(), versions = List<Version?>()
   for position, each in take found {
-    Found { drive, label, label_fault, journal: record } = take each
+    Found { drive, label, label_fault, journal: record, journal_fault: unread, read_error } =
+      take each
     update = if record is some(saved) { Update.decode(head.layout.store_id, saved) } else { none }
-    has_bad_journal = record is not none and update is none
+    journal_fault: Fault? = if record is not none and update is none { :corrupt } else { unread }
     if take update is some(valid) {
       // Of two rival updates, only the one that reached its second holder can have been applied.
       (_, second) = journal.holders(valid.version.generation, head.layout.folder_count)
@@ -216,7 +239,7 @@ pub fn Store.open(paths: [Path], access: Access) -> Store {
     }
 
     generation = label?.version.generation
-    members.push(Member { drive, generation, fault: label_fault, has_bad_journal })
+    members.push(Member { drive, generation, fault: label_fault, journal_fault, read_error })
     versions.push(label?.version)
   }
 

@@ -7,7 +7,8 @@ pub fn Store.open_to_update(paths: [Path]) -> Store {
   var store = Store.open(paths, :writing)
   for position, member in store.members {
     member.drive.fail_if_unreadable()
-    if member.fault is not none or member.has_bad_journal or store.is_cut_short(position) {
+    if member.read_error is some(error) { fail error }
+    if (member.fault else member.journal_fault) is not none or store.is_cut_short(position) {
       fail Refusal.needs_repair(member.drive.name)
     }
   }
@@ -302,9 +303,15 @@ fn Store.is_behind(self, drive: Drive) -> Bool {
 fn Store.check_repairable(self) {
   // A damaged label can't say that its folder is ahead. Removing it is how a user gives that up.
   for member in @members {
-    if member.fault is some(:corrupt) and @is_behind(member.drive) {
+    is_unreadable = member.fault is some(:unreadable) and member.read_error is not none
+    if (is_unreadable or member.fault is some(:corrupt)) and @is_behind(member.drive) {
       fail Refusal.later_catalog(member.drive.name)
     }
+  }
+
+  // What can't be read isn't overwritten unasked, since it may well be intact.
+  for member in @members {
+    if member.read_error is some(error) { fail Refusal.unreadable(error) }
   }
 
   for member in @members {
