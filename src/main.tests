@@ -1,6 +1,7 @@
 // These tests run the real main on a simulated machine.
 import file_details
 import io
+import sim
 import ./group { checksum }
 import server/scenarios {
   CommandResult, check_all_or_nothing, check_concurrent, main_host, read_file_bytes, remove_file,
@@ -1346,5 +1347,33 @@ test "repair doesn't advise removing an unreadable label without saying what tha
     deny(each(["a/label"], ["a/label", "a/blocks"]))
     before = whole_disk()
     expect mirror("repair") == refused_as_later("a") and whole_disk() == before
+  })
+}
+
+fn move(from: Path, to: Path) { main_host().run_function(() => io.rename(from, to)) }
+
+test "a folder that's moved during put-tree isn't removed from the store" {
+  set_time_limit(120s)
+  with_store(() => {
+    write_files([("d/incoming/run7/x", "1"), ("d/raw/y", "2")])
+    main_host().run_function(() => io.make_folders("d/sorted"))
+    for operation in 1..1000 {
+      expect parity("put-tree ds d").exit_code == 0
+      (run, moved) = sim.pause_at_file_operation(
+        operation,
+        1m,
+        () => parity("put-tree ds d"),
+        _ => move("d/incoming/run7", "d/sorted/run7"),
+      )
+      if moved is none { return }
+
+      listed = parity("list").stdout
+      expect run.exit_code is 0 | 2
+      expect listed == "1 ds/incoming/run7/x\n1 ds/raw/y\n"
+        or (listed == "1 ds/raw/y\n1 ds/sorted/run7/x\n" and run.exit_code == 0)
+      move("d/sorted/run7", "d/incoming/run7")
+    }
+
+    panic("put-tree never finished")
   })
 }
