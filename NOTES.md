@@ -34,6 +34,8 @@
 16. When `put-tree` exits with 0, its whole tree survives the loss of any one folder, whatever
     damage the store had before.
 17. A label or journal that can't be read costs no more bytes than a damaged one.
+18. A successful `put-tree` leaves out no file that was somewhere below its folder throughout the
+    run. README.md gives the limit.
 
 ## Other rules
 - A store has at least two folders, and none may be inside another. `init` makes them, and they have
@@ -54,10 +56,11 @@
 - A name is any text that isn't empty and has no control characters. Input has to be a regular file,
   since a pipe whose writer died looks complete. An input that changes meanwhile fails the update,
   and so does one whose size isn't its length, as in /proc.
-- `put-tree` lists its folder once it has the store's lock. A file that changes or vanishes between
-  then and the end of its turn to be stored fails the update, even if it had been found unchanged.
-  One that's added later isn't stored. Hard links are stored as separate files. A name that isn't
-  UTF-8 is refused, as by `put`.
+- `put-tree` lists its folder once it has the store's lock. A file fails the update, even if it had
+  been found unchanged, if it changes between then and the end of its turn to be stored, or if it
+  vanishes or is replaced before that turn. Files are told apart by their inodes. One that's added
+  after the listing isn't stored. Hard links are stored as separate files. A name that isn't UTF-8
+  is refused, as by `put`.
 - `put-tree` stops comparing a file at its first group with a bad block, so it may not warn of the
   rest. It puts no new block in a group where its comparing met a bad one.
 - Even a `put-tree` that changes nothing first finishes an interrupted update, as rule 1 needs: what

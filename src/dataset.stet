@@ -1,13 +1,19 @@
 // Reading the folder that a tree is stored from. It follows no link below that folder, and has one
 // file open at a time.
+import file_details
 import io
-import system { FileTime }
+import system { FileTime, Stat }
 import ./parity { Block }
 import ./refusal { Refusal }
 import ./tree { Name }
 
 // A file as it was when the folder was listed. `path` is its path within the folder.
-pub data Listed { path: Text, size: Size, modified: FileTime }
+pub data Listed { path: Text, size: Size, stat: Stat }
+
+// Fails if the file has changed, or if it's another one that has been moved to its name.
+pub fn Listed.check_same(self, source: io.File) {
+  if source.stat() != @stat { fail source.error(:changed) }
+}
 
 // Fails if there's more in the file than its size says, as in /proc.
 pub fn check_size(source: io.File, size: Size) {
@@ -18,23 +24,44 @@ pub fn check_size(source: io.File, size: Size) {
 fn describe(folder: io.Folder, path: Str) -> Listed {
   if Name.of(path) is none { fail Refusal.bad_name(folder.name_of(path)) }
   source = folder.open(path)
-  modified = source.stat().modified
+  stat = source.stat()
   size = source.size()
   check_size(source, size)
-  Listed { path, size, modified }
+  Listed { path, size, stat }
+}
+
+// What shows whether a folder has gained or lost a name. No program can put the time `changed`
+// back, but it may not move within a tick of the drive's clock, so the names count too.
+data Look { path: Text, inode: Int, changed: FileTime, names: List<Text> }
+
+// The time is read first, so that it's from before any change that the names miss.
+fn look_at(folder: io.Folder, path: Str) -> Look {
+  details = file_details.metadata_in(folder, path) else fail folder.error(path, :missing)
+  Look { path, inode: details.inode, changed: details.changed, names: folder.list_names(path) }
 }
 
 // Returns every file below the folder, in the order of their paths, and fails if there's none. It
 // isn't `walk`, which passes over whatever vanishes while it looks.
 pub fn list(folder: io.Folder) -> List<Listed> {
-  var files = List<Listed>(), paths = folder.list_names()
+  var files = List<Listed>(), looks: List<Look> = [look_at(folder, "")]
+  var paths = copy looks[0].names
   while paths.pop() is some(path) {
     stat = folder.stat(path) else fail folder.error(path, :missing)
     match stat.kind {
       :file => files.push(describe(folder, path))
-      :folder => for name in folder.list_names(path) { paths.push("{path}/{name}") }
+      :folder => {
+        look = look_at(folder, path)
+        for name in look.names { paths.push("{path}/{name}") }
+        looks.push(look)
+      }
       else => fail Refusal.special_file(folder.name_of(path))
     }
+  }
+
+  // A file that moved from a folder that was yet to be listed to one that had been is in neither
+  // list. But if no folder has changed by now, the lists were all true at once.
+  for look in looks {
+    if look_at(folder, look.path) != look { fail folder.error(look.path, :changed) }
   }
 
   if files.is_empty() { fail Refusal.no_files(folder.name) }
@@ -59,11 +86,7 @@ pub fn Reader.new(folder: io.Folder, files: [Listed], skipped: Set<Text>) -> Rea
   Reader { folder, files, skipped, source: folder.open(files[0].path) }
 }
 
-fn Reader.check_unchanged(self) {
-  listed = @files[@index]
-  stat = @source.stat()
-  if stat.size != listed.size or stat.modified != listed.modified { fail @source.error(:changed) }
-}
+fn Reader.check_unchanged(self) { @files[@index].check_same(@source) }
 
 fn Reader.next_file(edit self) {
   @check_unchanged()
