@@ -1,4 +1,6 @@
 # Reviews
+These have been fixed since: bug 2 and gaps 1 and 2 of the first review, its gap 3 for `put-tree`
+alone, and both bugs and gap 1 of the second. The rest still stand.
 
 ## 2027-01-09, of ca8f6b4
 Two bugs were found, with the built program.

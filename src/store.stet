@@ -199,6 +199,7 @@ pub fn Store.catalog_copy(self, position: Size) -> CatalogCopy {
   read_catalog(@members[position].drive, @layout, @catalog.generation)
 }
 
+// A copy that's intact may still be from another history, so their contents are compared.
 pub fn Store.has_catalog_everywhere(self) -> Bool {
   for position in 0..@members.size {
     :intact(saved) = @catalog_copy(position) else return false
