@@ -1,10 +1,5 @@
 # Notes
 
-## Open questions
-- How should a user save the files of a folder that `repair` refuses for its damaged label and later
-  list of files? For now they come back only beside a folder that's as up to date. With none, the
-  folder is kept as it is, but no command reads that list.
-
 ## Rules that must always hold
 1. After a kill or a power cut, and the loss of any one folder, every committed file comes back byte
    for byte.
@@ -41,7 +36,7 @@
 - A store has at least two folders, and none may be inside another. `init` makes them, and they have
   to be empty. If it's interrupted after the first label, `repair` finishes it.
 - `repair` never makes a folder, since its drive may just be unmounted. It refuses an unlabeled
-  folder that has other files in it.
+  folder that has a visible file whose name isn't one of the store's own.
 - For each folder that has no intact label and shares a drive with another, `repair` first gives
   `init`'s warning. It names that folder and the first other on its drive, in the order given, so
   two such folders may give the same line twice. A missing folder is on no drive.
@@ -54,18 +49,20 @@
   waits for them. `list` lets go before it prints, but a pipe from any other command mustn't wait on
   an update.
 - A name is any text that isn't empty and has no control characters. Input has to be a regular file,
-  since a pipe whose writer died looks complete. An input that changes meanwhile fails the update,
-  and so does one whose size isn't its length, as in /proc.
-- `put-tree` lists its folder once it has the store's lock. A file fails the update, even if it had
-  been found unchanged, if it changes between then and the end of its turn to be stored, or if it
-  vanishes or is replaced before that turn. Files are told apart by their inodes. One that's added
-  after the listing isn't stored. Hard links are stored as separate files. A name that isn't UTF-8
-  is refused, as by `put`.
+  since a pipe whose writer died looks complete. An input whose size or modification time changes
+  meanwhile fails the update, and so does one whose size isn't its length, as in /proc.
+- `put-tree` opens its folder first, and lists it once it has the store's lock. A file fails the
+  update, even if it had been found unchanged, if its size or time changes between then and the end
+  of its turn to be stored, or if it vanishes or is replaced before that turn. Files are told apart
+  by their inodes. One that's added after the listing isn't stored. Hard links are stored as
+  separate files. A name that isn't UTF-8 is refused, as by `put`.
 - `put-tree` stops comparing a file at its first group with a bad block, so it may not warn of the
   rest. It puts no new block in a group where its comparing met a bad one.
 - Even a `put-tree` that changes nothing first finishes an interrupted update, as rule 1 needs: what
   it found stored may be in just one journal. Like any update, it also makes an empty file in place
-  of a folder's missing checksums or blocks. It doesn't give back a killed update's room.
+  of a folder's missing checksums or blocks.
+- The room that a killed update took comes back with the next new list of files. A `put-tree` or a
+  `repair` that writes nothing leaves it taken.
 - `put-tree` and `get-tree` name only the first path at fault.
 - `get-tree` fills a hidden folder beside its output, and then renames it. Any signal that ends it,
   even Ctrl-C, is a kill and may leave that folder, which no later command removes. It exits with 2
