@@ -1,18 +1,13 @@
 // Stores that are copied by hand, used apart, and then mixed.
 import io
 import system { FakeDisk }
-import ./fixture { Files, expect_protected, paths_of, read_all, repair, run }
+import ./fixture {
+  copy_folder, expect_protected, folder_names, paths_of, read_all, refill, repair, run,
+}
 import ./refusal { Refusal }
 import ./store { Store }
 
 with Fs, Disk, FileInfo, FileControl = FakeDisk.new()
-
-fn folders_of(site: Str, count: Size) -> List<Text> { List.filled_by(count, at => "{site}{at}") }
-
-fn copy_folder(from: Str, to: Str) {
-  io.make_folders("./{to}")
-  for name in io.list_names("./{from}") { io.copy_file("./{from}/{name}", "./{to}/{name}") }
-}
 
 // A large file takes several batches.
 type Step = put | put_large | put_and_remove | write | replace_folder(which: u8) | mend_catalog
@@ -30,9 +25,7 @@ fn take_steps(site: Str, folders: [Text], steps: [Step]) {
       }
       :write => run(folders, :write("base", 0, name.bytes))
       :replace_folder(which) => {
-        folder = folders[Int(which) % folders.size]
-        io.remove_tree("./{folder}")
-        io.make_folders("./{folder}")
+        refill(folders[Int(which) % folders.size], [])
         _ = repair(folders)
       }
       :mend_catalog => {
@@ -55,7 +48,7 @@ test "a borrowed folder is refused if both sites went on, and otherwise no file 
   our_steps: Steps,
   their_steps: Steps,
 ) {
-  (ours, theirs) = (folders_of("ours", count), folders_of("theirs", count))
+  (ours, theirs) = (folder_names(count, "ours"), folder_names(count, "theirs"))
   Store.create(paths_of(ours), 2, 100)
   run(ours, :put("base", [9]))
   take_steps("shared", ours, shared_steps)

@@ -2,12 +2,11 @@
 import io
 import system { FakeDisk }
 import tasks
-import ./fetch
 import ./fixture {
-  Command, Files, check, expect_protected, model, paths_of, read_all, repair, run, swapped,
+  Command, Files, check, expect_protected, model, paths_of, read_all, read_back, refill, repair,
+  run, run_repair, swapped,
 }
 import ./refusal { Refusal }
-import ./repair as repairs
 import ./store { Store }
 import ./tree { Tree }
 import ./update
@@ -211,8 +210,7 @@ test "an accident at any point of the repair that follows a kill and a loss" {
   killed = Accident.kill.strike(:update(commands[1]), 40)
   with Fs, Disk, FileInfo, FileControl = take killed.disk {
     expect Store.open(paths_of(folders), :reading).pending is not none
-    io.remove_tree("./{lost}")
-    io.make_folders("./{lost}")
+    refill(lost, [])
     files = read_all(folders)
 
     var steps = 0
@@ -280,13 +278,7 @@ test "a repair finishes a store that was only partly made" {
 fn repair_until(steps: Int) -> (List<Text>, Bool) {
   var lines = List<Text>(), has_finished = true
   Disk.power_loss_after = steps
-  {
-    var store = Store.open(paths_of(folders), :writing)
-    repairs.run(edit store, finding => lines.push(finding.line()))
-  } catch _ {
-    has_finished = false
-  }
-
+  run_repair(folders, finding => lines.push(finding.line())) catch _ { has_finished = false }
   (lines, has_finished)
 }
 
@@ -479,21 +471,9 @@ test "a repair of drives that were away doesn't stake every file on the one that
   }
 }
 
-// The files that come back whole without one of the folders.
-fn whole_files_without(lost: Int) -> Files {
-  var files = Map<Text, List<u8>>()
-  store = Store.open(paths_of(swapped(folders, lost, "nowhere")), :reading) catch Refusal(_) {
-    return files
-  }
-
-  for name, _ in store.catalog.files {
-    var bytes = List<u8>()
-    if fetch.file(store, name, _ => {}, (piece, _) => bytes.extend(piece)) == 0 {
-      files[name] = bytes
-    }
-  }
-
-  files
+// What comes back without one of the folders, which is nothing if the rest are refused.
+fn read_without(lost: Int) -> Map<Text, List<u8>?> {
+  read_back(swapped(folders, lost, "nowhere")) catch Refusal(_) { Map() }
 }
 
 test "a repair that's stopped never leaves a file less protected than it was" {
@@ -505,15 +485,15 @@ test "a repair that's stopped never leaves a file less protected than it was" {
   _ = repair(folders)
   for folder in away { mount(folder) }
 
-  before = List.filled_by(folders.size, lost => whole_files_without(lost))
+  before = List.filled_by(folders.size, lost => read_without(lost))
   var steps = 0
   loop {
     accident: Accident = if steps % 2 == 0 { :kill } else { :torn_power_cut }
     Aftermath { disk, was_reached, has_succeeded: _ } = accident.strike(:repair, steps)
     with Fs, Disk, FileInfo, FileControl = take disk {
       for lost, safe in before {
-        after = whole_files_without(lost)
-        for name, bytes in safe { expect after.get(name) == bytes }
+        after = read_without(lost)
+        for name, bytes in safe { expect bytes is none or after.get(name) == some(bytes) }
       }
     }
 
@@ -710,11 +690,11 @@ test "after a kill and a loss, a file that can't be read costs just what a damag
       for path in Fs.files.keys() {
         if path == "in" or path.starts_with("{folders[lost]}/") { continue }
         Fs.denied = [path]
-        if_unreadable = whole_files_without(lost)
+        if_unreadable = read_without(lost)
         Fs.denied = []
 
         saved = replace(edit Fs.files[path], copy "junk".bytes)
-        expect if_unreadable == whole_files_without(lost)
+        expect if_unreadable == read_without(lost)
         Fs.files[path] = saved
       }
     }

@@ -1,8 +1,7 @@
 // Trees that are put in a store whose damage nobody has repaired.
 import io
 import system { FakeDisk }
-import ./fetch
-import ./fixture { Command, Files, model, paths_of, repair, run, swapped }
+import ./fixture { Command, Files, folder_names, model, paths_of, read_all, repair, run, swapped }
 import ./refusal { Refusal }
 import ./store { Store }
 
@@ -56,23 +55,13 @@ fn Damage.inflict(self, folders: [Text], backup: Files) {
   io.save("./{folder}/{name}", bytes)
 }
 
-// The tree's files, which have to be whole. Others needn't be.
-fn read_tree(folders: [Text]) -> Files {
-  store = Store.open(paths_of(folders), :reading)
-  var files: Files = Map()
-  for name in store.catalog.files.keys().filter(name => name.starts_with("ds/")) {
-    var bytes = List<u8>()
-    expect fetch.file(store, name, _ => {}, (piece, _) => bytes.extend(piece)) == 0
-    files[name] = bytes
-  }
-
-  files
-}
-
+// The tree's files have to be whole. Others needn't be.
 fn expect_to_survive(folders: [Text], command: Command) {
   tree = model(Map(), command) else panic("the command is valid")
-  expect read_tree(folders) == tree
-  for lost in 0..folders.size { expect read_tree(swapped(folders, lost, "nowhere")) == tree }
+  expect read_all(folders, "ds/") == tree
+  for lost in 0..folders.size {
+    expect read_all(swapped(folders, lost, "nowhere"), "ds/") == tree
+  }
 }
 
 fn labels(folders: [Text]) -> List<List<u8>> { folders.map(folder => io.read("./{folder}/label")) }
@@ -84,7 +73,7 @@ test "a tree that's put survives the loss of any folder, whatever damage the sto
   damages: Damages,
   is_repaired_first: Bool,
 ) {
-  folders = List.filled_by(count, position => "f{position}")
+  folders = folder_names(count)
   Store.create(paths_of(folders), 2, 120)
   run(folders, :put("removed", List.filled(neighbors[0], u8(100))))
   run(folders, :put("other", List.filled(neighbors[1], u8(101))))

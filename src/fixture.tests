@@ -23,12 +23,30 @@ pub fn paths_of(folders: [Text]) -> List<Path> {
   paths
 }
 
+pub fn folder_names(count: Size, prefix: Str = "f") -> List<Text> {
+  List.filled_by(count, position => "{prefix}{position}")
+}
+
 // The same folders, with another in place of one.
 pub fn swapped(folders: [Text], position: Int, other: Str) -> List<Text> {
   var changed = copy folders
   changed[position] = other
   changed
 }
+
+// The name and the bytes of each file that's directly in a folder.
+pub fn files_in(folder: Str) -> List<(Text, List<u8>)> {
+  io.list_names("./{folder}").map(name => (name, io.read("./{folder}/{name}")))
+}
+
+// Makes a folder that has just these files, in place of any that's there.
+pub fn refill(folder: Str, files: [(Text, List<u8>)]) {
+  io.remove_tree("./{folder}")
+  io.make_folders("./{folder}")
+  for (name, bytes) in files { io.save("./{folder}/{name}", bytes) }
+}
+
+pub fn copy_folder(from: Str, to: Str) { refill(to, files_in(from)) }
 
 fn source(bytes: [u8]) -> io.File {
   io.save("in", bytes, durable: false)
@@ -80,14 +98,24 @@ pub fn model(take files: Files, command: Command) -> Files? {
   files
 }
 
-// Every file, which has to be whole.
-pub fn read_all(folders: [Text]) -> Files {
+// Every file that's listed, with its bytes if none of them is lost.
+pub fn read_back(folders: [Text]) -> Map<Text, List<u8>?> {
   store = Store.open(paths_of(folders), :reading)
-  var files = Map<Text, List<u8>>()
+  var files = Map<Text, List<u8>?>()
   for name, _ in store.catalog.files {
     var bytes = List<u8>()
-    expect fetch.file(store, name, _ => {}, (piece, _) => bytes.extend(piece)) == 0
-    files[name] = bytes
+    lost = fetch.file(store, name, _ => {}, (piece, _) => bytes.extend(piece))
+    files[name] = if lost == 0 { some(bytes) } else { none }
+  }
+
+  files
+}
+
+// Every file whose name has this prefix, which has to be whole.
+pub fn read_all(folders: [Text], prefix: Str = "") -> Files {
+  var files: Files = Map()
+  for name, bytes in read_back(folders) {
+    if name.starts_with(prefix) { files[name] = bytes else panic("{name} has lost bytes") }
   }
 
   files
@@ -108,13 +136,18 @@ pub fn check(folders: [Text]) -> List<Finding> {
   findings
 }
 
+pub fn run_repair(folders: [Text], tell: fn(Finding)) {
+  var store = Store.open(paths_of(folders), :writing)
+  repairs.run(edit store, tell)
+}
+
 // Also expects the repair to do just what a check said that it would.
 pub fn repair(folders: [Text]) -> List<Text> {
   foreseen = check(folders).map(
     finding => finding.line().replace("rebuildable", "rebuilt").replace("discardable", "discarded")
   )
-  var store = Store.open(paths_of(folders), :writing), lines = List<Text>()
-  repairs.run(edit store, finding => lines.push(finding.line()))
+  var lines = List<Text>()
+  run_repair(folders, finding => lines.push(finding.line()))
   expect lines == foreseen
   lines
 }

@@ -1,7 +1,7 @@
 // Stores whose folders are split up, repaired and used apart, and then brought together again.
 import io
 import system { FakeDisk }
-import ./fixture { paths_of, read_all, repair, run }
+import ./fixture { folder_names, paths_of, read_all, repair, run }
 import ./refusal { Refusal }
 import ./store { Store }
 
@@ -52,7 +52,7 @@ test "folders that are brought together list every committed file, or are refuse
   right: Side,
 ) {
   if not is_left[..count].has(true) or not is_left[..count].has(false) { return }
-  folders = List.filled_by(count, at => "f{at}")
+  folders = folder_names(count)
   Store.create(paths_of(folders), 2, 100)
   committed = left.go_on("l", List.filled_by(count, at => if is_left[at] {
     "f{at}"

@@ -2,9 +2,11 @@
 import io
 import system { FakeDisk }
 import ./fetch
-import ./fixture { Command, Files, check, expect_protected, model, paths_of, read_all, repair, run }
+import ./fixture {
+  Command, Files, check, expect_protected, files_in, folder_names, model, paths_of, read_all,
+  refill, repair, run, run_repair,
+}
 import ./refusal { Refusal }
-import ./repair as repairs
 import ./store { Store }
 import ./tree { Tree }
 import ./update { TreeSummary }
@@ -42,8 +44,6 @@ type Step =
 
 type Steps = List<Step> where it.size <= 12
 
-fn folder_names(count: Size) -> List<Text> { List.filled_by(count, position => "f{position}") }
-
 // Different seeds give different bytes. Seed 0 gives no zeros, and seed 3 nothing else.
 fn sample(seed: Size, length: Size) -> List<u8> {
   List.filled_by(length, at => if seed == 3 { 0 } else { u8((seed * 31 + at * 7) % 255 + 1) })
@@ -65,16 +65,6 @@ fn edited_tree(stored: Files, edits: [Edit; 3]) -> List<(Text, List<u8>)> {
   }
 
   files
-}
-
-fn files_in(folder: Str) -> List<(Text, List<u8>)> {
-  io.list_names("./{folder}").map(name => (name, io.read("./{folder}/{name}")))
-}
-
-fn refill(folder: Str, files: [(Text, List<u8>)]) {
-  io.remove_tree("./{folder}")
-  io.make_folders("./{folder}")
-  for (name, bytes) in files { io.save("./{folder}/{name}", bytes) }
 }
 
 fn arm(crash: u8?) {
@@ -166,11 +156,7 @@ test "any history keeps every file through the loss of any folder" (
 
         // This may only read, and would run on past a power cut, so what it lists isn't compared.
         arm(crash_once_back)
-        {
-          var store = Store.open(paths_of(folders), :writing)
-          repairs.run(edit store, _ => {})
-        } catch io.Error(_) {}
-
+        run_repair(folders, _ => {}) catch io.Error(_) {}
         Disk.restart(seed)
         is_damaged = true
       }

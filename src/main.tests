@@ -2,6 +2,7 @@
 import file_details
 import io
 import sim
+import ./fixture { copy_folder, files_in, refill }
 import ./group { checksum }
 import server/scenarios {
   CommandResult, check_all_or_nothing, check_concurrent, main_host, read_file_bytes, remove_file,
@@ -16,7 +17,7 @@ fn parity(command: Str) -> CommandResult { run_command("-f a -f b -f c -f p {com
 fn with_store(scene: fn()) {
   scenarios.run(main, autostart: false, () => {
     for folder in ["a", "b", "c", "p"] {
-      main_host().run_function(() => io.make_folders("./{folder}"))
+      on_host(() => io.make_folders("./{folder}"))
       main_host().edit_disk(disk => disk.mount(folder))
     }
 
@@ -38,7 +39,10 @@ fn store_text(name: Str, text: Str) -> Text {
   run.stdout
 }
 
-fn lose(folder: Str) { main_host().run_function(() => io.remove_tree("./{folder}")) }
+// Runs a function on the simulated machine's disk.
+fn on_host<T: Owned, E>(act: fn() -> T fails E) -> T { main_host().run_function(() => act()) }
+
+fn lose(folder: Str) { on_host(() => io.remove_tree("./{folder}")) }
 
 fn flip_byte(path: Str, at: Int) {
   var bytes = contents(path)
@@ -123,9 +127,7 @@ test "files are stored, replaced, listed and read back" {
   })
 }
 
-fn link(name: Path, target: Path) {
-  main_host().run_function(() => file_details.make_symlink(target, name))
-}
+fn link(name: Path, target: Path) { on_host(() => file_details.make_symlink(target, name)) }
 
 test "get doesn't write into the store through a link that leads nowhere yet" {
   with_store(() => {
@@ -144,10 +146,10 @@ test "get changes nothing in the store, however its output is named" {
     link("folder", "a")
     link("once", if is_present { "a/blocks" } else { "a/journal" })
     link("twice", "once")
-    before = files_in("a")
+    before = on_host(() => files_in("a"))
     for out in ["a/{name}", "b/../a/{name}", "folder/{name}", "once", "twice"] {
       expect parity("get z {out}").exit_code == 2
-      expect files_in("a") == before
+      expect on_host(() => files_in("a")) == before
     }
 
     // A link to a file elsewhere is followed.
@@ -288,20 +290,7 @@ test "check lists damage, and changes nothing" {
   })
 }
 
-fn replace_with_empty(folder: Str) {
-  lose(folder)
-  main_host().run_function(() => io.make_folders("./{folder}"))
-}
-
-fn files_in(folder: Str) -> List<(Text, List<u8>)> {
-  names = main_host().run_function(() => io.list_names("./{folder}"))
-  names.map(name => ("{folder}/{name}", contents("{folder}/{name}")))
-}
-
-fn restore(folder: Str, files: [(Text, List<u8>)]) {
-  lose(folder)
-  for (path, bytes) in files { write_file(path, bytes) }
-}
+fn replace_with_empty(folder: Str) { on_host(() => refill(folder, [])) }
 
 test "repair rebuilds a lost folder, and lists what it rebuilt" {
   with_store(() => {
@@ -336,10 +325,10 @@ test "repair rebuilds a lost folder, and lists what it rebuilt" {
 test "stale parity isn't used, and the lost folder's return still saves the file" {
   with_store(() => {
     _ = store_text("x", "1234")
-    old_parity = files_in("p")
+    old_parity = on_host(() => files_in("p"))
     _ = store_text("y", "5678")
-    restore("p", old_parity)
-    set_aside = files_in("a")
+    on_host(() => refill("p", old_parity))
+    set_aside = on_host(() => files_in("a"))
     replace_with_empty("a")
 
     run = parity("repair")
@@ -349,7 +338,7 @@ test "stale parity isn't used, and the lost folder's return still saves the file
     expect parity("get x").exit_code == 3
     expect parity("get y") == CommandResult { stdout: "5678" }
 
-    restore("a", set_aside)
+    on_host(() => refill("a", set_aside))
     expect parity("repair").stdout.starts_with("rebuilt parity of group 0 (p: corrupt)\n")
     expect parity("get x") == CommandResult { stdout: "1234" }
     expect parity("check") == sound
@@ -419,7 +408,7 @@ fn with_outdated_checksums(scene: fn([(Text, List<u8>)])) {
     expect mirror("remove o").exit_code == 0
     mirror_text("n", "NEW!")
     for (path, bytes) in copies { write_file(path, bytes) }
-    set_aside = files_in("p")
+    set_aside = on_host(() => files_in("p"))
     lose("p")
     scene(set_aside)
   })
@@ -464,7 +453,7 @@ test "a folder that turns up with the only right checksums still saves the file"
     replace_with_empty("p")
     expect mirror("repair").exit_code == 3
 
-    restore("p", set_aside)
+    on_host(() => refill("p", set_aside))
     expect mirror("repair").stdout.starts_with("rebuilt bytes 0-3 of n (a: corrupt)\n")
     expect mirror("get n") == CommandResult { stdout: "NEW!" }
     expect mirror("check") == sound
@@ -542,10 +531,6 @@ test "every command refuses a first-release folder and changes nothing, whatever
   })
 }
 
-fn copy_folder(from: Str, to: Str) {
-  for (path, bytes) in files_in(from) { write_file("{to}{path[from.size..]}", bytes) }
-}
-
 test "a folder that's borrowed from a copy doesn't wipe out committed files" {
   scenarios.run(main, autostart: false, () => {
     (original, other) = ("-f a -f b -f p", "-f a2 -f b2 -f p2")
@@ -554,7 +539,7 @@ test "a folder that's borrowed from a copy doesn't wipe out committed files" {
       expect run_command("{original} {command}").exit_code == 0
     }
 
-    for folder in ["a", "b", "p"] { copy_folder(folder, "{folder}2") }
+    for folder in ["a", "b", "p"] { on_host(() => copy_folder(folder, "{folder}2")) }
     expect run_command("{original} put mine f").exit_code == 0
     for command in ["put t f", "remove t"] {
       expect run_command("{other} {command}").exit_code == 0
@@ -712,7 +697,7 @@ test "put-tree stores a folder's files, and removes the tree's others" {
   with_store(() => {
     for name in ["ds", "ds2/x", "ds/gone", "ds/z"] { _ = store_text(name, "old") }
     write_files([("d/.keep", ""), ("d/a/b/c", "12345"), ("d/a.txt", "6"), ("d/z", alphabet)])
-    main_host().run_function(() => io.make_folders("d/empty/a\tb"))
+    on_host(() => io.make_folders("d/empty/a\tb"))
     link("linked", "d")
     expect parity("put-tree ds/ {each("d", "d/", "linked")}") == committed("ds", 4, 32, 1)
     expect parity("list").stdout == "3 ds\n0 ds/.keep\n1 ds/a.txt\n5 ds/a/b/c\n26 ds/z\n3 ds2/x\n"
@@ -773,7 +758,7 @@ test "put-tree refuses a folder with anything in it that can't be stored" {
         special
       }
       3 => {
-        main_host().run_function(() => file_details.make_pipe("d/sub/x", 0o600))
+        on_host(() => file_details.make_pipe("d/sub/x", 0o600))
         special
       }
       4 => {
@@ -781,7 +766,7 @@ test "put-tree refuses a folder with anything in it that can't be stored" {
         "d/sub: access is denied"
       }
       5 => {
-        main_host().run_function(() => file_details.chmod("d/sub/b", 0o200))
+        on_host(() => file_details.chmod("d/sub/b", 0o200))
         "d/sub/b: access is denied"
       }
       6 => {
@@ -800,7 +785,7 @@ test "put-tree refuses a folder with anything in it that can't be stored" {
 
 test "put-tree refuses what isn't a folder of files, or overlaps the store" {
   with_tree_to_replace(() => {
-    main_host().run_function(() => io.make_folders("unmounted/empty"))
+    on_host(() => io.make_folders("unmounted/empty"))
     write_file("a/inner/x", "1")
     link("linked", "b")
     for (folder, message) in [
@@ -944,7 +929,7 @@ test "get-tree makes every other name, whatever the tree and the output are call
 test "get-tree's output has to be new, in a folder that's there, and outside the store" {
   with_store(() => {
     _ = store_text("ds/x", alphabet)
-    main_host().run_function(() => io.make_folders("empty"))
+    on_host(() => io.make_folders("empty"))
     link("linked", "a")
     link("dangling", "a/new")
     for (out, message) in [
@@ -1249,9 +1234,9 @@ fn with_restored_half(scene: fn()) {
     main_host().edit_disk(disk => disk.mount("a"))
     expect mirror("init --block-size 4").exit_code == 0
     mirror_text("one", "1111")
-    backup = files_in("p")
+    backup = on_host(() => files_in("p"))
     mirror_text("two", "2222")
-    restore("p", backup)
+    on_host(() => refill("p", backup))
     scene()
   })
 }
@@ -1350,13 +1335,13 @@ test "repair doesn't advise removing an unreadable label without saying what tha
   })
 }
 
-fn move(from: Path, to: Path) { main_host().run_function(() => io.rename(from, to)) }
+fn move(from: Path, to: Path) { on_host(() => io.rename(from, to)) }
 
 test "a folder that's moved during put-tree isn't removed from the store" {
   set_time_limit(120s)
   with_store(() => {
     write_files([("d/incoming/run7/x", "1"), ("d/raw/y", "2")])
-    main_host().run_function(() => io.make_folders("d/sorted"))
+    on_host(() => io.make_folders("d/sorted"))
     for operation in 1..1000 {
       expect parity("put-tree ds d").exit_code == 0
       (run, moved) = sim.pause_at_file_operation(

@@ -3,9 +3,10 @@ import io
 import system { FakeDisk }
 import ./catalog { Catalog }
 import ./fetch
-import ./fixture { Command, Files, check, model, paths_of, read_all, repair, run }
+import ./fixture {
+  Command, Files, check, files_in, model, paths_of, read_all, refill, repair, run, run_repair,
+}
 import ./refusal { Refusal }
-import ./repair as repairs
 import ./report { Finding }
 import ./store { Store }
 
@@ -30,10 +31,9 @@ table piece_of(name: Str) -> Piece {
 }
 
 // Fills each folder with the pieces from the backups that `choose` names.
-fn restore(backups: [Backup], choose: fn(Size, Piece) -> Size?) {
+fn piece_together(backups: [Backup], choose: fn(Size, Piece) -> Size?) {
   for position, folder in folders {
-    io.remove_tree("./{folder}")
-    io.make_folders("./{folder}")
+    refill(folder, [])
     for number, backup in backups {
       for path, bytes in backup.disk {
         name = path.strip_prefix("{folder}/") else continue
@@ -66,7 +66,7 @@ fn make_backups(forks: Bool) -> List<Backup> {
   }
 
   if forks {
-    restore(backups, (_, _) => 2)
+    piece_together(backups, (_, _) => 2)
     other = Command.put("new", [15, 16, 17])
     run(folders, other)
     backups.push(back_up(model(backups[2].files, other) else panic("the command is valid")))
@@ -118,7 +118,7 @@ test "with the parity lost, blocks and checksums from another time are never bel
   backups = make_backups(forks: true)
   for now in 0..backups.size {
     for then in 0..backups.size {
-      restore(backups, (position, piece) => {
+      piece_together(backups, (position, piece) => {
         if position == 2 { none } else if piece is :records { some(now) } else { some(then) }
       })
 
@@ -135,7 +135,7 @@ test "one folder's blocks and checksums from another time lose nothing" {
   mixed = each(0..3)
   for now in 3..backups.size {
     for then in 0..backups.size {
-      restore(backups, (position, piece) => {
+      piece_together(backups, (position, piece) => {
         if position == mixed and piece is not :records { then } else { now }
       })
 
@@ -150,7 +150,7 @@ type Choice = Int where 0 <= it <= 7
 test "no mixture of backups passes off wrong bytes" (choices: [[Choice; 3]; 3]) {
   create()
   backups = make_backups(forks: true)
-  restore(backups, (position, piece) => choices[position][Int(piece)])
+  piece_together(backups, (position, piece) => choices[position][Int(piece)])
   _ = Store.open(paths_of(folders), :reading) catch Refusal(refusal) {
     expect refusal is :no_store | :different_histories(_, _)
     return
@@ -164,14 +164,14 @@ fn check_lines() -> List<Text> { check(folders).map(finding => finding.line()) }
 test "folders that were updated apart are refused" {
   create()
   backups = make_backups(forks: true)
-  restore(backups, (position, _) => if position == 0 { 6 } else { 3 })
+  piece_together(backups, (position, _) => if position == 0 { 6 } else { 3 })
   expect current_catalog() fails Refusal.different_histories(_, _)
 }
 
 test "a catalog from another time or another history isn't believed" {
   create()
   backups = make_backups(forks: true)
-  restore(backups, (_, _) => 3)
+  piece_together(backups, (_, _) => 3)
   io.save("a/catalog.4", backups[2].disk["a/catalog.3"])
   expect check_lines() == ["rebuildable catalog (./a: stale)"]
 
@@ -188,10 +188,20 @@ test "of the rows that match the catalog, the newest that's in an up-to-date fol
   run(folders, :remove("y"))
   backups = [older, back_up(Map())]
 
-  restore(backups, (position, piece) => if position == 0 and piece is :checksums { 0 } else { 1 })
+  piece_together(backups, (position, piece) => if position == 0 and piece is :checksums {
+    0
+  } else {
+    1
+  })
+
   expect check_lines() == ["rebuildable checksums (./a: stale)"]
 
-  restore(backups, (position, piece) => if position == 0 and piece is :checksums { 1 } else { 0 })
+  piece_together(backups, (position, piece) => if position == 0 and piece is :checksums {
+    1
+  } else {
+    0
+  })
+
   io.remove("a/label")
   expect check_lines() == ["rebuildable checksums (./a: stale)", "rebuildable label (./a: missing)"]
 }
@@ -202,7 +212,7 @@ test "if the only checksums are in an unlabeled folder, no repair makes wrong by
   unlabeled = each(0..3)
   for now in 0..backups.size {
     for then in 0..backups.size {
-      restore(backups, (position, piece) => {
+      piece_together(backups, (position, piece) => {
         if position == unlabeled {
           if piece is :records { none } else { some(then) }
         } else {
@@ -223,11 +233,7 @@ fn expect_recovery_from_any_failed_call(names: [Text], files: Files, inspect: fn
     disk.failing_calls = [calls]
     with Fs, Disk, FileInfo, FileControl = edit disk {
       var listed = List<Finding>()
-      {
-        var store = Store.open(paths_of(names), :writing)
-        repairs.run(edit store, finding => listed.push(finding))
-      } catch _ {}
-
+      run_repair(names, finding => listed.push(finding)) catch _ {}
       inspect(listed)
       if not Disk.failing_calls.is_empty() { return }
       _ = repair(names)
@@ -242,7 +248,7 @@ test "a read that fails once doesn't make a repair overwrite a mirror's only goo
   mirror: List<Text> = ["a", "p"]
   Store.create(paths_of(mirror), block_size, 100)
   run(mirror, :put("x", [1, 2]))
-  older = io.list_names("p").map(name => (name, io.read("p/{name}")))
+  older = files_in("p")
   run(mirror, :remove("x"))
   run(mirror, :put("y", [3, 4]))
   for (name, bytes) in older { io.save("p/{name}", bytes) }
@@ -263,7 +269,7 @@ test "no call that fails once makes a repair lose what it could have rebuilt" {
   (stale, then) = (each(0..3), each(0, 2, 4))
 
   // Of the folders that are up to date, one has lost its checksums.
-  restore(backups, (position, piece) => {
+  piece_together(backups, (position, piece) => {
     if position == (stale + 1) % 3 and piece is :checksums { return none }
     if position == stale { then } else { now }
   })
@@ -279,7 +285,7 @@ test "a repair keeps the latest list of files that any folder has, or changes no
   choices = folders.map(_ => Restored { age: each(0, 1, 5), has_damaged_label: each(false, true) })
   create()
   backups = make_backups(forks: false)
-  restore(backups, (position, _) => choices[position].age)
+  piece_together(backups, (position, _) => choices[position].age)
   for position, folder in folders {
     if choices[position].has_damaged_label { io.save("./{folder}/label", "junk") }
   }

@@ -3,7 +3,7 @@
 // can stand in for b: `backup` has only missed updates, and `apart` is from a copy's repair.
 import io
 import system { FakeDisk }
-import ./fixture { Command, Files, check, expect_protected, model, repair, run }
+import ./fixture { Command, Files, check, expect_protected, model, refill, repair, run }
 import ./refusal { Refusal }
 
 with Fs, Disk, FileInfo, FileControl = FakeDisk.new()
@@ -35,9 +35,7 @@ test "the previous release's store is read, updated and repaired" {
   expect check(folders).is_empty()
   expect_protected(folders, [files])
 
-  lost = folders[each(0..3)]
-  io.remove_tree("./{lost}")
-  io.make_folders("./{lost}")
+  refill(folders[each(0..3)], [])
   _ = repair(folders)
   expect check(folders).is_empty()
   expect_protected(folders, [files])

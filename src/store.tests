@@ -1,4 +1,5 @@
 import system { FakeDisk }
+import ./fixture { files_in }
 import ./group { Sum, checksum }
 import ./journal { NewBlock }
 
@@ -38,7 +39,7 @@ test "a commit reaches every folder, and leaves no journal" {
 test "a folder that missed an update is stale, and stops further ones" {
   Store.create(paths(), 2, 100)
   commit_block([1, 2])
-  saved = io.list_names("p").map(name => (name, io.read("p/{name}")))
+  saved = files_in("p")
   commit_block([3, 4])
   for (name, contents) in saved { io.save("p/{name}", contents) }
 
