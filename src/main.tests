@@ -2,56 +2,19 @@
 import file_details
 import io
 import sim
+import server/scenarios {
+  CommandResult, check_concurrent, main_host, remove_file, run_command, write_file,
+}
+import ./commands/machine {
+  alphabet, bad_block_warning, committed, contents, deny, expect_all_refused, expect_unchanged_by,
+  files_below, flip_byte, link, lose, mirror, mirror_text, on_host, parity, refused,
+  replace_with_empty, same_drive, sound, store_text, whole_disk, with_machine, with_store,
+  write_files,
+}
 import ./fixture { copy_folder, files_in, refill }
 import ./group { checksum }
-import server/scenarios {
-  CommandResult, check_all_or_nothing, check_concurrent, main_host, read_file_bytes, remove_file,
-  run_command, write_file,
-}
 
 with scenarios
-
-// Runs a command on the store whose data is in a, b and c, and whose parity is in p.
-fn parity(command: Str) -> CommandResult { run_command("-f a -f b -f c -f p {command}") }
-
-fn with_store(scene: fn()) {
-  scenarios.run(main, autostart: false, () => {
-    for folder in ["a", "b", "c", "p"] {
-      on_host(() => io.make_folders("./{folder}"))
-      main_host().edit_disk(disk => disk.mount(folder))
-    }
-
-    expect parity("init --block-size 4") == CommandResult {}
-    scene()
-  })
-}
-
-fn refused(message: Str) -> CommandResult {
-  CommandResult { exit_code: 2, stderr: "parity: {message}\n" }
-}
-
-fn contents(path: Str) -> List<u8> { read_file_bytes(path) else panic("no such file") }
-
-fn store_text(name: Str, text: Str) -> Text {
-  write_file("in", text)
-  run = parity("put {name} in")
-  expect run.exit_code == 0 and run.stderr == ""
-  run.stdout
-}
-
-// Runs a function on the simulated machine's disk.
-fn on_host<T: Owned, E>(act: fn() -> T fails E) -> T { main_host().run_function(() => act()) }
-
-fn lose(folder: Str) { on_host(() => io.remove_tree("./{folder}")) }
-
-fn flip_byte(path: Str, at: Int) {
-  var bytes = contents(path)
-  bytes[at] ^= 1
-  write_file(path, bytes)
-}
-
-// Seven blocks, so two full groups and one more block.
-const alphabet = "abcdefghijklmnopqrstuvwxyz"
 
 test "a new store is empty, and can't be made again" {
   with_store(() => {
@@ -109,152 +72,6 @@ test "a folder that can't be read isn't taken for a lost one" {
   })
 }
 
-test "files are stored, replaced, listed and read back" {
-  with_store(() => {
-    expect store_text("z", alphabet) == "committed z (parity: 0 adjusted, 3 recalculated)\n"
-    expect store_text("y", "1") == "committed y (parity: 0 adjusted, 1 recalculated)\n"
-    expect store_text("y", "22") == "committed y (parity: 1 adjusted, 0 recalculated)\n"
-    expect store_text("'an/empty one'", "")
-      == "committed an/empty one (parity: 0 adjusted, 0 recalculated)\n"
-    expect parity("list") == CommandResult { stdout: "0 an/empty one\n2 y\n26 z\n" }
-    expect parity("get y") == CommandResult { stdout: "22" }
-    expect parity("get z out") == CommandResult {} and contents("out") == alphabet.bytes
-
-    expect parity("get x") == refused("the store has no file named x")
-    expect parity("get z a/blocks") == refused("the output can't be inside a")
-    expect parity("put x nothing") == refused("./nothing: no such file or folder")
-    expect parity("put 'x\ny' in").exit_code == 2
-  })
-}
-
-fn link(name: Path, target: Path) { on_host(() => file_details.make_symlink(target, name)) }
-
-test "get doesn't write into the store through a link that leads nowhere yet" {
-  with_store(() => {
-    _ = store_text("z", alphabet)
-    link("out", "a/journal")
-    expect parity("get z out").exit_code == 2
-    expect parity("check") == sound
-  })
-}
-
-test "get changes nothing in the store, however its output is named" {
-  with_store(() => {
-    _ = store_text("z", alphabet)
-    is_present = each(true, false)
-    name = if is_present { "blocks" } else { "journal" }
-    link("folder", "a")
-    link("once", if is_present { "a/blocks" } else { "a/journal" })
-    link("twice", "once")
-    before = on_host(() => files_in("a"))
-    for out in ["a/{name}", "b/../a/{name}", "folder/{name}", "once", "twice"] {
-      expect parity("get z {out}").exit_code == 2
-      expect on_host(() => files_in("a")) == before
-    }
-
-    // A link to a file elsewhere is followed.
-    link("elsewhere", "in")
-    write_file("in", "")
-    expect parity("get z elsewhere") == CommandResult {} and contents("in") == alphabet.bytes
-  })
-}
-
-test "a lost folder's blocks are rebuilt as they're read, and updates wait for a repair" {
-  with_store(() => {
-    _ = store_text("z", alphabet)
-    lose("b")
-    expect parity("get z") == CommandResult {
-      stdout: alphabet,
-      stderr: """
-        parity: b needs repair (label: missing)
-        rebuilt bytes 4-7 of z (b: missing)
-        rebuilt bytes 16-19 of z (b: missing)
-
-        """,
-    }
-
-    expect parity("put y in") == refused("b needs repair before the store can be updated")
-  })
-}
-
-test "two bad blocks in a group lose just their own ranges" {
-  with_store(() => {
-    _ = store_text("z", alphabet)
-    flip_byte("a/blocks", 5)
-    flip_byte("c/blocks", 4)
-    stderr = """
-      lost bytes 12-15 of z (a: corrupt, c: corrupt)
-      lost bytes 20-23 of z (a: corrupt, c: corrupt)
-      parity: z has lost 8 bytes
-
-      """
-    expect parity("get z") == CommandResult { exit_code: 3, stdout: "abcdefghijkl", stderr }
-    expect parity("get z out") == CommandResult { exit_code: 3, stderr }
-    expect read_file_bytes("out") is none
-    expect parity("get z out --salvage") == CommandResult { exit_code: 3, stderr }
-    expect contents("out") == "abcdefghijkl\0\0\0\0qrst\0\0\0\0yz".bytes
-  })
-}
-
-test "an update doesn't adjust bad parity, or write beside a bad block" {
-  with_store(() => {
-    _ = store_text("x", "12345678")
-    flip_byte("p/parity", 0)
-    expect parity("put y in") == CommandResult {
-      stdout: "committed y (parity: 0 adjusted, 2 recalculated)\n",
-      stderr: "parity: group 0 had a bad block (p: corrupt): run repair\n",
-    }
-
-    flip_byte("a/blocks", 4)
-    expect parity("put z in").stderr == "parity: group 1 had a bad block (a: corrupt): run repair\n"
-    lose("b")
-    for name in ["x", "y", "z"] { expect parity("get {name}").stdout == "12345678" }
-  })
-}
-
-test "part of a file is overwritten, and a file is extended or removed" {
-  with_store(() => {
-    _ = store_text("z", alphabet)
-    write_file("in", "1234")
-    expect parity("write z 2 in").stdout == "committed z (parity: 0 adjusted, 1 recalculated)\n"
-    expect parity("write z 26 in").exit_code == 0
-    expect parity("get z") == CommandResult { stdout: "ab1234ghijklmnopqrstuvwxyz1234" }
-    expect parity("write z 31 in") == refused("the offset is past the end of z, which is at 30")
-    expect parity("write y 0 in") == refused("the store has no file named y")
-
-    expect parity("remove z") == CommandResult {}
-    expect parity("list") == CommandResult {}
-    expect parity("remove z") == refused("the store has no file named z")
-  })
-}
-
-test "a lost block can be written only whole" {
-  with_store(() => {
-    _ = store_text("z", "abcdefgh")
-    flip_byte("a/blocks", 0)
-    flip_byte("p/parity", 0)
-    write_file("in", "1234")
-    expect parity("write z 1 in")
-      == refused("the block at offset 0 is lost, so it has to be written whole")
-    expect parity("write z 0 in").exit_code == 0
-    expect parity("get z") == CommandResult { stdout: "1234efgh" }
-  })
-}
-
-test "two commands at once act as if one ran after the other" {
-  set_time_limit(120s)
-  commands: List<Text> = ["put x in", "write z 3 in", "remove z", "get z"]
-  first = "-f a -f b -f c -f p {commands[each(0..4)]}"
-  second = "-f a -f b -f c -f p {commands[each(0..3)]}"
-  with_store(() => {
-    _ = store_text("z", "abcdef")
-    reads = ["list", "get x", "get z"].map(command => "-f a -f b -f c -f p {command}")
-    check_concurrent(first, second, reads)
-  })
-}
-
-const sound = CommandResult { stdout: "0 rebuildable, 0 lost\n" }
-
 test "check lists damage, and changes nothing" {
   with_store(() => {
     _ = store_text("z", alphabet)
@@ -289,8 +106,6 @@ test "check lists damage, and changes nothing" {
     expect run.stdout.starts_with("lost bytes 4-7 of z (b: corrupt, p: corrupt)\n")
   })
 }
-
-fn replace_with_empty(folder: Str) { on_host(() => refill(folder, [])) }
 
 test "repair rebuilds a lost folder, and lists what it rebuilt" {
   with_store(() => {
@@ -345,62 +160,9 @@ test "stale parity isn't used, and the lost folder's return still saves the file
   })
 }
 
-test "a group with losses takes no new blocks, and is mended once its lost files are gone" {
-  with_store(() => {
-    _ = store_text("x", "12345678")
-    flip_byte("a/blocks", 0)
-    flip_byte("b/blocks", 0)
-    expect parity("repair").exit_code == 3
-
-    write_file("in", "new")
-    expect parity("put y in").stderr == "parity: group 0 had a bad block (a: corrupt): run repair\n"
-    expect contents("a/blocks")[4..7] == "new".bytes
-    expect parity("remove x").exit_code == 0
-    expect parity("check") == sound
-  })
-}
-
-test "full drives refuse a file, but still allow a repair and a removal" {
-  scenarios.run(main, autostart: false, () => {
-    expect parity("init --block-size 4096 --batch-size 20000").exit_code == 0
-    write_file("in", "x".repeat(100_000))
-    main_host().edit_disk(disk => { disk.free_bytes = 500_000 })
-    expect parity("put x in").exit_code == 0 and parity("put y in").exit_code == 0
-    size = contents("p/parity").size
-    run = parity("put z in")
-    expect run.exit_code == 2 and run.stderr.contains("full")
-    expect contents("p/parity").size == size
-    expect parity("list").stdout == "100000 x\n100000 y\n"
-
-    replace_with_empty("b")
-    expect parity("repair").exit_code == 0
-    expect parity("remove y").exit_code == 0
-    expect contents("p/parity").size < size
-    expect parity("put z in").exit_code == 0 and parity("check") == sound
-  })
-}
-
-// This also interrupts the run that recovers.
-test "whatever fails, a write happens completely or not at all" {
-  set_time_limit(300s)
-  with_store(() => {
-    _ = store_text("z", "abcdefgh")
-    write_file("in", "1")
-
-    // The folders' own files differ from run to run, since a version has a random id and a write
-    // that's repeated goes to another slot. So `check` judges them.
-    names: List<Text> = ["label", "blocks", "parity", "checksums", "catalog.2", "catalog.3"]
-    check_all_or_nothing(
-      "-f a -f b -f c -f p write z 2 in",
-      reads: ["-f a -f b -f c -f p get z", "-f a -f b -f c -f p check"],
-      ignored_files: ["a", "b", "c", "p"].flat_map(folder => names.map(name => "{folder}/{name}")),
-    )
-  })
-}
-
 // Leaves a mirror whose only surviving checksums are from before `n` took the slot of `o`.
 fn with_outdated_checksums(scene: fn([(Text, List<u8>)])) {
-  scenarios.run(main, autostart: false, () => {
+  with_machine(() => {
     expect mirror("init --block-size 4").exit_code == 0
     mirror_text("o", "OLD!")
     mirror_text("k", "KEEP")
@@ -412,13 +174,6 @@ fn with_outdated_checksums(scene: fn([(Text, List<u8>)])) {
     lose("p")
     scene(set_aside)
   })
-}
-
-fn mirror(command: Str) -> CommandResult { run_command("-f a -f p {command}") }
-
-fn mirror_text(name: Str, text: Str) {
-  write_file("in", text)
-  expect mirror("put {name} in").exit_code == 0
 }
 
 test "old checksums don't pass a removed file's bytes off as a new file's" {
@@ -478,35 +233,16 @@ fn refused_as_first_release(folder: Str) -> CommandResult {
 }
 
 test "a store that the first release made doesn't return a removed file's bytes" {
-  scenarios.run(main, autostart: false, () => {
+  with_machine(() => {
     unpack_first_release("restored")
     expect run_command("-f a -f b -f p get new") == refused_as_first_release("a")
   })
 }
 
-fn whole_disk() -> (Map<Text, List<u8>>, Map<Text, Bool>) {
-  main_host().edit_disk(disk => (copy disk.files, copy disk.folders))
-}
-
-const commands_on_new: List<Text> = [
-  "put new in", "write new 0 in", "remove new", "get new", "get new out", "list", "check", "repair",
-  "put-tree new d", "get-tree new out", "remove-tree new", "list new",
-]
-
-// Runs every command but `init`.
-fn expect_all_refused(folders: Str, refusal: CommandResult) {
-  write_files([("in", "1"), ("d/in", "1")])
-  before = whole_disk()
-  for command in commands_on_new {
-    expect run_command("{folders} {command}") == refusal
-    expect whole_disk() == before
-  }
-}
-
 test "every command refuses a first-release folder and changes nothing, whatever is beside it" {
   store = each("killed", "restored", "updated")
   position = each(0..3)
-  scenarios.run(main, autostart: false, () => {
+  with_machine(() => {
     unpack_first_release(store)
     expect_all_refused("-f a -f b -f p", refused_as_first_release("a"))
     before = whole_disk()
@@ -532,7 +268,7 @@ test "every command refuses a first-release folder and changes nothing, whatever
 }
 
 test "a folder that's borrowed from a copy doesn't wipe out committed files" {
-  scenarios.run(main, autostart: false, () => {
+  with_machine(() => {
     (original, other) = ("-f a -f b -f p", "-f a2 -f b2 -f p2")
     write_file("f", "abcd")
     for command in ["init", "put base f"] {
@@ -552,12 +288,8 @@ test "a folder that's borrowed from a copy doesn't wipe out committed files" {
   })
 }
 
-fn same_drive(one: Str, other: Str) -> Text {
-  "parity: {one} and {other} are on the same drive, so one failure could take both\n"
-}
-
 test "a folder is replaced by one on a shared drive, and is taken in when it comes back" {
-  scenarios.run(main, autostart: false, () => {
+  with_machine(() => {
     (original, replaced) = ("-f a -f b -f p", "-f a -f n -f p")
     for (path, text) in [("f", "abcdefgh"), ("g", "12345678"), ("n/blocks", "")] {
       write_file(path, text)
@@ -607,7 +339,7 @@ test "a folder is replaced by one on a shared drive, and is taken in when it com
 }
 
 test "repair warns once for each unlabeled folder that shares a drive, and names the first other" {
-  scenarios.run(main, autostart: false, () => {
+  with_machine(() => {
     replace_with_empty("a")
     main_host().edit_disk(disk => disk.mount("a"))
     expect parity("init").exit_code == 0
@@ -629,7 +361,7 @@ test "repair warns once for each unlabeled folder that shares a drive, and names
 }
 
 test "repair warns of a shared drive even if it then can't write" {
-  scenarios.run(main, autostart: false, () => {
+  with_machine(() => {
     expect mirror("init").exit_code == 0
     replace_with_empty("p")
     main_host().edit_disk(disk => { disk.free_bytes = 0 })
@@ -684,15 +416,6 @@ test "with a folder lost, a tree is listed but not removed" {
   })
 }
 
-fn write_files(files: [(Text, Text)]) {
-  for (path, text) in files { write_file(path, text) }
-}
-
-fn committed(name: Str, files: Int, bytes: Int, removed: Int, unchanged: Int = 0) -> CommandResult {
-  counts = "files: {files}, bytes: {bytes}, removed: {removed}, unchanged: {unchanged}"
-  CommandResult { stdout: "committed {name} ({counts})\n" }
-}
-
 test "put-tree stores a folder's files, and removes the tree's others" {
   with_store(() => {
     for name in ["ds", "ds2/x", "ds/gone", "ds/z"] { _ = store_text(name, "old") }
@@ -733,12 +456,6 @@ fn with_tree_to_replace(scene: fn()) {
     if each(false, true) { expect parity("put-tree ds d") == committed("ds", 2, 26, 1) }
     scene()
   })
-}
-
-fn expect_unchanged_by(command: Str, outcome: CommandResult) {
-  before = whole_disk()
-  expect parity(command) == outcome
-  expect whole_disk() == before
 }
 
 test "put-tree refuses a folder with anything in it that can't be stored" {
@@ -827,7 +544,7 @@ test "put-tree warns once of a bad block, and puts no file beside it" {
 }
 
 test "full drives refuse a tree, and get back the space that it had taken" {
-  scenarios.run(main, autostart: false, () => {
+  with_machine(() => {
     expect parity("init --block-size 4096 --batch-size 20000").exit_code == 0
     write_file("d/0", "old")
     expect parity("put-tree ds d").exit_code == 0
@@ -840,18 +557,8 @@ test "full drives refuse a tree, and get back the space that it had taken" {
   })
 }
 
-// Every file below a folder, by its path within it.
-fn files_below(folder: Str) -> Map<Text, Text> {
-  var found = Map<Text, Text>()
-  for path, bytes in whole_disk().0 {
-    if path.strip_prefix("{folder}/") is some(below) { found[below] = bytes.utf8_lossy() }
-  }
-
-  found
-}
-
 test "a dataset is stored, fetched without a folder, stored again and removed" {
-  scenarios.run(main, autostart: false, () => {
+  with_machine(() => {
     write_files([
       ("f", "abcd"),
       ("d/raw/2026/site 1.csv", "id,t\n1,20.5\n"),
@@ -1006,7 +713,7 @@ test "a tree's update and another command at once act as if one ran after the ot
 }
 
 test "put-tree counts the files that the store already has under the same names" {
-  scenarios.run(main, autostart: false, () => {
+  with_machine(() => {
     write_files([
       ("d/a", "abcdefgh"),
       ("d/sub/b", "12345"),
@@ -1073,7 +780,7 @@ test "a file that differs in any byte, or only in its size, is stored again" {
 test "a file that differs is stored again even if its checksum is the same" {
   (one, other) = ("abcdefghijklmnop", "00029688TmNVf1GF")
   expect checksum(one) == checksum(other)
-  scenarios.run(main, autostart: false, () => {
+  with_machine(() => {
     expect parity("init --block-size 16").exit_code == 0
     for text in [one, other] {
       write_file("d/x", text)
@@ -1110,10 +817,6 @@ test "put-tree commits a change that takes no block" {
     expect parity("put-tree ds d") == committed("ds", 1, 1, 1, unchanged: 1)
     expect parity("list").stdout == "1 ds/a\n"
   })
-}
-
-fn bad_block_warning(group: Int, cause: Str) -> Text {
-  "parity: group {group} had a bad block ({cause}): run repair\n"
 }
 
 test "a file that can be rebuilt is stored again, and put-tree warns and puts none beside it" {
@@ -1166,7 +869,7 @@ test "a file isn't taken for unchanged because it matches what damage has left" 
 }
 
 test "put-tree stores a file again if its parity is bad" {
-  scenarios.run(main, autostart: false, () => {
+  with_machine(() => {
     store = "-f a -f b -f p"
     write_file("d/x", "abcdefgh")
     expect run_command("{store} init --block-size 4").exit_code == 0
@@ -1229,7 +932,7 @@ fn refused_as_later(folder: Str) -> CommandResult {
 
 // Leaves a mirror in which only a has the file `two`.
 fn with_restored_half(scene: fn()) {
-  scenarios.run(main, autostart: false, () => {
+  with_machine(() => {
     replace_with_empty("a")
     main_host().edit_disk(disk => disk.mount("a"))
     expect mirror("init --block-size 4").exit_code == 0
@@ -1254,7 +957,7 @@ test "repair doesn't erase the later files of a folder whose label is damaged, u
 }
 
 test "a folder with a damaged label is refused beside one that has missed every update" {
-  scenarios.run(main, autostart: false, () => {
+  with_machine(() => {
     write_files([("two", "2222"), ("r/parity", "")])
     expect run_command("-f m -f q init --block-size 4").exit_code == 0
     expect run_command("-f m -f r repair").stdout
@@ -1282,10 +985,6 @@ test "a later catalog stops a repair if it can't be read, but not if it's damage
     flip_byte("a/catalog.2", 3)
     expect mirror("repair").exit_code == 0
   })
-}
-
-fn deny(paths: List<Text>) {
-  main_host().edit_disk(disk => { disk.denied = paths })
 }
 
 fn refused_as_unreadable(file: Str) -> CommandResult {
