@@ -87,6 +87,10 @@ pub fn refused(message: Str) -> CommandResult {
   CommandResult { exit_code: 2, stderr: "parity: {message}\n" }
 }
 
+pub fn refused_as_bad_path(name: Str) -> CommandResult {
+  refused("{name} can't be made in a folder, since a part of its path is empty, . or ..")
+}
+
 pub fn committed(
   name: Str,
   files: Int,

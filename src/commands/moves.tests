@@ -3,12 +3,10 @@ import file_details
 import io
 import sim
 import system { FileTime }
-import server/scenarios { CommandResult, main_host, run_command, write_file }
-import ./main as program
+import server/scenarios { write_file }
+import ./machine { mirror, on_host, parity, with_machine, with_store, write_files }
 
 with scenarios
-
-fn parity(command: Str) -> CommandResult { run_command("-f a -f p {command}") }
 
 // Each file has a letter of its own, and nothing else tells them apart.
 const dataset: List<(Text, Text)> = [("m/run/x", "A"), ("n/run/x", "B"), ("top", "C")]
@@ -25,7 +23,7 @@ const rearrangements: List<List<(Text, Text)>> = [
 ]
 
 fn rename_all(moves: [(Text, Text)]) {
-  main_host().run_function(() => {
+  on_host(() => {
     folder = io.Folder.open_to_edit("d")
     for (from, to) in moves { folder.rename(from, to, durable: false) }
   })
@@ -33,7 +31,7 @@ fn rename_all(moves: [(Text, Text)]) {
 
 fn make_dataset() {
   for (path, letter) in dataset { write_file("d/{path}", letter) }
-  main_host().run_function(() => {
+  on_host(() => {
     folder = io.Folder.open_to_edit("d")
     for name in ["a", "z"] { folder.make_folders(name) }
     for (path, _) in dataset {
@@ -43,34 +41,62 @@ fn make_dataset() {
 }
 
 fn stored_letters() -> List<Text> {
-  parity("list").stdout.lines().map(line => parity("get {line[2..]}").stdout).sorted()
+  mirror("list").stdout.lines().map(line => mirror("get {line[2..]}").stdout).sorted()
 }
+
+fn move(from: Path, to: Path) { on_host(() => io.rename(from, to)) }
 
 test "put-tree stores every file that's moved about meanwhile, or commits nothing" {
   set_time_limit(300s)
   moves = rearrangements[each(0..rearrangements.size)]
   is_stored_already = each(false, true)
-  scenarios.run(program.main, autostart: false, () => {
-    expect parity("init --block-size 4").exit_code == 0
+  with_machine(() => {
+    expect mirror("init --block-size 4").exit_code == 0
     make_dataset()
     for operation in 1..1000 {
-      _ = parity(if is_stored_already { "put-tree ds d" } else { "remove-tree ds" })
-      before = parity("list")
+      _ = mirror(if is_stored_already { "put-tree ds d" } else { "remove-tree ds" })
+      before = mirror("list")
       (run, moved) = sim.pause_at_file_operation(
         operation,
         1m,
-        () => parity("put-tree ds d"),
+        () => mirror("put-tree ds d"),
         _ => rename_all(moves),
       )
 
       if run.exit_code == 0 {
         expect stored_letters() == ["A", "B", "C"]
       } else {
-        expect run.exit_code == 2 and moved is not none and parity("list") == before
+        expect run.exit_code == 2 and moved is not none and mirror("list") == before
       }
 
       if moved is none { return }
       rename_all(moves.reversed().map(((from, to)) => (to, from)))
+    }
+
+    panic("put-tree never finished")
+  })
+}
+
+test "a folder that's moved during put-tree isn't removed from the store" {
+  set_time_limit(120s)
+  with_store(() => {
+    write_files([("d/incoming/run7/x", "1"), ("d/raw/y", "2")])
+    on_host(() => io.make_folders("d/sorted"))
+    for operation in 1..1000 {
+      expect parity("put-tree ds d").exit_code == 0
+      (run, moved) = sim.pause_at_file_operation(
+        operation,
+        1m,
+        () => parity("put-tree ds d"),
+        _ => move("d/incoming/run7", "d/sorted/run7"),
+      )
+      if moved is none { return }
+
+      listed = parity("list").stdout
+      expect run.exit_code is 0 | 2
+      expect listed == "1 ds/incoming/run7/x\n1 ds/raw/y\n"
+        or (listed == "1 ds/raw/y\n1 ds/sorted/run7/x\n" and run.exit_code == 0)
+      move("d/sorted/run7", "d/incoming/run7")
     }
 
     panic("put-tree never finished")
