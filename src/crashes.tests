@@ -2,9 +2,10 @@
 import io
 import system { FakeDisk }
 import tasks
+import ./accidents { Accident, at_each_step, each_accident }
 import ./fixture {
-  Command, Files, check, expect_protected, model, paths_of, read_all, read_back, refill, repair,
-  run, run_repair, swapped,
+  Command, Files, check, expect_protected, files_in, model, paths_of, read_all, read_back, refill,
+  repair, run, swapped,
 }
 import ./refusal { Refusal }
 import ./store { Store }
@@ -52,83 +53,19 @@ fn expect_recovery(lost: Int, allowed: [Files]) {
   expect_protected(survivors, [seen])
 }
 
-type Job = update(Command) | repair
-
-fn Job.succeeds(self) -> Bool {
-  {
-    match self {
-      :update(command) => run(folders, command)
-      :repair => _ = repair(folders)
-    }
-
-    true
-  } catch _ {
-    false
-  }
-}
-
-// `disk` is as the accident left it. `was_reached` is false if the job ended first.
-data Aftermath { disk: FakeDisk, was_reached: Bool, has_succeeded: Bool }
-
-type Accident = kill | power_cut | torn_power_cut | disk_error
-
-// Runs a job on a copy of the disk, with an accident after that many changes.
-fn Accident.strike(self, job: Job, steps: Int) -> Aftermath {
-  var disk = Disk.at_snapshot()
-  match self {
-    :kill => disk.snapshot_at = steps
-    :power_cut | :torn_power_cut => disk.power_loss_after = steps
-    :disk_error => disk.failing_changes = [steps]
-  }
-
-  disk.garbles_torn_writes = true
-  var has_succeeded = false
-  with Fs, Disk, FileInfo, FileControl = edit disk { has_succeeded = job.succeeds() }
-  was_reached = match self {
-    :kill => disk.has_snapshot()
-    :power_cut | :torn_power_cut => not has_succeeded
-    :disk_error => disk.failing_changes.is_empty()
-  }
-
-  match self {
-    :kill => return Aftermath {
-      disk: disk.at_snapshot(),
-      was_reached,
-      has_succeeded: not was_reached,
-    }
-    :power_cut => disk.restart(0)
-    :torn_power_cut => disk.restart(steps + 1)
-    :disk_error => {
-      // What a failed sync lost still reads back, so the next run mustn't build on it.
-      disk.failing_changes = []
-      with Fs, Disk, FileInfo, FileControl = edit disk { _ = repair(folders) }
-      disk.restart(0)
-    }
-  }
-
-  Aftermath { disk, was_reached, has_succeeded }
-}
-
 fn expect_recovery_at_each_step(before: Files, command: Command, accident: Accident, lost: Int) {
   after = model(before, command) else panic("the command is valid")
-
-  var steps = 0
-  loop {
-    Aftermath { disk, was_reached, has_succeeded } = accident.strike(:update(command), steps)
-    with Fs, Disk, FileInfo, FileControl = take disk {
-      expect_recovery(lost, if has_succeeded { [after] } else { [before, after] })
+  for left in at_each_step(:update(folders, command), [accident]) {
+    expect left.was_reached or left.steps > 30
+    with Fs, Disk, FileInfo, FileControl = take left.disk {
+      expect_recovery(lost, if left.has_succeeded { [after] } else { [before, after] })
     }
-
-    if not was_reached { break }
-    steps += 1
   }
-
-  expect steps > 30
 }
 
 test "an accident at any point of an update, and the loss of any folder" {
   set_time_limit(300s)
-  expect_recovery_at_each_step(set_up(), commands[each(0..3)], each(Accident.all), each(0..4))
+  expect_recovery_at_each_step(set_up(), commands[each(0..3)], each_accident(), each(0..4))
 }
 
 // The new tree takes two batches. It replaces a file, adds two, drops one and leaves one alone.
@@ -151,45 +88,33 @@ fn set_up_tree() -> Files {
 test "an accident at any point of a tree's update, and the loss of any folder" {
   set_time_limit(300s)
   command = tree_commands[each(0..2)]
-  expect_recovery_at_each_step(set_up_tree(), command, each(Accident.all), each(0..4))
+  expect_recovery_at_each_step(set_up_tree(), command, each_accident(), each(0..4))
 }
 
 // The second run may find every file unchanged, when just one journal says so.
 test "a tree that's put again after an accident survives a power cut and the loss of any folder" {
   set_time_limit(300s)
-  accident = each(Accident.all)
+  accident = each_accident()
   command = tree_commands[0]
   after = model(set_up_tree(), command) else panic("the command is valid")
-  for steps in 0..1000 {
-    Aftermath { disk, was_reached, .. } = accident.strike(:update(command), steps)
-    with Fs, Disk, FileInfo, FileControl = take disk {
+  for left in at_each_step(:update(folders, command), [accident]) {
+    with Fs, Disk, FileInfo, FileControl = take left.disk {
       run(folders, command)
       Disk.restart(0)
       expect_protected(folders, [after])
     }
-
-    if not was_reached { return }
   }
-
-  panic("the update never finished")
 }
 
 test "an update that a disk error stopped survives the loss of any folder, with no repair first" {
   command = commands[each(0..3)]
   before = set_up()
   after = model(before, command) else panic("the command is valid")
-  for steps in 0..1000 {
-    var disk = Disk.at_snapshot()
-    disk.failing_changes = [steps]
-    with Fs, Disk, FileInfo, FileControl = edit disk {
-      has_succeeded = Job.update(command).succeeds()
-      if not Disk.failing_changes.is_empty() { return }
-      Disk.restart(0)
-      expect_protected(folders, if has_succeeded { [after] } else { [before, after] })
+  for left in at_each_step(:update(folders, command), [:disk_error]) {
+    with Fs, Disk, FileInfo, FileControl = take left.disk {
+      expect_protected(folders, if left.has_succeeded { [after] } else { [before, after] })
     }
   }
-
-  panic("the update never finished")
 }
 
 // A folder that's only partly repaired mustn't pass for a good one, or updates would count on it.
@@ -202,42 +127,35 @@ fn expect_protected_or_refused(files: Files) {
 
 test "an accident at any point of the repair that follows a kill and a loss" {
   set_time_limit(300s)
-  accident = each(Accident.all)
+  accident = each_accident()
   lost = folders[each(0..4)]
   _ = set_up()
 
   // By this step the update is journaled, and has reached just some of the folders.
-  killed = Accident.kill.strike(:update(commands[1]), 40)
+  killed = Accident.kill.strike(:update(folders, commands[1]), 40)
   with Fs, Disk, FileInfo, FileControl = take killed.disk {
     expect Store.open(paths_of(folders), :reading).pending is not none
     refill(lost, [])
     files = read_all(folders)
 
-    var steps = 0
-    loop {
-      Aftermath { disk, was_reached, has_succeeded } = accident.strike(:repair, steps)
-      with Fs, Disk, FileInfo, FileControl = take disk {
+    for left in at_each_step(:repair(folders), [accident]) {
+      expect left.was_reached or left.steps > 30
+      with Fs, Disk, FileInfo, FileControl = take left.disk {
         expect read_all(folders) == files
         expect_protected_or_refused(files)
-        if not has_succeeded { _ = repair(folders) }
+        if not left.has_succeeded { _ = repair(folders) }
         expect check(folders).is_empty()
         expect_protected(folders, [files])
       }
-
-      if not was_reached { break }
-      steps += 1
     }
-
-    expect steps > 30
   }
 }
 
 // Returns the disk as a kill leaves it once the command is journaled in this many folders.
 fn killed_with_journals(command: Command, count: Int) -> FakeDisk {
-  for steps in 0..1000 {
-    var killed = Accident.kill.strike(:update(command), steps)
-    if folders.count(folder => killed.disk.files.has("{folder}/journal")) == count {
-      return take killed.disk
+  for left in at_each_step(:update(folders, command), [:kill]) {
+    if folders.count(folder => left.disk.files.has("{folder}/journal")) == count {
+      return take left.disk
     }
   }
 
@@ -274,14 +192,6 @@ test "a repair finishes a store that was only partly made" {
   run(folders, commands[0])
 }
 
-// Returns what a repair had listed by the time that the power failed, and whether it had finished.
-fn repair_until(steps: Int) -> (List<Text>, Bool) {
-  var lines = List<Text>(), has_finished = true
-  Disk.power_loss_after = steps
-  run_repair(folders, finding => lines.push(finding.line())) catch _ { has_finished = false }
-  (lines, has_finished)
-}
-
 test "whatever a repair has listed as rebuilt stays so after a power cut" {
   set_time_limit(300s)
   Store.create(paths_of(folders), 2, 100)
@@ -290,23 +200,18 @@ test "whatever a repair has listed as rebuilt stays so after a power cut" {
   has_bad_blocks = each(true, false)
   if has_bad_blocks { io.save("a/blocks", [0; 8]) }
 
-  for steps in 0..1000 {
-    var disk = Disk.at_snapshot()
-    with Fs, Disk, FileInfo, FileControl = edit disk {
-      (lines, has_finished) = repair_until(steps)
-      Disk.restart(0)
+  for left in at_each_step(:repair(folders), [:power_cut]) {
+    with Fs, Disk, FileInfo, FileControl = take left.disk {
       for finding in check(folders) {
-        expect not lines.has(finding.line().replace("rebuildable", "rebuilt"))
+        expect not left.listed.has(finding.line().replace("rebuildable", "rebuilt"))
       }
 
-      if has_finished {
-        expect lines.size == (if has_bad_blocks { 5 } else { 1 }) and check(folders).is_empty()
-        return
+      if left.has_succeeded {
+        expect left.listed.size == (if has_bad_blocks { 5 } else { 1 })
+        expect check(folders).is_empty()
       }
     }
   }
-
-  panic("the repair never finished")
 }
 
 fn put_from(source: io.File) {
@@ -405,13 +310,8 @@ test "a journal that comes back doesn't take the place of a half-written repair'
     files = read_all(folders)
     io.make_folders("new")
 
-    for steps in 0..100 {
-      var disk = Disk.at_snapshot()
-      disk.snapshot_at = steps
-      with Fs, Disk, FileInfo, FileControl = edit disk { _ = repair(swapped(folders, 2, "new")) }
-      with Fs, Disk, FileInfo, FileControl = disk.at_snapshot() {
-        expect_protected_or_refused(files)
-      }
+    for left in at_each_step(:repair(swapped(folders, 2, "new")), [:kill]) {
+      with Fs, Disk, FileInfo, FileControl = take left.disk { expect_protected_or_refused(files) }
     }
   }
 }
@@ -441,16 +341,15 @@ test "whichever journals a drive comes back with, a store that takes updates is 
     unmount(holders[kept])
     allowed: List<Files> = [files, read_all(folders)]
 
-    for steps in 0..1000 {
-      Aftermath { disk, was_reached, has_succeeded: _ } = Accident.kill.strike(:repair, steps)
-      with Fs, Disk, FileInfo, FileControl = take disk {
+    for left in at_each_step(:repair(folders), [:kill]) {
+      with Fs, Disk, FileInfo, FileControl = take left.disk {
         mount(holders[kept])
         _ = Store.open_to_update(paths_of(folders)) catch Refusal.needs_repair(_) { break }
         expect check(folders).is_empty()
         expect_protected(folders, allowed)
       }
 
-      expect was_reached
+      expect left.was_reached
     }
   }
 }
@@ -463,12 +362,20 @@ test "a repair of drives that were away doesn't stake every file on the one that
 
   survivors = swapped(folders, 0, "nowhere")
   expect read_all(survivors) == files
-  killed = Accident.kill.strike(:repair, 60)
-  with Fs, Disk, FileInfo, FileControl = take killed.disk {
-    expect read_all(survivors) == files
-    expect check(folders).any(finding => finding.line() == "rebuildable label (./b: unfinished)")
-    expect_recovery(0, [files])
+
+  // The repair is killed wherever that leaves one of those drives labeled as unfinished.
+  var tries = 0
+  for left in at_each_step(:repair(folders), [:kill]) {
+    with Fs, Disk, FileInfo, FileControl = take left.disk {
+      lines = check(folders).map(finding => finding.line())
+      if not lines.has("rebuildable label (./b: unfinished)") { continue }
+      expect read_all(survivors) == files
+      expect_recovery(0, [files])
+      tries += 1
+    }
   }
+
+  expect tries > 0
 }
 
 // What comes back without one of the folders, which is nothing if the rest are refused.
@@ -486,19 +393,13 @@ test "a repair that's stopped never leaves a file less protected than it was" {
   for folder in away { mount(folder) }
 
   before = List.filled_by(folders.size, lost => read_without(lost))
-  var steps = 0
-  loop {
-    accident: Accident = if steps % 2 == 0 { :kill } else { :torn_power_cut }
-    Aftermath { disk, was_reached, has_succeeded: _ } = accident.strike(:repair, steps)
-    with Fs, Disk, FileInfo, FileControl = take disk {
+  for left in at_each_step(:repair(folders), [:kill, :torn_power_cut]) {
+    with Fs, Disk, FileInfo, FileControl = take left.disk {
       for lost, safe in before {
         after = read_without(lost)
         for name, bytes in safe { expect bytes is none or after.get(name) == some(bytes) }
       }
     }
-
-    if not was_reached { break }
-    steps += 1
   }
 }
 
@@ -516,17 +417,11 @@ test "a repair that's stopped doesn't shut out a folder that's as far behind as 
   mount("c")
   files = read_all(folders)
 
-  var steps = 0
-  loop {
-    accident: Accident = if steps % 2 == 0 { :kill } else { :torn_power_cut }
-    Aftermath { disk, was_reached, has_succeeded: _ } = accident.strike(:repair, steps)
-    with Fs, Disk, FileInfo, FileControl = take disk {
+  for left in at_each_step(:repair(folders), [:kill, :torn_power_cut]) {
+    with Fs, Disk, FileInfo, FileControl = take left.disk {
       _ = repair(folders)
       expect_protected(folders, [files])
     }
-
-    if not was_reached { break }
-    steps += 1
   }
 }
 
@@ -544,21 +439,17 @@ test "an interrupted update counts among those that a folder has missed" {
 // It leaves out each that has the same labels and journals as the one before.
 fn killed_repairs(names: [Text]) -> List<FakeDisk> {
   var disks = List<FakeDisk>(), last_records = List<List<u8>?>(), has_journaled = false
-  for steps in 0..1000 {
-    var disk = Disk.at_snapshot()
-    disk.snapshot_at = steps
-    with Fs, Disk, FileInfo, FileControl = edit disk { _ = repair(names) }
-    killed = disk.at_snapshot()
-    journals = names.map(name => copy killed.files.get("{name}/journal"))
-    records = journals + names.map(name => copy killed.files.get("{name}/label"))
+  for left in at_each_step(:repair(names), [:kill]) {
+    journals = names.map(name => copy left.disk.files.get("{name}/journal"))
+    records = journals + names.map(name => copy left.disk.files.get("{name}/label"))
     has_journal = journals.any(journal => journal is not none)
-    if not disk.has_snapshot() or (has_journaled and not has_journal) { return disks }
+    if not left.was_reached or (has_journaled and not has_journal) { break }
     has_journaled = has_journal
-    if records != last_records { disks.push(killed) }
+    if records != last_records { disks.push(take left.disk) }
     last_records = records
   }
 
-  panic("the repair never finished")
+  disks
 }
 
 test "a drive's stand-in isn't refused after the drive came back with a journal of its own" {
@@ -582,11 +473,16 @@ test "a drive's stand-in isn't refused after the drive came back with a journal 
 // error. There's one for each set of folders that can have the journal then.
 fn killed_removals() -> List<FakeDisk> {
   var disks = Map<List<Text>, FakeDisk>()
+
+  // Both journals are saved within the first 20 changes, and taken back within 12 of the error.
   for failing in 0..20 {
     for steps in failing..failing + 12 {
       var disk = Disk.at_snapshot()
       (disk.failing_changes, disk.snapshot_at) = ([failing], steps)
-      with Fs, Disk, FileInfo, FileControl = edit disk { _ = Job.update(:remove("x")).succeeds() }
+      with Fs, Disk, FileInfo, FileControl = edit disk {
+        run(folders, :remove("x")) catch _ {}
+      }
+
       var killed = disk.at_snapshot()
       killed.failing_changes = []
       holders = folders.filter(folder => killed.files.has("{folder}/journal"))
@@ -666,27 +562,21 @@ test "a kill doesn't get a folder refused for its damaged label" {
   before = set_up()
   after = model(before, commands[1]) else panic("the command is valid")
   damaged = folders[each(0..4)]
-  for steps in 0..1000 {
-    Aftermath { disk, was_reached, .. } = Accident.kill.strike(:update(commands[1]), steps)
-    with Fs, Disk, FileInfo, FileControl = take disk {
+  for left in at_each_step(:update(folders, commands[1]), [:kill]) {
+    with Fs, Disk, FileInfo, FileControl = take left.disk {
       io.save("./{damaged}/label", "junk")
       _ = repair(folders)
       expect [before, after].has(read_all(folders))
     }
-
-    if not was_reached { return }
   }
-
-  panic("the update never finished")
 }
 
 test "after a kill and a loss, a file that can't be read costs just what a damaged one does" {
   set_time_limit(300s)
   _ = set_up()
   lost = each(0..4)
-  for steps in 0..1000 by 5 {
-    Aftermath { disk, was_reached, .. } = Accident.kill.strike(:update(commands[1]), steps)
-    with Fs, Disk, FileInfo, FileControl = take disk {
+  for left in at_each_step(:update(folders, commands[1]), [:kill], stride: 5) {
+    with Fs, Disk, FileInfo, FileControl = take left.disk {
       for path in Fs.files.keys() {
         if path == "in" or path.starts_with("{folders[lost]}/") { continue }
         Fs.denied = [path]
@@ -698,9 +588,47 @@ test "after a kill and a loss, a file that can't be read costs just what a damag
         Fs.files[path] = saved
       }
     }
+  }
+}
 
-    if not was_reached { return }
+const mirror: List<Text> = ["a", "p"]
+
+// The disks that an accident can leave while the command's first batch is journaled in the mirror's
+// parity folder.
+fn stopped_in_first_batch(command: Command, accident: Accident) -> List<FakeDisk> {
+  first = Store.open(paths_of(mirror), :reading).next_generation()
+  var disks = List<FakeDisk>()
+  for left in at_each_step(:update(mirror, command), [accident]) {
+    var disk = take left.disk, pending: Size? = none
+    with Fs, Disk, FileInfo, FileControl = edit disk {
+      pending = Store.open(paths_of(["nowhere", "p"]), :reading).pending?.version.generation
+    }
+
+    if pending == first { disks.push(disk) }
   }
 
-  panic("the update never finished")
+  expect not disks.is_empty()
+  disks
+}
+
+test "a repair doesn't list the checksums of a batch that no file uses" {
+  Store.create(paths_of(mirror), 1, 120)  // A batch is three groups.
+  for disk in stopped_in_first_batch(:put("y", [7; 5]), each(:kill, :power_cut)) {
+    with Fs, Disk, FileInfo, FileControl = disk.at_snapshot() {
+      refill("a", [])
+      expect repair(mirror) == ["rebuilt label (./a: missing)"]
+    }
+  }
+}
+
+test "a missing block is listed as such after the journal has lengthened its file" {
+  Store.create(paths_of(mirror), 1, 120)
+  empty = files_in("a")
+  run(mirror, :put("x", [each(0, 1)]))
+  for disk in stopped_in_first_batch(:put("z", [2]), each(:kill, :torn_power_cut)) {
+    with Fs, Disk, FileInfo, FileControl = disk.at_snapshot() {
+      refill("a", empty)
+      expect repair(mirror).has("rebuilt bytes 0-0 of x (./a: missing)")
+    }
+  }
 }

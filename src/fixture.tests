@@ -141,13 +141,18 @@ pub fn run_repair(folders: [Text], tell: fn(Finding)) {
   repairs.run(edit store, tell)
 }
 
-// Also expects the repair to do just what a check said that it would.
-pub fn repair(folders: [Text]) -> List<Text> {
+// Adds each line to `listed` as it's told. Also expects the repair to do just what a check said
+// that it would.
+pub fn repair_listing(folders: [Text], edit listed: List<Text>) {
   foreseen = check(folders).map(
     finding => finding.line().replace("rebuildable", "rebuilt").replace("discardable", "discarded")
   )
-  var lines = List<Text>()
-  run_repair(folders, finding => lines.push(finding.line()))
-  expect lines == foreseen
-  lines
+  run_repair(folders, finding => listed.push(finding.line()))
+  expect listed == foreseen
+}
+
+pub fn repair(folders: [Text]) -> List<Text> {
+  var listed = List<Text>()
+  repair_listing(folders, edit listed)
+  listed
 }

@@ -266,27 +266,3 @@ test "exactly the bad blocks are rebuilt or lost" (is_bad: [[Bool; 4]; 3]) {
   lost = fetch.file(store, "x", _ => {}, (piece, _) => salvaged.extend(piece))
   expect salvaged == expected_bytes and lost == expected_bytes.count(byte => byte == 0)
 }
-
-test "a repair doesn't list the checksums of a batch that no file uses" {
-  folders = folder_names(2)
-  Store.create(paths_of(folders), 1, 120)
-  var possible: List<Files> = [Map()]
-  try_command(folders, edit possible, :put("y", sample(0, 5)), 20, 0)
-  expect Store.open(paths_of(folders), :reading).pending is not none
-
-  refill("f0", [])
-  expect repair(folders) == ["rebuilt label (./f0: missing)"]
-}
-
-test "a missing block is listed as such after the journal has lengthened its file" {
-  folders = folder_names(2)
-  Store.create(paths_of(folders), 1, 120)
-  empty = files_in("f0")
-  run(folders, :put("x", [each(0, 1)]))
-  var possible = List<Files>()
-  try_command(folders, edit possible, :put("z", [2]), 21, 2)
-  expect Store.open(paths_of(folders), :reading).pending is not none
-
-  refill("f0", empty)
-  expect repair(folders).has("rebuilt bytes 0-0 of x (./f0: missing)")
-}
