@@ -1,8 +1,8 @@
 // Helpers that stop an update or a repair part of the way through, on a copy of the fake disk.
 import io
 import system { FakeDisk }
-import ./fixture { Command, repair, repair_listing, run }
-import ./refusal { Refusal }
+import ../fixture { Command, repair, repair_listing, run }
+import ../refusal { Refusal }
 
 with Fs, Disk, FileInfo, FileControl = FakeDisk.new()
 
