@@ -63,6 +63,18 @@ test "a folder that can't be read isn't taken for a lost one" {
   })
 }
 
+test "with no label to go by, a file that can't be read is named, and not called no store" {
+  with_store(() => {
+    for folder in ["a", "b", "c", "p"] { remove_file("{folder}/label") }
+    for name in ["blocks", "label", "journal"] { write_file("b/{name}", "") }
+    denied: List<Text> = ["b/blocks", "b/label", "b/journal"]
+    for first, path in denied {
+      deny(denied[first..])
+      expect parity("list") == refused("{path}: access is denied")
+    }
+  })
+}
+
 test "a folder that's borrowed from a copy doesn't wipe out committed files" {
   with_machine(() => {
     (original, other) = ("-f a -f b -f p", "-f a2 -f b2 -f p2")

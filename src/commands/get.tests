@@ -45,6 +45,25 @@ test "two bad blocks in a group lose just their own ranges" {
   })
 }
 
+test "with no checksums, get names just a block and its parity, and check the whole group" {
+  with_store(() => {
+    _ = store_text("x", "12345678")
+    for folder in ["a", "b", "c", "p"] { write_file("{folder}/checksums", "") }
+    expect parity("get x") == CommandResult {
+      exit_code: 3,
+      stderr: """
+        lost bytes 0-3 of x (a: no checksum, p: no checksum)
+        lost bytes 4-7 of x (b: no checksum, p: no checksum)
+        parity: x has lost 8 bytes
+
+        """,
+    }
+
+    expect parity("check").stdout
+      .starts_with("lost bytes 0-3 of x (a: no checksum, b: no checksum, p: no checksum)\n")
+  })
+}
+
 test "get doesn't write into the store through a link that leads nowhere yet" {
   with_store(() => {
     _ = store_text("z", alphabet)

@@ -259,6 +259,27 @@ test "put-tree warns once of a bad block, and puts no file beside it" {
   })
 }
 
+test "put-tree warns at once of what comparing meets, and of the rest only if it commits" {
+  with_store(() => {
+    _ = store_text("x", "1234")
+    flip_byte("a/blocks", 0)
+    write_file("d/y", "5678")
+    expect parity("put-tree ds d").exit_code == 0
+    flip_byte("a/blocks", 4)
+
+    // Comparing reads group 1, and placing tries group 0.
+    (compared, placed) = (bad_block_warning(1, "a: corrupt"), bad_block_warning(0, "a: corrupt"))
+    room = main_host().edit_disk(disk => replace(edit disk.free_bytes, 1000))
+    run = parity("put-tree ds d")
+    expect run.exit_code == 2 and run.stderr.starts_with(compared)
+    expect not run.stderr.contains(placed)
+
+    main_host().edit_disk(disk => { disk.free_bytes = room })
+    expect parity("put-tree ds d")
+      == CommandResult { ..committed("ds", 1, 4, 0), stderr: compared + placed }
+  })
+}
+
 test "a file that can be rebuilt is stored again, and put-tree warns and puts none beside it" {
   with_store(() => {
     write_file("d/x", "abcdefghijklmnopqrst")

@@ -165,6 +165,39 @@ test "a folder is replaced by one on a shared drive, and is taken in when it com
   })
 }
 
+test "a file that was extended is rebuildable, then lost and salvaged, and can still be removed" {
+  with_store(() => {
+    write_files([("start", "abcdefgh"), ("end", "ijk")])
+    expect parity("put f start")
+      == CommandResult { stdout: "committed f (parity: 0 adjusted, 1 recalculated)\n" }
+    expect parity("write f 8 end")
+      == CommandResult { stdout: "committed f (parity: 1 adjusted, 0 recalculated)\n" }
+
+    write_file("a/blocks", "XXXX")
+    expect parity("check") == CommandResult {
+      exit_code: 1,
+      stdout: "rebuildable bytes 0-3 of f (a: corrupt)\n1 rebuildable, 0 lost\n",
+    }
+
+    write_file("c/blocks", "YYYY")
+    lost = """
+      lost bytes 0-3 of f (a: corrupt, c: corrupt)
+      lost bytes 8-10 of f (a: corrupt, c: corrupt)
+
+      """
+    expect parity("get f --salvage") == CommandResult {
+      exit_code: 3,
+      stdout: "\0\0\0\0efgh\0\0\0",
+      stderr: "{lost}parity: f has lost 7 bytes\n",
+    }
+
+    run = parity("repair")
+    expect run.exit_code == 3 and run.stdout == "{lost}0 rebuilt, 2 lost\n"
+    expect parity("remove f") == CommandResult {}
+    expect parity("check") == sound
+  })
+}
+
 test "stale parity isn't used, and the lost folder's return still saves the file" {
   with_store(() => {
     _ = store_text("x", "1234")
@@ -342,5 +375,29 @@ test "repair doesn't advise removing an unreadable label without saying what tha
     deny(each(["a/label"], ["a/label", "a/blocks"]))
     before = whole_disk()
     expect mirror("repair") == refused_as_later("a") and whole_disk() == before
+  })
+}
+
+test "of several things that can't be read, repair names a label, then a journal, then a folder" {
+  with_store(() => {
+    write_file("c/journal", "")
+    deny(["b", "c/journal", "c/label"])
+    expect_unchanged_by("repair", refused_as_unreadable("c/label"))
+    deny(["b", "c/journal"])
+    expect_unchanged_by("repair", refused_as_unreadable("c/journal"))
+    deny(["b"])
+    expect_unchanged_by(
+      "repair",
+      refused("b: access is denied (to replace a lost folder, make an empty one)"),
+    )
+  })
+}
+
+test "a journal that can't be read doesn't get a removed label taken for a damaged one" {
+  with_restored_half(() => {
+    remove_file("a/label")
+    write_file("a/journal", "")
+    deny(["a/journal"])
+    expect mirror("repair") == refused_as_unreadable("a/journal")
   })
 }
