@@ -9,6 +9,7 @@
 // The blocks and the checksums are written in place. The others are replaced whole.
 import io
 import system
+import ./group { Fault }
 import ./label { Label }
 
 const label_name = "label"
@@ -18,17 +19,23 @@ const journal_name = "journal"
 pub type Access = reading | writing
 pub type Part = blocks | checksums
 
-// `first_size` is the size that the file had when the folder was opened. One that's missing, or
-// couldn't be opened, fails each call on it and leaves the rest of the folder in use.
-data PartFile { file: Handle, first_size: Size = 0 }
+// A folder or a file that's open, or else the error that each call on it fails with.
+type Handle<T> = open(T) | failed(io.Error)
 
-type Handle = open(io.File) | failed(io.Error)
+fn Handle.get(self) -> read T {
+  match self {
+    :open(opened) => opened
+    :failed(error) => fail error
+  }
+}
+
+// `first_size` is the size that the file had when the folder was opened. One that's missing, or
+// couldn't be opened, leaves the rest of the folder in use.
+data PartFile { file: Handle<io.File>, first_size: Size = 0 }
+
 type Opened { folder: io.Folder, lock: io.Lock, parts: [PartFile; 2] }
 
-type State = opened(Opened) | unavailable(io.Error)
-
-// Every call on a drive that's unavailable fails with the reason for that.
-pub type Drive { pub readonly name: Text, holds_parity: Bool, state: State }
+pub type Drive { pub readonly name: Text, holds_parity: Bool, handle: Handle<Opened> }
 
 table file_name(part: Part, holds_parity: Bool) -> Str {
   :blocks    | true  => "parity"
@@ -55,29 +62,28 @@ pub fn Drive.open(path: Path, holds_parity: Bool, access: Access) -> Drive {
   lock = folder.lock(shared: access is :reading)
   blocks = open_part(folder, file_name(:blocks, holds_parity))
   checksums = open_part(folder, file_name(:checksums, holds_parity))
-  state = State.opened(Opened { folder, lock, parts: [blocks, checksums] })
-  Drive { name: path.display(), holds_parity, state }
+  opened = Opened { folder, lock, parts: [blocks, checksums] }
+  Drive { name: path.display(), holds_parity, handle: :open(opened) }
 }
 
 pub fn Drive.unavailable(path: Path, holds_parity: Bool, take reason: io.Error) -> Drive {
-  Drive { name: path.display(), holds_parity, state: :unavailable(reason) }
+  Drive { name: path.display(), holds_parity, handle: :failed(reason) }
 }
 
-fn Drive.opened(self) -> read Opened {
-  match @state {
-    :opened(opened) => opened
-    :unavailable(reason) => fail reason
-  }
-}
+fn Drive.opened(self) -> read Opened { @handle.get() }
 
 // Opens the blocks and the checksums for writing, and creates them if they're missing.
 pub fn Drive.allow_writes(edit self) {
   blocks = @opened().folder.open_to_write(file_name(:blocks, @holds_parity))
   checksums = @opened().folder.open_to_write(file_name(:checksums, @holds_parity))
-  if edit @state is :opened(opened) {
+  if edit @handle is :open(opened) {
     opened.parts[Int(Part.blocks)].file = :open(blocks)
     opened.parts[Int(Part.checksums)].file = :open(checksums)
   }
+}
+
+pub fn Drive.folder_fault(self) -> Fault? {
+  if @handle is :failed(error) { Fault.of(error) } else { none }
 }
 
 // Why the folder couldn't be opened, or else a part that it has.
@@ -88,12 +94,6 @@ pub fn Drive.unavailability(self) -> io.Error? {
   }
 
   none
-}
-
-// Fails if the folder is there and can't be used, which may be for want of a permission and not
-// because anything is lost.
-pub fn Drive.fail_if_unreadable(self) {
-  if @unavailability() is some(reason) and reason.reason is not :missing { fail reason }
 }
 
 // The top folder of an ext4 drive always has lost+found, and a killed save leaves a hidden file.
@@ -168,12 +168,7 @@ pub fn Drive.save_journal(self, record: [u8]) {
 
 pub fn Drive.remove_journal(self) { @opened().folder.remove(journal_name) }
 
-fn Drive.file(self, part: Part) -> read io.File {
-  match @opened().parts[Int(part)].file {
-    :open(file) => file
-    :failed(error) => fail error
-  }
-}
+fn Drive.file(self, part: Part) -> read io.File { @opened().parts[Int(part)].file.get() }
 
 // Fails with `missing` if the file ends first.
 pub fn Drive.read(self, part: Part, at: Size, size: Size) -> List<u8> {
@@ -183,7 +178,7 @@ pub fn Drive.read(self, part: Part, at: Size, size: Size) -> List<u8> {
 
 // Whether the file ended before `end` when it was opened, however it has grown since.
 pub fn Drive.lacked(self, part: Part, end: Size) -> Bool {
-  @state is :opened(opened) and opened.parts[Int(part)].first_size < end
+  @handle is :open(opened) and opened.parts[Int(part)].first_size < end
 }
 
 pub fn Drive.size(self, part: Part) -> Size {

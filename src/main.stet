@@ -119,7 +119,7 @@ fn init(paths: [Path], options: Init) {
 fn open_to_read(paths: [Path]) -> Store {
   store = Store.open(paths, :reading)
   for member in store.members {
-    if member.fault is some(fault) {
+    if member.fault() is some(fault) {
       warn("{member.drive.name} needs repair (label: {fault.description})")
     }
   }
@@ -286,7 +286,7 @@ fn warn_of_unlabeled_folders(paths: [Path], store: Store) {
   // A folder that can't be looked at is reported by the repair.
   devices = paths.map(path => io.stat(path)?.device catch _ { none })
   for position, member in store.members {
-    if member.generation is not none or devices[position] is none { continue }
+    if member.generation() is not none or devices[position] is none { continue }
     for other, device in devices {
       if other != position and device == devices[position] {
         warn_of_shared_drive(paths, position, other)

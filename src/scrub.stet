@@ -160,7 +160,7 @@ pub fn journaled_blocks(store: Store) -> List<Finding> {
   for change in update.changes {
     if not store.is_in_use(change.group) { continue }
     for block in change.blocks {
-      if store.members[block.position].fault is none { continue }
+      if store.members[block.position].fault() is none { continue }
       :bad(fault) = store.block_copy(change.group, change.row, block.position) else continue
       subject = subject_at(store, change.group, block.position) else continue
       findings.push(finding(store, subject, block.position, fault))
@@ -174,17 +174,17 @@ pub fn journaled_blocks(store: Store) -> List<Finding> {
 pub fn bad_records(store: Store) -> List<Finding> {
   var findings = List<Finding>()
   for position, member in store.members {
-    if member.fault is some(fault) { findings.push(finding(store, :label, position, fault)) }
-    if member.journal_fault is some(fault) {
+    if member.fault() is some(fault) { findings.push(finding(store, :label, position, fault)) }
+    if member.journal_fault() is some(fault) {
       findings.push(finding(store, :journal, position, fault))
     }
 
-    is_catching_up = member.fault is none and store.pending?.catalog is not none
+    is_catching_up = member.fault() is none and store.pending?.catalog is not none
     if not is_catching_up and store.catalog_copy(position) is :bad(fault) {
       findings.push(finding(store, :catalog, position, fault))
     }
 
-    if member.fault is none and store.is_cut_short(position) {
+    if member.fault() is none and store.is_cut_short(position) {
       findings.push(finding(store, :length, position, :missing))
     }
   }
@@ -211,7 +211,7 @@ pub fn RowFaults.compare(edit self, store: Store, group: Size, newest: Row) -> B
   is_pending = store.pending?.change_to(group) is not none
   var all_match = true
   for position, member in store.members {
-    if is_pending and member.fault is none { continue }
+    if is_pending and member.fault() is none { continue }
     fault: Fault = match store.row_copy(position, group) {
       :intact(row) if row == newest => continue
       :intact(_) => :stale

@@ -1,5 +1,5 @@
-// Making and opening a store. Opening works out which folders are up to date, and writes nothing.
-part store_blocks, store_commit
+// Making and opening a store. `open` works out which folders are up to date, and writes nothing.
+part store_blocks, store_commit, store_repair
 
 import io
 import tasks
@@ -8,21 +8,11 @@ import ./drive { Access, Drive, Part }
 import ./group { Fault, Reading, Row }
 import ./journal { GroupChange, Update }
 import ./label { BatchSize, BlockSize, Label, Layout, Version }
+import ./member { Member }
 import ./refusal { Refusal }
 import ./report { Cause }
 import ./rows
 import ./stamp { Stamp }
-
-// `generation` is that of the folder's label. `fault` says why the folder isn't up to date, and
-// then nothing in it is trusted but what matches the catalog's stamps, or a checksum that does.
-// `read_error` is why its label or its journal couldn't be read.
-pub data Member {
-  drive: Drive,
-  generation: Size?,
-  fault: Fault?,
-  journal_fault: Fault?,
-  read_error: io.Error?,
-}
 
 // A `pending` update is in the journal, but may not have reached every folder. The store is read as
 // if it had, so reading needs no writes, and `version` and `catalog` are those that follow it.
@@ -102,78 +92,35 @@ pub fn Store.create(paths: [Path], block_size: BlockSize, batch_size: BatchSize)
   }
 }
 
-// What a folder says, before it's compared with the others.
-data Found {
-  drive: Drive,
-  label: Label? = none,
-  label_fault: Fault? = none,
-  journal: List<u8>? = none,
-  journal_fault: Fault? = none,
-  read_error: io.Error? = none,
-}
-
-// A label or a journal that can't be read leaves the rest of its folder in use.
-fn inspect(path: Path, holds_parity: Bool, access: Access) -> Found {
-  drive = Drive.open(path, holds_parity, access) catch e {
-    return Found { label_fault: Fault.of(e), drive: Drive.unavailable(path, holds_parity, e) }
-  }
-
-  var found = Found { drive }
-  found.journal = found.drive.read_journal() catch e {
-    (found.journal_fault, found.read_error) = (:unreadable, e)
-    none
-  }
-
-  record = found.drive.read_label() catch e {
-    (found.label_fault, found.read_error) = (:unreadable, e)
-    return found
-  }
-
-  found.label = if record is some(saved) { Label.decode(saved) } else { none }
-  found.label_fault = if found.label is some(intact) {
-    if intact.is_under_repair { :unfinished } else { none }
-  } else if record is none {
-    :missing
-  } else {
-    :corrupt
-  }
-
-  found
-}
-
 // Returns the newest label, after checking that the folders make up one store, in the right order.
-fn newest_label(found: [Found]) -> Label {
+fn newest_label(members: [Member]) -> Label {
   claim if succeeds {
-    result.layout.has_long_stamps and every each in found {
-      if each.label is some(label) {
+    result.layout.has_long_stamps and every member in members {
+      if member.label is :intact(label) {
         label.layout == result.layout and result.version.may_follow(label.version)
       }
     }
   }
 
-  for each in found {
-    if each.label is some(label) and not label.layout.has_long_stamps {
-      fail Refusal.first_release(each.drive.name)
+  for member in members {
+    if member.label is :intact(label) and not label.layout.has_long_stamps {
+      fail Refusal.first_release(member.drive.name)
     }
   }
 
-  newest = found.max_by(each => each.label?.version.generation else -1) else fail Refusal.no_store
-  head = newest.label else {
-    for each in found {
-      each.drive.fail_if_unreadable()
-      if each.read_error is some(error) { fail error }
-    }
-
+  newest = members.max_by(member => member.generation() else -1) else fail Refusal.no_store
+  :intact(head) = newest.label else {
+    for member in members { member.fail_if_unreadable() }
     fail Refusal.no_store
   }
 
-  if head.layout.folder_count != found.size {
+  if head.layout.folder_count != members.size {
     fail Refusal.wrong_folder_count(head.layout.folder_count)
   }
 
-  for position, each in found {
-    label = each.label else continue
-    name = each.drive.name
+  for position, member in members {
+    :intact(label) = member.label else continue
+    name = member.drive.name
     if label.layout != head.layout { fail Refusal.different_stores(newest.drive.name, name) }
     if label.position != position { fail Refusal.wrong_position(name, label.position) }
     if head.version.has_forgotten(label.version) { fail Refusal.too_far_behind(name) }
@@ -183,6 +130,35 @@ fn newest_label(found: [Found]) -> Label {
   }
 
   head
+}
+
+// Returns the update that a crash interrupted, if one of the folders has its journal.
+fn find_interrupted(edit members: [Member], head: Label) -> Update? {
+  var journals = List<Update>()
+  for position, edit member in members {
+    update = member.take_update(head.layout.store_id) else continue
+
+    // Of two rival updates, only the one that reached its second holder can have been applied.
+    (_, second) = journal.holders(update.version.generation, head.layout.folder_count)
+    journals.insert(if position == second { 0 } else { journals.size }, update)
+  }
+
+  journal.interrupted(journals, head.version)
+}
+
+// A folder is up to date if it has the newest label's version, or if the pending update applies.
+fn mark_stale(edit members: [Member], newest: Version, pending: Update?) {
+  for edit member in members {
+    :intact(label) = member.label else continue
+
+    // Finishing the update would shut this folder out, if a crash then came before its new label.
+    if pending is some(update) and update.version.has_forgotten(label.version) {
+      fail Refusal.too_far_behind(member.drive.name)
+    }
+
+    is_current = pending?.applies_to(label.version) else (label.version == newest)
+    if not is_current { member.mark_stale() }
+  }
 }
 
 pub type CatalogCopy = intact(Catalog) | bad(Fault)
@@ -211,7 +187,7 @@ pub fn Store.has_catalog_everywhere(self) -> Bool {
 
 fn find_catalog(members: [Member], head: Label) -> Catalog {
   for member in members {
-    if member.fault is some(fault) and fault is not :unfinished { continue }
+    if member.fault() is some(fault) and fault is not :unfinished { continue }
     if read_catalog(member.drive, head.layout, head.catalog_generation) is :intact(catalog) {
       return catalog
     }
@@ -224,39 +200,10 @@ pub fn Store.open(paths: [Path], access: Access) -> Store {
   claim if succeeds { newest_label returned _ }
 
   check_apart(paths)
-  found = open_each(paths, (path, holds_parity) => inspect(path, holds_parity, access))
-  head = newest_label(found)
-
-  var journals = List<Update>(), members = List<Member>(), versions = List<Version?>()
-  for position, each in take found {
-    Found { drive, label, label_fault, journal: record, journal_fault: unread, read_error } =
-      take each
-    update = if record is some(saved) { Update.decode(head.layout.store_id, saved) } else { none }
-    journal_fault: Fault? = if record is not none and update is none { :corrupt } else { unread }
-    if take update is some(valid) {
-      // Of two rival updates, only the one that reached its second holder can have been applied.
-      (_, second) = journal.holders(valid.version.generation, head.layout.folder_count)
-      journals.insert(if position == second { 0 } else { journals.size }, valid)
-    }
-
-    generation = label?.version.generation
-    members.push(Member { drive, generation, fault: label_fault, journal_fault, read_error })
-    versions.push(label?.version)
-  }
-
-  pending = journal.interrupted(journals, head.version)
-  for position, labeled in versions {
-    version = labeled else continue
-
-    // Finishing the update would shut this folder out, if a crash then came before its new label.
-    if pending is some(update) and update.version.has_forgotten(version) {
-      fail Refusal.too_far_behind(members[position].drive.name)
-    }
-
-    is_current = pending?.applies_to(version) else (version == head.version)
-    if not is_current { members[position].fault = :stale }
-  }
-
+  var members = open_each(paths, (path, holds_parity) => Member.open(path, holds_parity, access))
+  head = newest_label(members)
+  pending = find_interrupted(edit members, head)
+  mark_stale(edit members, head.version, pending)
   catalog = pending?.catalog else find_catalog(members, head)
   Store {
     layout: head.layout,
@@ -267,4 +214,19 @@ pub fn Store.open(paths: [Path], access: Access) -> Store {
     pending,
     command_id: random_id(),
   }
+}
+
+// Opens a store that has all of its folders, since what's written now has to survive the loss of
+// any one of them.
+pub fn Store.open_to_update(paths: [Path]) -> Store {
+  var store = Store.open(paths, :writing)
+  for position, member in store.members {
+    member.fail_if_unreadable()
+    if (member.fault() else member.journal_fault()) is not none or store.is_cut_short(position) {
+      fail Refusal.needs_repair(member.drive.name)
+    }
+  }
+
+  store.recover()
+  store
 }

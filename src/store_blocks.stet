@@ -17,7 +17,7 @@ fn Store.best_row(self, group: Size, stamps: [Stamp?]) -> Row? {
   var best: Row? = none, best_rank = (0, false, 0)
   for position, member in @members {
     :intact(row) = @row_copy(position, group) else continue
-    rank = (-row.gap_count(stamps), member.fault is none, Int(row.generation))
+    rank = (-row.gap_count(stamps), member.fault() is none, Int(row.generation))
     if best is none or rank > best_rank { (best, best_rank) = (row, rank) }
   }
 
@@ -77,7 +77,7 @@ pub fn Store.block_copy(self, group: Size, row: Row, position: Size) -> Reading 
   }
 
   bytes = member.drive.read(:blocks, group * size, size) catch e { return :bad(Fault.of(e)) }
-  row.judge(position, bytes, member.generation)
+  row.judge(position, bytes, member.generation())
 }
 
 pub fn Store.read_block(self, group: Size, row: Row, position: Size) -> Reading {

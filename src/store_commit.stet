@@ -1,22 +1,6 @@
 // The one way that blocks and checksums are changed: journal an update twice, then apply it.
 part of store
 
-// Opens a store that has all of its folders, since what's written now has to survive the loss of
-// any one of them.
-pub fn Store.open_to_update(paths: [Path]) -> Store {
-  var store = Store.open(paths, :writing)
-  for position, member in store.members {
-    member.drive.fail_if_unreadable()
-    if member.read_error is some(error) { fail error }
-    if (member.fault else member.journal_fault) is not none or store.is_cut_short(position) {
-      fail Refusal.needs_repair(member.drive.name)
-    }
-  }
-
-  store.recover()
-  store
-}
-
 // Gets the folders ready for writing, and finishes an update that a crash interrupted.
 fn Store.recover(edit self) {
   for edit member in @members { member.drive.allow_writes() }
@@ -65,7 +49,7 @@ pub fn Store.commit(
     identical(@catalog, old @catalog) and identical(@usage, old @usage)
   }
 
-  oldest = @members.filter_map(member => member.generation).min() else @version.generation
+  oldest = @members.filter_map(member => member.generation()).min() else @version.generation
   version = @version.next(@command_id, oldest)
   has_files = files is not none
   var catalog: Catalog? = none
@@ -244,7 +228,7 @@ fn Store.apply(
   claim if succeeds { are_writes_synced() }
 
   // Only a folder under repair is labeled ahead of its writes. It always is, and its label says so.
-  spec is_sound = @members.get(position) is some(member) and member.fault is none
+  spec is_sound = @members.get(position) is some(member) and member.fault() is none
   claim before Drive.save_label(_, saved) {
     saved.version == update.version and saved.is_under_repair != is_sound
   }
@@ -254,7 +238,7 @@ fn Store.apply(
   }
 
   drive = @members[position].drive
-  is_under_repair = @members[position].fault is not none
+  is_under_repair = @members[position].fault() is not none
   catalog_generation = update.catalog?.generation else @catalog.generation
   label = Label {
     layout: @layout,
@@ -290,84 +274,4 @@ fn save_records(drive: Drive, label: Label, new_catalog: List<u8>?) {
   if new_catalog is some(record) { drive.save_catalog(label.catalog_generation, record) }
   drive.save_label(label)
   drive.remove_catalogs_except(label.catalog_generation)
-}
-
-// Whether a folder has a later catalog than the store's. One that can't be read just now may be.
-fn Store.is_behind(self, drive: Drive) -> Bool {
-  drive.catalog_generations().any(
-    generation => generation > @catalog.generation
-      and read_catalog(drive, @layout, generation) is :intact(_) | :bad(:unreadable)
-  )
-}
-
-fn Store.check_repairable(self) {
-  // A damaged label can't say that its folder is ahead. Removing it is how a user gives that up.
-  for member in @members {
-    is_unreadable = member.fault is some(:unreadable) and member.read_error is not none
-    if (is_unreadable or member.fault is some(:corrupt)) and @is_behind(member.drive) {
-      fail Refusal.later_catalog(member.drive.name)
-    }
-  }
-
-  // What can't be read isn't overwritten unasked, since it may well be intact.
-  for member in @members {
-    if member.read_error is some(error) { fail Refusal.unreadable(error) }
-  }
-
-  for member in @members {
-    // A missing folder isn't made here, since its drive may just not be mounted.
-    if member.drive.unavailability() is some(reason) { fail Refusal.unavailable(reason) }
-    if member.generation is none and member.drive.has_other_files() {
-      fail Refusal.already_in_use(member.drive.name)
-    }
-  }
-}
-
-// Takes in the folders that aren't up to date, which stay untrusted until `end_repair`.
-pub fn Store.begin_repair(edit self) {
-  @check_repairable()
-
-  // The first update labels these folders, so that they can outlive those that are up to date.
-  catalog_record = @catalog.encode(@layout.store_id)
-  for member in @members {
-    if member.fault is not none {
-      member.drive.save_catalog(@catalog.generation, catalog_record)
-    }
-  }
-
-  var redone = Set<(Size, Size)>()
-  if @pending is some(update) {
-    for change in update.changes {
-      for block in change.blocks { _ = redone.add((change.group, block.position)) }
-    }
-  }
-
-  @recover()
-  @redone = redone
-
-  // A folder that's away may hold the only journal of an update that would compete with this
-  // repair's next one. So that one is empty, and moves the labels on before any block is written.
-  if @members.any(member => member.fault is not none) { @commit([], none) }
-}
-
-// Commits a repair's last changes with a new copy of the catalog, and labels its folders as sound.
-pub fn Store.end_repair(edit self, take changes: List<GroupChange>) {
-  @commit(changes, @catalog.files)
-  size = @group_count() * @layout.block_size
-  for position, edit member in @members {
-    synced_sizes = member.drive.sizes()
-    member.drive.grow_to(:blocks, size)
-    for part in Part.all { member.drive.sync(part, synced_sizes[Int(part)]) }
-    if member.fault is none { continue }
-
-    catalog_generation = @catalog.generation
-    member.drive.save_label(Label {
-      layout: @layout,
-      position,
-      version: copy @version,
-      catalog_generation,
-    })
-
-    member.fault = none
-  }
 }
