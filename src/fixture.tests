@@ -63,8 +63,8 @@ fn source_folder(files: [(Text, List<u8>)]) -> io.Folder {
 pub fn run(folders: [Text], command: Command) {
   var store = Store.open_to_update(paths_of(folders))
   match command {
-    :put(name, bytes) => _ = update.put(edit store, name, source(bytes))
-    :write(name, at, bytes) => _ = update.write(edit store, name, at, source(bytes))
+    :put(name, bytes) => _ = update.put(edit store, name, source(bytes), _ => {})
+    :write(name, at, bytes) => _ = update.write(edit store, name, at, source(bytes), _ => {})
     :remove(name) => update.remove(edit store, name)
     :put_tree(name, files) =>
       _ = update.put_tree(edit store, Tree(name), source_folder(files), _ => {})

@@ -12,7 +12,7 @@ with Fs, Disk, FileInfo, FileControl = FakeDisk.new()
 
 fn put_from(source: io.File) {
   var store = Store.open_to_update(paths_of(folders))
-  _ = update.put(edit store, "x", source)
+  _ = update.put(edit store, "x", source, _ => {})
 }
 
 fn change_input_after_first_batch() {

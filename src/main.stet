@@ -6,13 +6,14 @@ import ./drive { Drive }
 import ./fetch
 import ./label { BatchSize, BlockSize }
 import ./output
+import ./placement { Summary }
 import ./refusal { Refusal }
 import ./repair as repairs
 import ./report { Damage, Finding }
 import ./scrub
 import ./store { Store, check_not_within }
 import ./tree { Name, Tree }
-import ./update { Summary }
+import ./update
 
 // Nothing is written in place except by the function that journals it first.
 claim never uses io.File.write_at except [Store.carry_out]
@@ -139,14 +140,11 @@ fn list(paths: [Path], tree: Tree?) {
   for line in listing(paths, tree) { Console.print(line) }
 }
 
-fn warn_of_damage(met: [Damage]) {
-  for damage in met {
-    warn("group {damage.group} had a bad block ({report.describe([damage.cause])}): run repair")
-  }
+fn warn_of_damage(damage: Damage) {
+  warn("group {damage.group} had a bad block ({report.describe([damage.cause])}): run repair")
 }
 
 fn announce(name: Str, summary: Summary) {
-  warn_of_damage(summary.damage)
   Console.print(
     "committed {name} (parity: {summary.adjusted} adjusted, {summary.recalculated} recalculated)"
   )
@@ -155,13 +153,13 @@ fn announce(name: Str, summary: Summary) {
 fn put(paths: [Path], name: Str, file: Path) {
   source = file_details.open_regular_file(file)
   var store = Store.open_to_update(paths)
-  announce(name, update.put(edit store, name, source))
+  announce(name, update.put(edit store, name, source, warn_of_damage))
 }
 
 fn write(paths: [Path], name: Str, offset: Size, file: Path) {
   source = file_details.open_regular_file(file)
   var store = Store.open_to_update(paths)
-  announce(name, update.write(edit store, name, offset, source))
+  announce(name, update.write(edit store, name, offset, source, warn_of_damage))
 }
 
 fn remove(paths: [Path], name: Str) {
@@ -177,7 +175,7 @@ fn put_tree(paths: [Path], tree: Tree, path: Path) {
   }
 
   var store = Store.open_to_update(paths)
-  summary = update.put_tree(edit store, tree, folder, damage => warn_of_damage([damage]))
+  summary = update.put_tree(edit store, tree, folder, warn_of_damage)
   counts = "files: {summary.files}, bytes: {summary.bytes}, removed: {summary.removed}"
   Console.print("committed {tree.name()} ({counts}, unchanged: {summary.unchanged})")
 }

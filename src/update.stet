@@ -1,84 +1,17 @@
-// Storing, changing and removing files. New blocks always go into unused slots, so the old version
-// of a file stays whole until the catalog names the new one.
+// Storing, changing and removing files. Each update tells of the bad blocks that it meets.
 import io
 import ./audit { Audit }
-import ./batch { Batch, headroom }
-import ./catalog { Catalog, Entry, Extent, Usage, blocks_in, load }
+import ./catalog { Catalog, Entry, blocks_in, load }
 import ./compare
 import ./dataset
 import ./fetch { Fetched }
-import ./group { Row }
 import ./parity { Block }
-import ./plan { Plan, Role }
+import ./placement { Placement, Summary }
+import ./plan { Plan }
 import ./refusal { Refusal }
 import ./report { Damage }
-import ./store { Store, new_stamp }
+import ./store { Store }
 import ./tree { Tree }
-
-// How many groups had their parity adjusted or recalculated, and the bad blocks met on the way.
-pub data Summary { adjusted: Size = 0, recalculated: Size = 0, damage: List<Damage> = [] }
-
-// Returns the old blocks that the plan needs, or none if one of them is bad.
-fn read_for(store: Store, group: Size, chosen: Plan, edit summary: Summary) -> List<Block>? {
-  claim if result is some(blocks) { chosen.vouches_for(blocks) }
-
-  var blocks = List<Block>()
-  for position in chosen.reads() {
-    match take store.read_block(group, chosen.row, position) {
-      :intact(block) => blocks.push(block)
-      :bad(fault) => {
-        summary.damage.push(Damage { group, cause: store.cause(position, fault) })
-        return none
-      }
-      :vacant => panic("a block that's read is never vacant")
-    }
-  }
-
-  blocks
-}
-
-// Returns a plan and the old blocks that it needs, or none if a block that has to stay is bad. New
-// blocks would have no protection beside that one. Adjusting doesn't read the blocks that stay, so
-// only a plan that may not adjust is sure to notice.
-fn prepare(
-  store: Store,
-  group: Size,
-  roles: [Role],
-  may_adjust: Bool,
-  edit summary: Summary,
-) -> (Plan, List<Block>)? {
-  claim if result is some((chosen, blocks)) { chosen.roles == roles and chosen.vouches_for(blocks) }
-
-  saved = if roles.has(:kept) { store.row(group) } else { none }
-  cheaper = plan.choose(saved else Row.vacant(store.layout.folder_count), roles)
-  if may_adjust and cheaper.method is :adjust {
-    if read_for(store, group, cheaper, edit summary) is some(blocks) { return (cheaper, blocks) }
-  }
-
-  // Recalculating needs neither the parity nor the replaced blocks, so it also mends them.
-  safer = Plan { ..cheaper, method: :recalculate }
-  (safer, try read_for(store, group, safer, edit summary))
-}
-
-// Gives the first `wanted` unused slots of a group to the update.
-fn roles_in(usage: Usage, group: Size, width: Size, wanted: Size) -> List<Role> {
-  claim result.size == width
-  claim every position, role in result { (role is :kept) == usage.has(group * width + position) }
-
-  var roles = List<Role>(), left = wanted
-  for slot in group * width..(group + 1) * width {
-    if usage.is_used(slot) {
-      roles.push(:kept)
-    } else if left > 0 {
-      roles.push(:written)
-      left -= 1
-    } else {
-      roles.push(:unused)
-    }
-  }
-
-  roles
-}
 
 // The `size` bytes of `source` are to replace those of the file `base`, from offset `at` on.
 data Patch { base: read Entry, at: Size, source: read io.File, size: Size }
@@ -86,7 +19,7 @@ data Patch { base: read Entry, at: Size, source: read io.File, size: Size }
 fn Patch.end(self) -> Size { @at + @size }
 
 // Returns the patched file's block number `index`.
-fn Patch.block(self, store: Store, index: Size, edit summary: Summary) -> Block {
+fn Patch.block(self, store: Store, index: Size, edit damage: List<Damage>) -> Block {
   block_size = store.layout.block_size
   start = index * block_size
   from = max(@at, start)
@@ -100,7 +33,7 @@ fn Patch.block(self, store: Store, index: Size, edit summary: Summary) -> Block 
   slot = @base.slot_of(index) else panic("a patch leaves no gap")
   Fetched { block: found, causes } = fetch.block(store, slot)
   for cause in causes {
-    summary.damage.push(Damage { group: slot / store.layout.width(), cause })
+    damage.push(Damage { group: slot / store.layout.width(), cause })
   }
 
   var block = take found else fail Refusal.partly_lost(start)
@@ -108,86 +41,10 @@ fn Patch.block(self, store: Store, index: Size, edit summary: Summary) -> Block 
   block
 }
 
-// Whether each of the file's blocks has an unused slot to itself, before `end`.
-spec fn takes_only_unused(entry: Entry, usage: Usage, end: Int) -> Bool {
-  every slot: Int {
-    blocks_in(entry.extents, slot) <= Int(slot < end and not usage.has(slot))
-  }
-}
-
-// Puts `count` blocks into unused slots, and returns those slots as a file with no size. It asks
-// for the blocks in order, commits each batch that fills up, and leaves the last in `batch`. It
-// passes over `bad_groups`, which are already known to be damaged.
-fn place<E>(
-  edit store: Store,
-  count: Size,
-  bad_groups: Set<Size>,
-  may_adjust: Bool,
-  edit batch: Batch,
-  edit summary: Summary,
-  block_at: fn(Store, Size, edit Summary) -> Block fails E,
-) -> Entry {
-  proved require store.is_spared_by(batch.changes)
-  claim store.is_spared_by(batch.changes)
-  claim identical(store.catalog, old store.catalog)
-  claim if count == 0 { Store.commit never called }
-
-  // It takes only unused slots, and none twice.
-  claim if succeeds {
-    every slot: Int {
-      blocks_in(result.extents, slot) + load(store.catalog.files, slot) <= 1
-    }
-  }
-
-  layout = store.layout
-  width = layout.width()
-  stamp = new_stamp()
-  var placed = Entry {}, index: Size = 0, next_group: Size = 0
-  while index < count {
-    invariant identical(store.catalog, old store.catalog) and store.layout == layout
-    invariant store.is_spared_by(batch.changes)
-    invariant takes_only_unused(placed, store.usage, next_group * width)
-
-    if batch.is_full(layout) { store.commit(batch.drain(), none, headroom(layout)) }
-    group = store.usage.next_free(next_group * width) / width
-    prove group >= next_group
-    prove group * width >= next_group * width
-    next_group = group + 1
-    if bad_groups.has(group) { continue }
-    roles = roles_in(store.usage, group, width, count - index)
-    (chosen, old_blocks) = prepare(store, group, roles, may_adjust, edit summary) else continue
-
-    var added = List<Block>()
-    for position, role in roles {
-      invariant takes_only_unused(placed, store.usage, group * width + position)
-
-      if role is not :written { continue }
-      added.push(block_at(store, index, edit summary))
-      placed.extend(Extent { first: group * width + position, count: 1, stamp })
-      index += 1
-    }
-
-    generation = store.next_generation()
-    change = chosen.change(group, generation, stamp, layout.block_size, old_blocks, added)
-    prove every block in change.blocks {
-      block.position == width or roles[block.position] is :written
-    }
-
-    prove store.is_spared_by([change])
-    batch.add(layout, change)
-    match chosen.method {
-      :adjust => summary.adjusted += 1
-      :recalculate => summary.recalculated += 1
-    }
-  }
-
-  placed
-}
-
 // Places the patch's blocks, and returns the patched file.
-fn place_patch(edit store: Store, patch: Patch, edit batch: Batch, edit summary: Summary) -> Entry {
-  proved require store.is_spared_by(batch.changes)
-  claim store.is_spared_by(batch.changes)
+fn place_patch(edit store: Store, patch: Patch, edit placement: Placement) -> Entry {
+  proved require store.is_spared_by(placement.batch.changes)
+  claim store.is_spared_by(placement.batch.changes)
   claim identical(store.catalog, old store.catalog)
 
   // Beside its old slots, the file gets only unused ones, and none twice.
@@ -200,20 +57,21 @@ fn place_patch(edit store: Store, patch: Patch, edit batch: Batch, edit summary:
 
   first = patch.at / store.layout.block_size
   end = if patch.size == 0 { first } else { patch.end().ceil_div(store.layout.block_size) }
-  placed = place(
-    edit store,
-    end - first,
-    bad_groups: Set(),
-    may_adjust: true,
-    edit batch,
-    edit summary,
-    (current, index, edit met) => { patch.block(current, first + index, edit met) },
-  )
+  placed = placement.place(edit store, end - first, (current, index, edit damage) => {
+    patch.block(current, first + index, edit damage)
+  })
 
   patch.base.spliced(first, placed, max(patch.base.size, patch.end()))
 }
 
-fn commit_patched(edit store: Store, name: Str, base: Entry, at: Size, source: io.File) -> Summary {
+fn commit_patched(
+  edit store: Store,
+  name: Str,
+  base: Entry,
+  at: Size,
+  source: io.File,
+  tell: fn(Damage),
+) -> Summary {
   proved require base.extents.is_empty() or store.catalog.files.get(name) == base
   claim if succeeds {
     every other: Text {
@@ -221,11 +79,11 @@ fn commit_patched(edit store: Store, name: Str, base: Entry, at: Size, source: i
     }
   }
 
-  var batch = Batch(), summary = Summary {}
+  var placement = Placement(:cheapest)
   entry = source.fail_if_changed(() => {
     size = source.size()
     dataset.check_size(source, size)
-    place_patch(edit store, Patch { base, at, source, size }, edit batch, edit summary)
+    place_patch(edit store, Patch { base, at, source, size }, edit placement)
   })
 
   spec patched = entry
@@ -238,20 +96,20 @@ fn commit_patched(edit store: Store, name: Str, base: Entry, at: Size, source: i
       <= load(store.catalog.files, slot) + blocks_in(patched.extents, slot)
   }
 
-  store.commit(batch.drain(), files, headroom(store.layout))
-  summary
+  placement.commit(edit store, files, tell)
+  placement.summary
 }
 
 // Stores the contents of `source` under this name, in place of any file that has it.
-pub fn put(edit store: Store, name: Str, source: io.File) -> Summary {
-  commit_patched(edit store, name, Entry {}, 0, source)
+pub fn put(edit store: Store, name: Str, source: io.File, tell: fn(Damage)) -> Summary {
+  commit_patched(edit store, name, Entry {}, 0, source, tell)
 }
 
 // Writes the contents of `source` over a stored file from offset `at`, which may be its end.
-pub fn write(edit store: Store, name: Str, at: Size, source: io.File) -> Summary {
+pub fn write(edit store: Store, name: Str, at: Size, source: io.File, tell: fn(Damage)) -> Summary {
   base = copy store.catalog.files.get(name) else fail Refusal.no_such_file(name)
   if at > base.size { fail Refusal.past_the_end(name, base.size) }
-  commit_patched(edit store, name, base, at, source)
+  commit_patched(edit store, name, base, at, source, tell)
 }
 
 // A later removal or repair needs room for two more copies of the catalog. This update's journal
@@ -324,22 +182,13 @@ pub fn put_tree(edit store: Store, tree: Tree, folder: io.Folder, tell: fn(Damag
   listed = dataset.list(folder)
   var audit = Audit(store)
   unchanged = compare.unchanged_paths(store, edit audit, tree, folder, listed, tell)
-  bad_groups = copy audit.bad_groups
+  var placement = Placement(:checked(audit.bad_groups))
 
   changed = listed.filter(file => not unchanged.has(file.path))
   block_size = store.layout.block_size
   count = changed.sum(file => file.size.ceil_div(block_size))
-  var reader = dataset.Reader(folder, listed, unchanged), batch = Batch(), summary = Summary {}
-  var placed = place(
-    edit store,
-    count,
-    bad_groups,
-    may_adjust: false,
-    edit batch,
-    edit summary,
-    (_, _, _) => reader.next_block(block_size),
-  )
-
+  var reader = dataset.Reader(folder, listed, unchanged)
+  var placed = placement.place(edit store, count, (_, _, _) => reader.next_block(block_size))
   reader.finish()
 
   var files = tree.removed_from(store.catalog.files, spared: unchanged)
@@ -358,11 +207,10 @@ pub fn put_tree(edit store: Store, tree: Tree, folder: io.Folder, tell: fn(Damag
 
   removed = store.catalog.files.count((name, _) => not files.has(name))
   if not changed.is_empty() or removed > 0 or not store.has_catalog_everywhere() {
-    room = headroom(store.layout) + catalog_growth(store, files)
-    store.commit(batch.drain(), files, room)
+    extra_room = catalog_growth(store, files)
+    placement.commit(edit store, files, tell, extra_room)
   }
 
-  for damage in summary.damage { tell(damage) }
   bytes = listed.sum(file => file.size)
   TreeSummary { files: listed.size, bytes, removed, unchanged: unchanged.size }
 }
