@@ -69,7 +69,7 @@ fn file_matches(
 
   block_size = store.layout.block_size
   source = folder.open(file.path)
-  file.check_same(source)
+  file.check_as_listed(source)
   var at: Size = 0
   for number, extent in entry.extents {
     invariant at == entry.extents[..number].sum(each => each.count) * block_size

@@ -11,7 +11,7 @@ import ./tree { Name }
 pub data Listed { path: Text, size: Size, stat: Stat }
 
 // Fails if the file has changed, or if it's another one that has been moved to its name.
-pub fn Listed.check_same(self, source: io.File) {
+pub fn Listed.check_as_listed(self, source: io.File) {
   if source.stat() != @stat { fail source.error(:changed) }
 }
 
@@ -86,10 +86,10 @@ pub fn Reader.new(folder: io.Folder, files: [Listed], skipped: Set<Text>) -> Rea
   Reader { folder, files, skipped, source: folder.open(files[0].path) }
 }
 
-fn Reader.check_unchanged(self) { @files[@index].check_same(@source) }
+fn Reader.check_as_listed(self) { @files[@index].check_as_listed(@source) }
 
 fn Reader.next_file(edit self) {
-  @check_unchanged()
+  @check_as_listed()
   @index += 1
   @source = @folder.open(@files[@index].path)
   @at = 0
@@ -108,5 +108,5 @@ pub fn Reader.next_block(edit self, block_size: Size) -> Block {
 // Checks the file that gave the last block, and the empty or skipped ones after it.
 pub fn Reader.finish(edit self) {
   while @index + 1 < @files.size { @next_file() }
-  @check_unchanged()
+  @check_as_listed()
 }

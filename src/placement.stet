@@ -16,16 +16,14 @@ pub type Policy = cheapest | checked(bad_groups: Set<Size>)
 // How many groups had their parity adjusted or recalculated.
 pub data Summary { adjusted: Size = 0, recalculated: Size = 0 }
 
-// One update's new blocks. `batch` has those that aren't committed yet, and `damage` is the bad
-// blocks that were met on the way.
+// An update's new blocks, as a file with no size. `batch` has those that aren't committed yet, and
+// `damage` is the bad blocks that were met on the way.
 pub type Placement {
-  pub readonly policy: Policy,
-  pub readonly batch: Batch = Batch(),
-  pub readonly summary: Summary = Summary {},
-  damage: List<Damage> = [],
+  pub readonly entry: Entry,
+  pub readonly batch: Batch,
+  pub readonly summary: Summary,
+  damage: List<Damage>,
 }
-
-pub fn Placement.new(take policy: Policy) -> Placement { Placement { policy } }
 
 // Returns the old blocks that the plan needs, or none if one of them is bad.
 fn read_for(store: Store, group: Size, chosen: Plan, edit damage: List<Damage>) -> List<Block>? {
@@ -95,50 +93,55 @@ spec fn takes_only_unused(entry: Entry, usage: Usage, end: Int) -> Bool {
   }
 }
 
-// Puts `count` blocks into unused slots, and returns those slots as a file with no size. It asks
-// for the blocks in order, and commits each batch that fills up. Call it once, and then `commit`.
-pub fn Placement.place<E>(
-  edit self,
+// Puts `count` blocks into unused slots. It asks for the blocks in order, and commits each batch
+// that fills up.
+pub fn place<E>(
   edit store: Store,
   count: Size,
+  policy: Policy,
   block_at: fn(Store, Size, edit List<Damage>) -> Block fails E,
-) -> Entry {
-  proved require store.is_spared_by(@batch.changes)
-  claim store.is_spared_by(@batch.changes)
-  claim identical(store.catalog, old store.catalog)
+) -> Placement {
+  claim if succeeds { store.is_spared_by(result.batch.changes) }
+  claim identical(store.catalog, old store.catalog) and identical(store.pending, old store.pending)
+  claim before Store.commit(current, changes) {
+    current.is_spared_by(changes) and identical(current.pending, (old store).pending)
+  }
+
   claim if count == 0 { Store.commit never called }
 
   // It takes only unused slots, and none twice.
   claim if succeeds {
     every slot: Int {
-      blocks_in(result.extents, slot) + load(store.catalog.files, slot) <= 1
+      blocks_in(result.entry.extents, slot) + load(store.catalog.files, slot) <= 1
     }
   }
 
   layout = store.layout
   width = layout.width()
   stamp = new_stamp()
-  var placed = Entry {}, index: Size = 0, next_group: Size = 0
+  var placed = Entry {}, batch = Batch(), summary = Summary {}, damage = List<Damage>()
+  var index: Size = 0, next_group: Size = 0
   while index < count {
     invariant identical(store.catalog, old store.catalog) and store.layout == layout
-    invariant store.is_spared_by(@batch.changes)
+    invariant identical(store.pending, old store.pending)
+    invariant store.is_spared_by(batch.changes)
     invariant takes_only_unused(placed, store.usage, next_group * width)
 
-    if @batch.is_full(layout) { store.commit(@batch.drain(), none, headroom(layout)) }
+    if batch.is_full(layout) { store.commit(batch.drain(), none, headroom(layout)) }
     group = store.usage.next_free(next_group * width) / width
     prove group >= next_group
     prove group * width >= next_group * width
     next_group = group + 1
-    if @policy is :checked(bad_groups) and bad_groups.has(group) { continue }
+    if policy is :checked(bad_groups) and bad_groups.has(group) { continue }
     roles = roles_in(store.usage, group, width, count - index)
-    (chosen, old_blocks) = prepare(store, group, roles, @policy, edit @damage) else continue
+    (chosen, old_blocks) = prepare(store, group, roles, policy, edit damage) else continue
 
     var added = List<Block>()
     for position, role in roles {
       invariant takes_only_unused(placed, store.usage, group * width + position)
 
       if role is not :written { continue }
-      added.push(block_at(store, index, edit @damage))
+      added.push(block_at(store, index, edit damage))
       placed.extend(Extent { first: group * width + position, count: 1, stamp })
       index += 1
     }
@@ -150,14 +153,14 @@ pub fn Placement.place<E>(
     }
 
     prove store.is_spared_by([change])
-    @batch.add(layout, change)
+    batch.add(layout, change)
     match chosen.method {
-      :adjust => @summary.adjusted += 1
-      :recalculate => @summary.recalculated += 1
+      :adjust => summary.adjusted += 1
+      :recalculate => summary.recalculated += 1
     }
   }
 
-  placed
+  Placement { entry: placed, batch, summary, damage }
 }
 
 // Commits the last batch with the new list of files, and then tells of the damage that was met. It
@@ -170,6 +173,10 @@ pub fn Placement.commit(
   extra_room: Size = 0,
 ) {
   proved require store.is_spared_by(@batch.changes), share_no_slot(files)
+  claim if succeeds {
+    identical(store.catalog.files, old files)
+      and any Store.commit(_, _, named, _) returned _ { named is not none }
+  }
 
   store.commit(@batch.drain(), files, headroom(store.layout) + extra_room)
   for damage in @damage { tell(damage) }

@@ -219,6 +219,8 @@ pub fn Store.open(paths: [Path], access: Access) -> Store {
 // Opens a store that has all of its folders, since what's written now has to survive the loss of
 // any one of them.
 pub fn Store.open_to_update(paths: [Path]) -> Store {
+  claim if succeeds { result.pending is none }
+
   var store = Store.open(paths, :writing)
   for position, member in store.members {
     member.fail_if_unreadable()

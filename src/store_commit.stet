@@ -265,6 +265,8 @@ fn Store.apply(
     for part in Part.all { drive.sync(part, synced_sizes[Int(part)]) }
   }
 
+  prove are_writes_synced()
+
   // Any other label vouches for the blocks, and so comes after them.
   if not is_under_repair { save_records(drive, label, catalog_record) }
 }
