@@ -59,9 +59,12 @@ pub fn block(store: Store, slot: Size) -> Fetched {
   Fetched { block: row.rebuild(position, readings), causes: causes_of(store, readings) }
 }
 
-// Passes each piece of a file to `add`, with zeros for what's lost, and tells of every piece that
-// was rebuilt or lost. Returns the number of bytes that are lost.
-pub fn file<E>(store: Store, name: Str, tell: fn(Finding), add: fn([u8], Bool) fails E) -> Size {
+// The part of a file that one block holds. Its bytes are zeros if it's lost.
+pub data Piece { bytes: [u8], is_lost: Bool }
+
+// Passes each piece of a file to `add`, and tells of every one that was rebuilt or lost. Returns
+// the number of bytes that are lost.
+pub fn file<E>(store: Store, name: Str, tell: fn(Finding), add: fn(Piece) fails E) -> Size {
   claim never uses files except [files.read, add, tell]
 
   entry = store.catalog.files.get(name) else fail Refusal.no_such_file(name)
@@ -80,10 +83,11 @@ pub fn file<E>(store: Store, name: Str, tell: fn(Finding), add: fn([u8], Bool) f
 
       size = min(block_size, entry.size - index * block_size)
       if fetched.block is some(bytes) {
-        add(bytes[..size], lost == 0)
+        add(Piece { bytes: bytes[..size], is_lost: false })
       } else {
         lost += size
-        add(List.filled(size, u8(0)), false)
+        zeros = List.filled(size, u8(0))
+        add(Piece { bytes: zeros, is_lost: true })
       }
 
       index += 1

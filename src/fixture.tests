@@ -104,7 +104,7 @@ pub fn read_back(folders: [Text]) -> Map<Text, List<u8>?> {
   var files = Map<Text, List<u8>?>()
   for name, _ in store.catalog.files {
     var bytes = List<u8>()
-    lost = fetch.file(store, name, _ => {}, (piece, _) => bytes.extend(piece))
+    lost = fetch.file(store, name, _ => {}, piece => bytes.extend(piece.bytes))
     files[name] = if lost == 0 { some(bytes) } else { none }
   }
 

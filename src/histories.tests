@@ -263,6 +263,6 @@ test "exactly the bad blocks are rebuilt or lost" (is_bad: [[Bool; 4]; 3]) {
 
   store = Store.open(paths_of(folders), :reading)
   var salvaged = List<u8>()
-  lost = fetch.file(store, "x", _ => {}, (piece, _) => salvaged.extend(piece))
+  lost = fetch.file(store, "x", _ => {}, piece => salvaged.extend(piece.bytes))
   expect salvaged == expected_bytes and lost == expected_bytes.count(byte => byte == 0)
 }

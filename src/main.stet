@@ -3,13 +3,13 @@ import cli
 import file_details
 import io
 import ./drive { Drive }
-import ./fetch
 import ./label { BatchSize, BlockSize }
 import ./output
 import ./placement { Summary }
 import ./refusal { Refusal }
 import ./repair as repairs
 import ./report { Damage, Finding }
+import ./retrieval { retrieve }
 import ./scrub
 import ./store { Store, check_not_within }
 import ./tree { Name, Tree }
@@ -198,32 +198,25 @@ fn check_outside(out: Path, folders: [Path]) {
   }
 }
 
-type Incomplete {}
+fn print_finding(finding: Finding) { io.print_error(finding.line()) }
 
-fn warn_of_loss(name: Str, lost: Size) { warn("{name} has lost {lost.with_noun("byte", "bytes")}") }
+fn warn_of_loss(name: Str, lost: Size) {
+  if lost > 0 { warn("{name} has lost {lost.with_noun("byte", "bytes")}") }
+}
 
-// Without `salvage`, a file that's partly lost isn't saved, and printing stops where the loss is.
 fn get(paths: [Path], name: Str, out: Path?, salvage: Bool) -> Exit {
   store = open_to_read(paths)
   if out is some(file) { check_outside(file, paths) }
 
-  var lost = 0
-  io.save_or_print(out, add => {
-    lost = fetch.file(
-      store,
-      name,
-      finding => io.print_error(finding.line()),
-      (piece, is_whole_so_far) => if is_whole_so_far or salvage { add(piece) },
-    )
-    if lost > 0 and not salvage { fail Incomplete {} }
-  }) catch Incomplete(_) {}
+  lost = retrieve(salvage, (edit retrieval) => io.save_or_print(out, add => {
+    _ = retrieval.add_file(store, name, print_finding, add)
+    retrieval.finish()
+  }))
 
-  if lost == 0 { return :done }
   warn_of_loss(name, lost)
-  :lost
+  if lost > 0 { :lost } else { :done }
 }
 
-// Without `salvage`, a loss means that nothing is made, and the rest is read just to report on it.
 fn get_tree(paths: [Path], tree: Tree, out: Path, salvage: Bool) -> Exit {
   claim never uses files except [files.read, Drive.open, output.make_folder, output.add_file]
   claim before output.make_folder(made, _) {
@@ -235,29 +228,17 @@ fn get_tree(paths: [Path], tree: Tree, out: Path, salvage: Bool) -> Exit {
   tree.check_paths(names)
   check_outside(out, paths)
 
-  var has_losses = false
-  output.make_folder(out, folder => {
+  lost = retrieve(salvage, (edit retrieval) => output.make_folder(out, folder => {
     for name in names {
       output.add_file(folder, tree.path_of(name), add => {
-        lost = fetch.file(
-          store,
-          name,
-          finding => io.print_error(finding.line()),
-          (piece, is_whole_so_far) => if (is_whole_so_far and not has_losses) or salvage {
-            add(piece)
-          },
-        )
-        if lost > 0 {
-          warn_of_loss(name, lost)
-          has_losses = true
-        }
+        warn_of_loss(name, retrieval.add_file(store, name, print_finding, add))
       })
     }
 
-    if has_losses and not salvage { fail Incomplete {} }
-  }) catch Incomplete(_) {}
+    retrieval.finish()
+  }))
 
-  if has_losses { :lost } else { :done }
+  if lost > 0 { :lost } else { :done }
 }
 
 data Tally { mendable: Size = 0, lost: Size = 0 }

@@ -86,7 +86,7 @@ fn salvage(files: Files) -> Set<Text> {
   var findings = List<Finding>()
   for name, original in files {
     var bytes = List<u8>(), expected = copy original, told = List<Finding>()
-    _ = fetch.file(store, name, finding => told.push(finding), (piece, _) => bytes.extend(piece))
+    _ = fetch.file(store, name, finding => told.push(finding), piece => bytes.extend(piece.bytes))
     for finding in told {
       if finding.outcome is :lost and finding.subject is :range(_, first, last) {
         expected[first..last + 1].fill(0)
