@@ -1,10 +1,10 @@
 // Reading stored blocks only from groups that would survive the loss of any one folder.
-import ./fetch
 import ./group { Reading, Row }
 import ./parity { Block }
 import ./refusal { Refusal }
 import ./report { Damage }
 import ./store { Store }
+import ./survey { Survey }
 
 // A group that was read whole: its parity, and every block that counts in it.
 type SoundGroup { group: Size, row: Row, readings: List<Reading> }
@@ -42,11 +42,9 @@ fn read_group(store: Store, group: Size, tell: fn(Damage)) -> SoundGroup? {
     }
   }
 
-  width = store.layout.width()
-  row = store.row(group) else Row.vacant(store.layout.folder_count)
-  readings = fetch.survey(store, group, row, at => store.usage.is_used(group * width + at))
+  Survey { row, readings, causes, .. } = survey.whole_group(store, group, store.row(group))
   if readings.any(reading => reading is :bad(_)) {
-    for cause in fetch.causes_of(store, readings) { tell(Damage { group, cause }) }
+    for cause in causes { tell(Damage { group, cause }) }
     return none
   }
 

@@ -1,40 +1,9 @@
 // Reading files back. A bad block is rebuilt in memory, and nothing is written to the store.
-import ./group { Reading, Row }
 import ./parity { Block }
 import ./refusal { Refusal }
 import ./report { Cause, Finding }
 import ./store { Store }
-
-// Reads a group's parity, the blocks that count in it, and any others that `is_used` names.
-pub fn survey(store: Store, group: Size, row: Row, is_used: fn(Size) -> Bool) -> List<Reading> {
-  claim result.size == row.sums.size
-  claim every position, reading in result {
-    if position == row.parity_position() or row.sums[position] is not none {
-      reading is not :vacant
-    }
-  }
-
-  claim every position, reading in result {
-    if reading is :intact(block) { row.vouches_for(position, block) }
-  }
-
-  var readings = List<Reading>()
-  for position, sum in row.sums {
-    is_vacant = sum is none and position != row.parity_position() and not is_used(position)
-    readings.push(if is_vacant { :vacant } else { store.read_block(group, row, position) })
-  }
-
-  readings
-}
-
-pub fn causes_of(store: Store, readings: [Reading]) -> List<Cause> {
-  var causes = List<Cause>()
-  for position, reading in readings {
-    if reading is :bad(fault) { causes.push(store.cause(position, fault)) }
-  }
-
-  causes
-}
+import ./survey { Survey }
 
 // `block` is none if it's lost. `causes` is empty if it was read without rebuilding.
 pub data Fetched { block: Block?, causes: List<Cause> }
@@ -50,13 +19,13 @@ pub fn block(store: Store, slot: Size) -> Fetched {
 
   group = slot / store.layout.width()
   position = slot % store.layout.width()
-  row = store.row(group) else Row.vacant(store.layout.folder_count)
-  if take store.read_block(group, row, position) is :intact(bytes) {
+  saved = store.row(group)
+  if saved is some(row) and take store.read_block(group, row, position) is :intact(bytes) {
     return Fetched { block: bytes, causes: [] }
   }
 
-  readings = survey(store, group, row, other => other == position)
-  Fetched { block: row.rebuild(position, readings), causes: causes_of(store, readings) }
+  Survey { row, readings, causes, .. } = survey.to_rebuild(store, group, saved, position)
+  Fetched { block: row.rebuild(position, readings), causes }
 }
 
 // The part of a file that one block holds. Its bytes are zeros if it's lost.

@@ -55,6 +55,8 @@ fn prepare(
 ) -> (Plan, List<Block>)? {
   claim if result is some((chosen, blocks)) { chosen.roles == roles and chosen.vouches_for(blocks) }
 
+  // If no block stays, the old row doesn't matter. If one does and the row is lost, a vacant one
+  // gets that block and the parity found bad.
   saved = if roles.has(:kept) { store.row(group) } else { none }
   cheaper = plan.choose(saved else Row.vacant(store.layout.folder_count), roles)
   if policy is :cheapest and cheaper.method is :adjust {

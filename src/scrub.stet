@@ -1,5 +1,4 @@
 // Looking for damage, and working out what would mend it. Nothing here writes.
-import ./fetch
 import ./group { Fault, Reading, Row }
 import ./journal { GroupChange, NewBlock }
 import ./parity { Block }
@@ -7,6 +6,7 @@ import ./plan { Plan, Role }
 import ./report { Finding, Outcome, Subject }
 import ./stamp { unstamped }
 import ./store { Store }
+import ./survey { Survey }
 
 type Remedy = nothing | recalculate | rebuild(position: Size) | give_up
 
@@ -99,20 +99,17 @@ pub fn diagnose(store: Store, group: Size, saved: Row?) -> Diagnosis {
   // It proposes new parity only if every block of a file in the group was read, and is intact.
   claim if result.change is some(change)
       and any block in change.blocks { block.position == store.layout.width() } {
-    any fetch.survey returned readings {
+    any survey.whole_group returned found {
       every at in 0..store.layout.width() {
         if store.usage.has(group * store.layout.width() + at) {
-          readings.get(at) is some(:intact(_))
+          found.readings.get(at) is some(:intact(_))
         }
       }
     }
   }
 
   width = store.layout.width()
-  row = saved else Row.vacant(store.layout.folder_count)
-  is_used = List.filled_by(width + 1, at => at < width and store.usage.is_used(group * width + at))
-  readings = fetch.survey(store, group, row, position => is_used[position])
-  causes = fetch.causes_of(store, readings)
+  Survey { row, is_used, readings, causes } = survey.whole_group(store, group, saved)
   sound = row.with_losses(false, store.next_generation())
 
   match remedy(readings, is_used) {

@@ -33,6 +33,8 @@ fn Store.check_repairable(self) {
 
 // Takes in the folders that aren't up to date, which stay untrusted until `end_repair`.
 pub fn Store.begin_repair(edit self) {
+  claim if succeeds { @pending is none }
+
   @check_repairable()
 
   // The first update labels these folders, so that they can outlive those that are up to date.
