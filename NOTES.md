@@ -19,7 +19,7 @@ README.md explains the words that are used here, and gives the limits of these r
    updated apart are refused, and `repair` refuses one whose label is damaged and whose catalog is
    later than the others'. But a folder that has only missed updates is taken in, and neither a
    crash nor the loss of one folder gets a store's own folders refused.
-8. A folder whose label says that the first release made it is refused, and never changed.
+8. A folder whose label is in format 1 is refused, and never changed.
 9. When `put-tree` exits with 0, its tree has every file that was somewhere below its folder
    throughout the run, and survives the loss of any one folder, whatever damage the store had.
 10. `put-tree` never takes a file for unchanged if it differs in its size or in any byte, even if
@@ -40,12 +40,12 @@ README.md explains the words that are used here, and gives the limits of these r
   can't be opened stops them too, and reading uses the rest of its folder.
 - If every surviving label and catalog is old, the store shows that old list of files, and reports
   as lost the blocks that have been overwritten since.
-- Copies that only an earlier release updated apart may be merged, and the longer history wins.
-  They're told apart once this release has updated the shorter one.
-- Only its label says which store a folder is from, and which release made it. So a first-release
-  folder that has lost its label is refused beside its own store's folders, but not another's.
-- An earlier release can't read the labels that this one writes, and takes them for damaged. So it
-  mustn't be run on a store that this one has made, updated or repaired.
+- Copies that were updated apart only in format 2 may be merged, and the longer history wins.
+  They're told apart once this program has updated the shorter one.
+- Only its label says which store a folder is from, and its format. So a folder in format 1 that
+  has lost its label is refused beside its own store's folders, but not another's.
+- A release that wrote format 1 or 2 takes a label in format 3 for damaged. So it mustn't be run on
+  a store that this program has made, updated or repaired.
 
 **Updates**
 - Updates are refused while a folder is lost, until `repair` has run. Reading works.

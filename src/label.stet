@@ -1,4 +1,11 @@
 // What each folder says about itself: which store it's part of, and how up to date it is.
+//
+// Stores have had three formats, and src/format_1/ and src/format_2/ have samples of the old ones:
+//
+//   1   has no stamps, or ones of a single byte, and is refused
+//   2   has a stamp for each block, but its labels list no past commands. It still opens, and a
+//       folder moves on to format 3 when it's next labeled
+//   3   has labels that list past commands. This program writes no other
 import bytes { Bytes }
 import ./seal
 
@@ -7,15 +14,17 @@ pub type BlockSize = Int where 1 <= it <= 1 << 26
 pub type BatchSize = Int where 1 <= it <= 1 << 30
 
 // What's settled when a store is made. An update is journaled about `batch_size` bytes at a time.
-// Only a store that the first release made lacks long stamps. Its labels still have to decode, so
-// that it's refused and isn't taken for a damaged one.
+// A label of format 1 lacks the last field. It still has to decode, so that its folder is refused
+// and isn't taken for a damaged one.
 pub data Layout {
   store_id: u64,
   folder_count: Size,
   block_size: BlockSize,
   batch_size: BatchSize,
-  has_long_stamps: Bool = false,
+  is_after_format_1: Bool = false,
 } where folder_count >= 2
+
+pub Layout is Bytes { is_after_format_1 as "has_long_stamps" }
 
 // The number of data folders, which is also the position of the parity folder.
 pub fn Layout.width(self) -> Size { @folder_count - 1 }
@@ -31,7 +40,7 @@ pub data Mark { generation: Size, id: u64 }
 // so that a file of many batches takes just one place in `past`, which lists the earlier commands.
 // Those before the generation `horizon` have been dropped from it.
 //
-// Earlier releases kept no `past`. They listed each repair that took in a folder in `branches`.
+// Format 2 has no `past`. It may list each repair that took in a folder in `branches`.
 pub data Version {
   generation: Size,
   id: u64,
@@ -50,7 +59,7 @@ pub fn Version.next(self, id: u64, oldest: Size) -> Version {
     }
   }
 
-  // Nor does it let in one that this release updated apart.
+  // Nor does it let in one that was updated apart in format 3.
   claim every older: Version {
     if result.may_follow(older) and older.id != id and not older.past.is_empty() {
       @may_follow(older)
@@ -73,7 +82,7 @@ pub fn Version.may_follow(self, older: Version) -> Bool {
   if older.id == @id and older.generation <= @generation { return true }
   if @past.any(mark => mark.id == older.id and older.generation <= mark.generation) { return true }
 
-  // If an earlier release wrote it, and it's from before this history's list, only repairs show.
+  // If it's in format 2, and from before this history's list, only repairs show.
   older.past.is_empty()
     and @horizon == 0
     and older.generation < (@past.first()?.generation else @generation)

@@ -1,7 +1,7 @@
 // A store and its copies, as a tree. Each version but the first has the number of its parent.
 data Node { version: Version, parent: Size?, is_listed: Bool }
 
-type Writer = same_command | new_command | earlier_release | earlier_repair
+type Writer = same_command | new_command | format_2_update | format_2_repair
 
 data Growth { parent: u8, writer: Writer }
 
@@ -15,7 +15,7 @@ fn tree_of(growths: [Growth]) -> List<Node> {
     parent = copy nodes[at]
     id = u64(nodes.size)
 
-    // An earlier release can't read this one's labels, and a command runs on just one copy.
+    // Format 2 never comes after format 3, and a command runs on just one copy.
     is_listed = parent.is_listed or growth.writer is :same_command | :new_command
     may_go_on = parent.is_listed
       and not nodes.any(node => node.parent == at and node.version.id == parent.version.id)
@@ -24,7 +24,7 @@ fn tree_of(growths: [Growth]) -> List<Node> {
       parent.version.next(if goes_on { parent.version.id } else { id }, parent.version.generation)
     } else {
       var branches = copy parent.version.branches
-      if growth.writer is :earlier_repair { branches.push(id) }
+      if growth.writer is :format_2_repair { branches.push(id) }
       Version { generation: parent.version.generation + 1, id, branches }
     }
 
@@ -38,9 +38,7 @@ fn descends(nodes: [Node], from: Size, at: Size) -> Bool {
   at == from or (nodes[at].parent is some(parent) and descends(nodes, from, parent))
 }
 
-test "a version follows its ancestors, and no other that this release wrote" (
-  growths: List<Growth>,
-) {
+test "a version follows its ancestors, and no other that's in format 3" (growths: List<Growth>) {
   nodes = tree_of(growths.first_items(30))
   for at, node in nodes {
     for from, other in nodes {
@@ -57,7 +55,7 @@ test "a version follows its ancestors, and no other that this release wrote" (
 }
 
 test "a long history keeps just the last commands, however many batches each took" {
-  // The first two are an earlier release's.
+  // The first two are in format 2.
   var ends: List<Version> = [Version { generation: 0, id: 0 }, Version { generation: 1, id: 1 }]
   for id in 2..1100 {
     var version = copy ends[id - 1]

@@ -7,7 +7,7 @@ pub type Refusal =
   | overlapping_folders(Text, Text)
   | already_in_use(folder: Text)
   | no_store
-  | first_release(folder: Text)
+  | format_1(folder: Text)
   | different_stores(Text, Text)
   | wrong_folder_count(expected: Size)
   | wrong_position(folder: Text, position: Size)
@@ -38,7 +38,8 @@ pub fn Refusal.message(self) -> Text {
     :overlapping_folders(inner, outer) => "{inner} is the same folder as {outer}, or is inside it"
     :already_in_use(folder) => "{folder} isn't empty"
     :no_store => "none of these folders holds a store"
-    :first_release(folder) =>
+    // The first release wrote format 1. "The previous release" is any that wrote format 2.
+    :format_1(folder) =>
       "{folder} was made by the first release: copy its files out with the previous release"
     :different_stores(one, other) => "{one} and {other} belong to different stores"
     :wrong_folder_count(expected) => "this store has {expected} folders: name even a lost one"

@@ -52,7 +52,7 @@ test "a row reads back only in its own place" (row: Row, store_id: u64) {
     folder_count: row.sums.size,
     block_size: 1,
     batch_size: 1,
-    has_long_stamps: true,
+    is_after_format_1: true,
   }
 
   record = encode(layout, 3, row)

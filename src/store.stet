@@ -31,8 +31,8 @@ pub type Store {
   // So no store that's open has two blocks in one slot.
   claim @usage.describes(@catalog.files)
 
-  // Only a long stamp tells a block's checksum from that of the last block in its slot.
-  claim @layout.has_long_stamps
+  // Format 1 can't tell a block's checksum from that of the last block in its slot.
+  claim @layout.is_after_format_1
 
 fn random_id() -> u64 { Random.bytes(8).le64(0) else panic("asked for eight bytes") }
 
@@ -83,7 +83,7 @@ pub fn Store.create(paths: [Path], block_size: BlockSize, batch_size: BatchSize)
     folder_count: paths.size,
     block_size,
     batch_size,
-    has_long_stamps: true,
+    is_after_format_1: true,
   }
 
   for position, drive in drives {
@@ -95,7 +95,7 @@ pub fn Store.create(paths: [Path], block_size: BlockSize, batch_size: BatchSize)
 // Returns the newest label, after checking that the folders make up one store, in the right order.
 fn newest_label(members: [Member]) -> Label {
   claim if succeeds {
-    result.layout.has_long_stamps and every member in members {
+    result.layout.is_after_format_1 and every member in members {
       if member.label is :intact(label) {
         label.layout == result.layout and result.version.may_follow(label.version)
       }
@@ -103,8 +103,8 @@ fn newest_label(members: [Member]) -> Label {
   }
 
   for member in members {
-    if member.label is :intact(label) and not label.layout.has_long_stamps {
-      fail Refusal.first_release(member.drive.name)
+    if member.label is :intact(label) and not label.layout.is_after_format_1 {
+      fail Refusal.format_1(member.drive.name)
     }
   }
 

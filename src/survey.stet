@@ -13,7 +13,8 @@ fn read_blocks(store: Store, group: Size, take saved: Row?, take is_used: List<B
   claim if (old saved) is some(row) {
     result.row == row
   } else {
-    result.row == Row.vacant(store.layout.folder_count)
+    result.row.sums.size == store.layout.folder_count
+      and every sum in result.row.sums { sum is none }
   }
 
   claim result.readings.size == result.row.sums.size

@@ -1,4 +1,4 @@
-// previous_release/ has a store with blocks of four bytes, from before labels listed past updates.
+// format_2/ has a store with blocks of four bytes, whose labels list no past commands.
 // It has had a folder replaced, and was killed once it had journaled `put late`. Two more folders
 // can stand in for b: `backup` has only missed updates, and `apart` is from a copy's repair.
 import io
@@ -9,7 +9,7 @@ import ./refusal { Refusal }
 with Fs, Disk, FileInfo, FileControl = FakeDisk.new()
 
 const folders: List<Text> = ["a", "b", "p"]
-const saved = embed "previous_release/"
+const saved = embed "format_2/"
 const commands: List<Command> = [:write("kept", 3, [1, 2]), :remove("late"), :put("new", [3; 9])]
 
 // Returns the store's files after this many of the commands.
@@ -30,7 +30,7 @@ fn set_up(command_count: Size) -> Files {
   files
 }
 
-test "the previous release's store is read, updated and repaired" {
+test "a store in format 2 is read, updated and repaired" {
   files = set_up(each(0..=3))
   expect check(folders).is_empty()
   expect_protected(folders, [files])
@@ -41,7 +41,7 @@ test "the previous release's store is read, updated and repaired" {
   expect_protected(folders, [files])
 }
 
-test "the previous release's backup is taken in, and its folder that was repaired apart isn't" {
+test "a backup in format 2 is taken in, and a folder that was repaired apart isn't" {
   files = set_up(each(0..=3))
   expect repair(["a", "apart", "p"]) fails Refusal.different_histories(_, _)
   _ = repair(["a", "backup", "p"])

@@ -1,4 +1,4 @@
-// Every command on the stores in first_release/.
+// Every command on the stores in format_1/.
 import server/scenarios { CommandResult, run_command, write_file }
 import ./commands/machine {
   expect_all_refused, refused, replace_with_empty, whole_disk, with_machine,
@@ -6,36 +6,36 @@ import ./commands/machine {
 
 with scenarios
 
-// Stores in a, b and p that the first release made, with blocks of four bytes:
+// Stores in a, b and p in format 1, with blocks of four bytes:
 //
 //   killed     was killed once it had journaled `put late`
 //   restored   has the blocks and checksums from before `new` took the slot of `old`
-//   updated    is the same, after a `put` by a later release
-const first_release = embed "first_release/"
+//   updated    is the same, after a `put` by a release that made its own stores in format 2
+const format_1 = embed "format_1/"
 
-fn unpack_first_release(store: Str) {
-  for (name, bytes) in first_release {
+fn unpack_format_1(store: Str) {
+  for (name, bytes) in format_1 {
     if name.strip_prefix("{store}/") is some(path) { write_file(path, bytes) }
   }
 }
 
-fn refused_as_first_release(folder: Str) -> CommandResult {
+fn refused_as_format_1(folder: Str) -> CommandResult {
   refused("{folder} was made by the first release: copy its files out with the previous release")
 }
 
-test "a store that the first release made doesn't return a removed file's bytes" {
+test "a store in format 1 doesn't return a removed file's bytes" {
   with_machine(() => {
-    unpack_first_release("restored")
-    expect run_command("-f a -f b -f p get new") == refused_as_first_release("a")
+    unpack_format_1("restored")
+    expect run_command("-f a -f b -f p get new") == refused_as_format_1("a")
   })
 }
 
-test "every command refuses a first-release folder and changes nothing, whatever is beside it" {
+test "every command refuses a folder in format 1 and changes nothing, whatever is beside it" {
   store = each("killed", "restored", "updated")
   position = each(0..3)
   with_machine(() => {
-    unpack_first_release(store)
-    expect_all_refused("-f a -f b -f p", refused_as_first_release("a"))
+    unpack_format_1(store)
+    expect_all_refused("-f a -f b -f p", refused_as_format_1("a"))
     before = whole_disk()
     expect run_command("-f a -f b -f p init") == refused("a isn't empty") and whole_disk() == before
 
@@ -50,10 +50,10 @@ test "every command refuses a first-release folder and changes nothing, whatever
     for kind in ["new", "empty", "missing", "damaged"] {
       folders =
         List.filled_by(3, at => if at == position { "-f {old_folder}" } else { "-f {kind}{at}" })
-      expect_all_refused(folders.join(" "), refused_as_first_release(old_folder))
+      expect_all_refused(folders.join(" "), refused_as_format_1(old_folder))
     }
 
     // It's the reason given even if the folders are too few, and out of order.
-    expect_all_refused("-f p -f a", refused_as_first_release("p"))
+    expect_all_refused("-f p -f a", refused_as_format_1("p"))
   })
 }
