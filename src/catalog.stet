@@ -8,7 +8,8 @@ import bytes { Bytes }
 import ./seal
 import ./stamp { Stamp, unstamped }
 
-// A run of consecutive slots that one command wrote.
+// A run of consecutive slots that one command wrote. Every command gives a stamp. The default is
+// for format 1, which had none, and a saved field's default can't be removed.
 pub data Extent { first: Size, count: Size, stamp: Stamp = unstamped }
 
 // A stored file. Its last block is padded with zeros.

@@ -196,6 +196,7 @@ pub fn Plan.change(
     blocks.push(NewBlock { position: written[at], bytes })
   }
 
+  // Parity is in no file, so the catalog has no stamp to compare with its own.
   row.sums[@roles.size] = Sum { value: checksum(new_parity), stamp: unstamped }
   blocks.push(NewBlock { position: @roles.size, bytes: new_parity })
   change = GroupChange { group, row, blocks }

@@ -75,6 +75,7 @@ fn recalculated(
     kept.push(block)
   }
 
+  // No block is added, so none needs a stamp.
   fresh.change(group, store.next_generation(), unstamped, store.layout.block_size, kept, [])
 }
 
