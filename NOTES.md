@@ -48,7 +48,6 @@ README.md explains the words that are used here, and gives the limits of these r
   a store that this program has made, updated or repaired.
 
 **Updates**
-- Updates are refused while a folder is lost, until `repair` has run. Reading works.
 - A name is any text that isn't empty, is UTF-8 and has no control characters. An input has to be a
   regular file, since a pipe whose writer died looks complete. One whose size isn't its length, as
   in /proc, fails the update.
