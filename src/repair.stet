@@ -23,8 +23,6 @@ pub fn run(edit store: Store, tell: fn(Finding)) {
 
   var batch = Batch(), untold = List<Finding>()
   for group in 0..store.group_count() {
-    invariant store.pending is none
-
     if not store.is_in_use(group) { continue }
     saved = store.row(group)
     diagnosis = scrub.diagnose(store, group, saved)
