@@ -1,5 +1,5 @@
 // Storing, changing and removing files. Each update tells of the bad blocks that it meets.
-part update_tree
+part update_tree, proofs/update_tree
 
 import io
 import ./audit { Audit }

@@ -24,6 +24,24 @@ fn place_files(
   placement
 }
 
+// Whether `after` is `before`, with the `changed` files in place of all the tree's but those that
+// are `unchanged`.
+spec fn replaces_tree(
+  tree: Tree,
+  before: Map<Text, Entry>,
+  after: Map<Text, Entry>,
+  unchanged: Set<Text>,
+  changed: [Listed],
+) -> Bool {
+  every name: Text {
+    if name.starts_with(tree.prefix) and not unchanged.has(tree.path_of(name)) {
+      after.has(name) == any file in changed { name == tree.prefix + file.path }
+    } else {
+      after.get(name) == before.get(name)
+    }
+  }
+}
+
 // Returns the store's list of files, with just the `unchanged` and the `changed` ones in the tree.
 // `placed` has the blocks of those that changed, in order.
 fn files_with_tree(
@@ -39,24 +57,12 @@ fn files_with_tree(
   }
 
   claim share_no_slot(result)
-  claim every name: Text {
-    if name.starts_with(tree.prefix) and not unchanged.has(tree.path_of(name)) {
-      result.has(name) == any file in changed { name == tree.prefix + file.path }
-    } else {
-      result.get(name) == store.catalog.files.get(name)
-    }
-  }
+  claim replaces_tree(tree, store.catalog.files, result, unchanged, changed)
 
   var files = tree.removed_from(store.catalog.files, spared: unchanged)
   for at, file in reverse changed {
     invariant every slot: Int { load(files, slot) + blocks_in(placed.extents, slot) <= 1 }
-    invariant every name: Text {
-      if name.starts_with(tree.prefix) and not unchanged.has(tree.path_of(name)) {
-        files.has(name) == any done in changed[at..] { name == tree.prefix + done.path }
-      } else {
-        files.get(name) == store.catalog.files.get(name)
-      }
-    }
+    invariant replaces_tree(tree, store.catalog.files, files, unchanged, changed[at..])
 
     files[tree.prefix + file.path] = placed.split_off(file.size, store.layout.block_size)
   }
@@ -141,21 +147,7 @@ pub fn put_tree(edit store: Store, tree: Tree, folder: io.Folder, tell: fn(Damag
   var placement = place_files(edit store, changed, reader, policy)
 
   files = files_with_tree(store, tree, unchanged, changed, placement.entry)
-  prove every path in unchanged { tree.path_of(tree.prefix + path) == path }
-  prove every path in unchanged {
-    files.get(tree.prefix + path) == store.catalog.files.get(tree.prefix + path)
-  }
-
-  prove every name: Text {
-    if name.starts_with(tree.prefix) { name == tree.prefix + tree.path_of(name) }
-  }
-
-  prove every name: Text {
-    if name.starts_with(tree.prefix) {
-      files.has(name) == any file in listed { name == tree.prefix + file.path }
-    }
-  }
-
+  proof has_listed_files(tree, store.catalog.files, files, listed, unchanged, changed)
   removed = store.catalog.files.count((name, _) => not files.has(name))
   if needs_commit(store, changed.size, removed) {
     extra_room = catalog_growth(store, files)
