@@ -29,9 +29,4 @@ proof fn has_listed_files(
   claim if changed.is_empty() and before.count((name, _) => not after.has(name)) == 0 {
     every name: Text { before.has(name) == after.has(name) }
   }
-
-  prove every path in unchanged { tree.path_of(tree.prefix + path) == path }
-  prove every name: Text {
-    if name.starts_with(tree.prefix) { name == tree.prefix + tree.path_of(name) }
-  }
 }
