@@ -68,6 +68,9 @@ pub fn Member.generation(self) -> Size? {
 // Why the folder isn't up to date. Nothing in it is then trusted but what matches the catalog's
 // stamps, or a checksum that does.
 pub fn Member.fault(self) -> Fault? {
+  claim (result is none)
+    == (@label is :intact(label) and not label.is_under_repair and not @is_stale)
+
   match @label {
     :intact(_) if @is_stale => :stale
     :intact(label) => if label.is_under_repair { :unfinished } else { none }

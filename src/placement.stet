@@ -166,7 +166,7 @@ pub fn place<E>(
 }
 
 // Commits the last batch with the new list of files, and then tells of the damage that was met. It
-// fails unless each drive has `extra_room` to spare, beyond what every update leaves.
+// fails unless each drive has `extra_room` to spare, beyond the usual `headroom`.
 pub fn Placement.commit(
   edit self,
   edit store: Store,
